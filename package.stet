@@ -7,3 +7,4 @@ limits src/main.stet
 // A folder that's listed here can't import the rest of the program.
 folder src/land trusted
 folder src/screen trusted
+folder src/command trusted
