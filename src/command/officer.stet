@@ -1,0 +1,202 @@
+// A brigade's commander. He's given the map, his orders and his outlook, and nothing else.
+pub module
+
+import /src/land/spots { Spot }
+import /src/land/terrain { Terrain }
+import ./chart { Sighting }
+import ./orders { Order, Trigger }
+import ./outlook { Outlook }
+import ./temper { Odds, Peril, Temper }
+import ./units { BrigadeId }
+
+// A brigade that stands or closes with an enemy fires. One that moves doesn't.
+pub type Action = stand | move(Spot) | close_with(foe: BrigadeId, at: Spot)
+
+// An enemy, and the odds that the officer reckoned against him.
+pub data Contact { foe: BrigadeId, odds: Odds }
+
+pub type Cause = fallback(Trigger, Peril) | lost_heart(Odds)
+
+pub type Reason =
+  | awaiting_orders
+  | holding(Spot)
+  | returning(Spot)
+  | marching(Spot)
+  | advancing(Spot)
+  | assaulting(Contact)
+  | balking(Contact)
+  | seizing_chance(Contact)
+  | halted_by(Contact)
+  | defending(Contact)
+  | pursuing(BrigadeId)
+  | withdrawing(Spot, Cause)
+  | withdrawn(Spot)
+  | fleeing
+  | rallied
+
+// The reason is made with the action, so the replay never has to guess at it.
+pub data Decision { action: Action, reason: Reason }
+
+// How far he has got with his order.
+type Stage = under_way | posted(Spot) | retiring(Spot, Cause) | retired(Spot) | scattered
+
+pub type Officer {
+  pub readonly temper: Temper,
+  pub readonly order: Order? = none,
+  stage: Stage = :under_way,
+  men_when_ordered: Int = 0,
+}
+  // Nothing but receiving an order changes the one that he's acting on.
+  claim every method except [receive] { @order == old @order }
+
+// A bold officer leaves his road or his post for an enemy this close to it, and an order to attack
+// a square covers the enemies this close to that.
+const reach = 3
+
+// How far a bold officer chases a beaten enemy from the square that he was told to attack.
+const pursuit_reach = 5
+
+pub fn Officer.new(temper: Temper) -> Officer { Officer { temper } }
+
+// Takes up an order, and returns true, unless he already has one that was written later.
+pub fn Officer.receive(edit self, order: Order, men: Int) -> Bool {
+  claim result == match old @order {
+    some(standing) => standing.serial < order.serial
+    none => true
+  }
+
+  claim if result { @order == order } else { identical(self, old self) }
+
+  if @order is some(standing) and standing.serial >= order.serial { return false }
+  @order = order
+  @stage = :under_way
+  @men_when_ordered = men
+  true
+}
+
+pub fn Officer.decide(edit self, land: Terrain, outlook: Outlook) -> Decision {
+  @stage = @next_stage(land, outlook)
+  match @stage {
+    :under_way => match @order?.instruction.task {
+      some(:march(goal)) => @march(land, outlook, goal)
+      some(:attack(goal)) => @attack(land, outlook, goal)
+      some(:hold) | none => panic("an officer with nowhere to go is posted")
+    }
+    :posted(post) => @guard(land, outlook, post)
+    :retiring(refuge, cause) => move_to(outlook.berth(land, refuge), :withdrawing(refuge, cause))
+    :retired(refuge) => stand(outlook, :withdrawn(refuge))
+    :scattered if outlook.own.condition.can_fight => stand(outlook, :rallied)
+    :scattered => move_to(toward_rear(outlook.own, spots.width), :fleeing)
+  }
+}
+
+fn Officer.next_stage(self, land: Terrain, outlook: Outlook) -> Stage {
+  here = outlook.own.at
+  if not outlook.own.condition.can_fight { return :scattered }
+  if @stage is :under_way | :posted(_) and @retreat(outlook) is some(retiring) { return retiring }
+
+  match @stage {
+    :under_way => {
+      task = @order?.instruction.task else return :posted(here)
+      goal = task.goal() else return :posted(here)
+      is_contested = task is :attack(_) and @quarry(outlook, goal) is not none
+      if outlook.berth(land, goal) == here and not is_contested { :posted(goal) } else { @stage }
+    }
+    :retiring(refuge, _) if outlook.berth(land, refuge) == here => :retired(refuge)
+    else => @stage
+  }
+}
+
+// Returns where he'll retire to and why, if it's time to.
+fn Officer.retreat(self, outlook: Outlook) -> Stage? {
+  odds = outlook.odds_here()
+  if @order?.instruction.fallback is some(fallback) {
+    peril = Peril {
+      nearest_foe: outlook.foes().map(foe => foe.at.steps_to(outlook.own.at)).min(),
+      odds,
+      percent_lost: 100 - (outlook.own.men * 100).ceil_div(@men_when_ordered),
+    }
+
+    if not @temper.is_triggered(fallback.trigger, peril) { return none }
+    return :retiring(fallback.to, :fallback(fallback.trigger, peril))
+  }
+
+  if not @temper.loses_heart(odds) { return none }
+  :retiring(toward_rear(outlook.own, 5), :lost_heart(odds))
+}
+
+// Only an enemy ahead of him matters, so an order to march away breaks off a fight.
+fn Officer.march(self, land: Terrain, outlook: Outlook, goal: Spot) -> Decision {
+  here = outlook.own.at
+  if outlook.foes().first_where(foe => foe.at.tenths_to(goal) < here.tenths_to(goal)) is some(foe) {
+    met = contact(outlook, foe)
+    if here.is_within(reach, foe.at) and @temper.seizes_chance(met.odds) {
+      return close_with(foe, :seizing_chance(met))
+    }
+
+    if here.is_within(@temper.wariness, foe.at) { return stand(outlook, :halted_by(met)) }
+  }
+
+  move_to(outlook.berth(land, goal), :marching(goal))
+}
+
+fn Officer.attack(self, land: Terrain, outlook: Outlook, goal: Spot) -> Decision {
+  foe = @quarry(outlook, goal) else return move_to(outlook.berth(land, goal), :advancing(goal))
+  if not foe.condition.can_fight { return close_with(foe, :pursuing(foe.brigade)) }
+  met = contact(outlook, foe)
+  if @temper.dares_attack(met.odds) { return close_with(foe, :assaulting(met)) }
+  stand(outlook, :balking(met))
+}
+
+// Returns the enemy that an order to attack `goal` means, as he reads it.
+fn Officer.quarry(self, outlook: Outlook, goal: Spot) -> Sighting? {
+  foes = outlook.foes()
+  if foes.first_where(foe => goal.is_within(reach, foe.at) or outlook.is_next_to(foe))
+      is some(foe) {
+    return foe
+  }
+
+  if @temper is not :bold { return none }
+  outlook.enemies().first_where(enemy => {
+    not enemy.condition.can_fight and goal.is_within(pursuit_reach, enemy.at)
+  })
+}
+
+fn Officer.guard(self, land: Terrain, outlook: Outlook, post: Spot) -> Decision {
+  berth = outlook.berth(land, post)
+  if outlook.foes().first() is some(foe) {
+    met = contact(outlook, foe)
+    is_tempted = post.is_within(reach, foe.at) and @temper.seizes_chance(met.odds)
+    if outlook.is_next_to(foe) and (outlook.own.at == berth or not is_tempted) {
+      return stand(outlook, :defending(met))
+    }
+
+    if is_tempted { return close_with(foe, :seizing_chance(met)) }
+  }
+
+  if outlook.own.at != berth { return move_to(berth, :returning(post)) }
+  stand(outlook, if @order is none { :awaiting_orders } else { :holding(post) })
+}
+
+// A brigade that stands next to an enemy has to fight him, whatever it stopped for.
+fn stand(outlook: Outlook, reason: Reason) -> Decision {
+  if outlook.foes().first() is some(foe) and outlook.is_next_to(foe) {
+    return Decision { action: :stand, reason: :defending(contact(outlook, foe)) }
+  }
+
+  Decision { action: :stand, reason }
+}
+
+fn move_to(goal: Spot, reason: Reason) -> Decision { Decision { action: :move(goal), reason } }
+
+fn close_with(foe: Sighting, reason: Reason) -> Decision {
+  Decision { action: :close_with(foe.brigade, foe.at), reason }
+}
+
+fn contact(outlook: Outlook, foe: Sighting) -> Contact {
+  Contact { foe: foe.brigade, odds: outlook.odds_against(foe) }
+}
+
+fn toward_rear(own: Sighting, squares: Int) -> Spot {
+  spots.nearest(own.at.x + squares * own.brigade.side.rearward(), own.at.y)
+}

@@ -1,0 +1,103 @@
+import ./orders { Fallback, Instruction, Task }
+import ./samples { at, blue, foot, red }
+
+const start = Spot { x: 10, y: 8 }
+const ahead = Spot { x: 14, y: 8 }
+const rear = Spot { x: 4, y: 8 }
+
+fn order(serial: Size, task: Task, fallback: Fallback? = none) -> Order {
+  Order { serial, written: 0, instruction: Instruction { brigade: blue(1), task, fallback } }
+}
+
+fn ordered(temper: Temper, task: Task, fallback: Fallback? = none) -> Officer {
+  var officer = Officer.new(temper)
+  _ = officer.receive(order(0, task, fallback), men: 2000)
+  officer
+}
+
+fn Officer.sees(
+  edit self,
+  others: List<Sighting>,
+  spot: Spot = start,
+  men: Int = 2000,
+) -> Decision {
+  @decide(Terrain.flat(), Outlook { own: foot(blue(1), spot, men), others })
+}
+
+// Returns what a bold, a steady and a cautious officer each do with one order.
+fn readings(task: Task, enemy: Sighting) -> List<Reason> {
+  Temper.all.map(temper => {
+    var officer = ordered(temper, task)
+    officer.sees([enemy]).reason
+  })
+}
+
+test "with no orders, he stays where he is" {
+  var officer = Officer.new(each(Temper.all))
+  expect officer.sees([]) == Decision { action: :stand, reason: :awaiting_orders }
+}
+
+test "an old order that arrives late is set aside" {
+  var officer = Officer.new(:steady)
+  expect officer.receive(order(5, :march(ahead)), men: 2000)
+  expect not officer.receive(order(4, :march(rear)), men: 2000)
+  expect officer.sees([]).action == :move(ahead)
+}
+
+test "he holds the ground that he was sent to" {
+  var officer = ordered(each(Temper.all), each(Task.march(ahead), Task.attack(ahead)))
+  expect officer.sees([]).action == :move(ahead)
+  expect officer.sees([], spot: ahead) == Decision { action: :stand, reason: :holding(ahead) }
+}
+
+test "marching toward an enemy, the bold attack, the steady go on and the cautious halt" {
+  expect readings(:march(ahead), foot(red(1), at(13, 8)))
+    is [:seizing_chance(_), :marching(_), :halted_by(_)]
+}
+
+test "marching away breaks off a fight" {
+  expect readings(:march(rear), foot(red(1), at(11, 8))).all(reason => reason == :marching(rear))
+}
+
+test "told to attack, each wants different odds" {
+  expect readings(:attack(ahead), foot(red(1), ahead, men: 2000))
+    is [:assaulting(_), :assaulting(_), :assaulting(_)]
+  expect readings(:attack(ahead), foot(red(1), ahead, men: 3000))
+    is [:assaulting(_), :assaulting(_), :balking(_)]
+  expect readings(:attack(ahead), foot(red(1), ahead, men: 3500))
+    is [:assaulting(_), :balking(_), :balking(_)]
+}
+
+test "only the bold chase a beaten enemy" {
+  expect readings(:attack(ahead), Sighting { ..foot(red(1), at(14, 10)), condition: :routed })
+    is [:pursuing(_), :advancing(_), :advancing(_)]
+}
+
+test "told to hold, the bold sally against the weak and the cautious shrink from the strong" {
+  expect readings(:hold, foot(red(1), at(12, 8), men: 1000))
+    is [:seizing_chance(_), :holding(_), :holding(_)]
+  expect readings(:hold, foot(red(1), at(12, 8), men: 4500))
+    is [:holding(_), :holding(_), :withdrawing(_, :lost_heart(_))]
+}
+
+test "after a sally he goes back to his post" {
+  var officer = ordered(:bold, :hold)
+  _ = officer.sees([foot(red(1), at(13, 8), men: 1000)])
+  expect officer.sees([], spot: at(12, 8)).action == :move(start)
+}
+
+test "once he has taken his fallback, he stays there until he gets a new order" {
+  var officer = ordered(:steady, :attack(ahead), Fallback { trigger: :heavy_losses, to: rear })
+  expect officer.sees([], men: 1761).reason == :advancing(ahead)
+  expect officer.sees([], men: 1760).action == :move(rear)
+  expect officer.sees([], spot: rear, men: 1760).reason == :withdrawn(rear)
+  _ = officer.receive(order(1, :march(ahead), Fallback { trigger: :heavy_losses, to: rear }), 1760)
+  expect officer.sees([], spot: rear, men: 1760).reason == :marching(ahead)
+}
+
+test "a routed brigade runs for the rear, and waits for new orders when it rallies" {
+  var officer = ordered(:bold, :attack(ahead))
+  own = Sighting { ..foot(blue(1), start), condition: :routed }
+  expect officer.decide(Terrain.flat(), Outlook { own, others: [] }).action == :move(at(0, 8))
+  expect officer.sees([]) == Decision { action: :stand, reason: :rallied }
+}
