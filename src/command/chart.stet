@@ -3,7 +3,7 @@
 pub module
 
 import /src/land/spots { Spot }
-import ./units { Arm, BrigadeId, Minute, Side }
+import ./units { Arm, BrigadeId, Men, Minute, Side }
 
 // A shattered brigade has run, and will never rally.
 pub table Condition | can_fight: Bool {
@@ -20,7 +20,7 @@ pub data Sighting {
   brigade: BrigadeId,
   arm: Arm,
   at: Spot,
-  men: Int,
+  men: Men,
   condition: Condition,
   activity: Activity,
   seen: Minute,

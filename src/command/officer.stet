@@ -7,7 +7,7 @@ import ./chart { Sighting }
 import ./orders { Order, Trigger }
 import ./outlook { Outlook }
 import ./temper { Odds, Peril, Temper }
-import ./units { BrigadeId }
+import ./units { BrigadeId, Men }
 
 // A brigade that stands or closes with an enemy fires. One that moves doesn't.
 pub type Action = stand | move(Spot) | close_with(foe: BrigadeId, at: Spot)
@@ -44,7 +44,7 @@ pub type Officer {
   pub readonly temper: Temper,
   pub readonly order: Order? = none,
   stage: Stage = :under_way,
-  men_when_ordered: Int = 0,
+  men_when_ordered: Men = 0,
 }
   // Nothing but receiving an order changes the one that he's acting on.
   claim every method except [receive] { @order == old @order }
@@ -59,7 +59,7 @@ const pursuit_reach = 5
 pub fn Officer.new(temper: Temper) -> Officer { Officer { temper } }
 
 // Takes up an order, and returns true, unless he already has one that was written later.
-pub fn Officer.receive(edit self, order: Order, men: Int) -> Bool {
+pub fn Officer.receive(edit self, order: Order, men: Men) -> Bool {
   claim result == match old @order {
     some(standing) => standing.serial < order.serial
     none => true

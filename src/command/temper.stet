@@ -2,6 +2,7 @@
 pub module
 
 import ./orders { Trigger }
+import ./units { Men }
 
 // `nerve` is the largest enemy that he'll attack when he's told to, and `overmatch` the largest
 // that he won't call being outnumbered, each as a percentage of his own side. `heavy` is the
@@ -14,7 +15,7 @@ pub table Temper | nerve: Int? | overmatch: Int | heavy: Int | near: Int | warin
 }
 
 // The men that an officer can count on each side of a fight.
-pub data Odds { friends: Int = 0, foes: Int = 0 }
+pub data Odds { friends: Men = 0, foes: Men = 0 }
 
 pub fn Odds.are_worse_than(self, percent: Int) -> Bool { @foes * 100 > @friends * percent }
 
@@ -45,15 +46,11 @@ pub fn Temper.loses_heart(self, odds: Odds) -> Bool {
 }
 
 pub proof fn bolder_attacks_sooner(odds: Odds) {
-  require odds.friends >= 0
-
   claim if Temper.cautious.dares_attack(odds) { Temper.steady.dares_attack(odds) }
   claim Temper.bold.dares_attack(odds)
 }
 
 pub proof fn bolder_falls_back_later(trigger: Trigger, peril: Peril) {
-  require peril.odds.friends >= 0
-
   claim if Temper.bold.is_triggered(trigger, peril) { Temper.steady.is_triggered(trigger, peril) }
   claim if Temper.steady.is_triggered(trigger, peril) {
     Temper.cautious.is_triggered(trigger, peril)
@@ -61,7 +58,7 @@ pub proof fn bolder_falls_back_later(trigger: Trigger, peril: Peril) {
 }
 
 // Nobody runs from an empty field with all of his men.
-pub proof fn nobody_falls_back_from_nothing(temper: Temper, trigger: Trigger, friends: Size) {
+pub proof fn nobody_falls_back_from_nothing(temper: Temper, trigger: Trigger, friends: Men) {
   claim not temper.is_triggered(trigger, Peril {
     nearest_foe: none,
     odds: Odds { friends, foes: 0 },

@@ -29,6 +29,9 @@ pub table Arm | sight: Int | pace: Int {
   horse       | 5          | 20
 }
 
+// More than both armies have between them.
+pub type Men = Int where 0 <= it <= 100_000
+
 pub const brigades_per_side = 6
 
 pub type Number = Int where 1 <= it <= brigades_per_side

@@ -1,0 +1,163 @@
+// All that a general knows. The player's screen and the enemy's plans are each made from one of
+// these, and it learns only by `watch` and `receive`.
+pub module
+
+import /src/land/spots { Spot }
+import /src/land/terrain { Eye, Terrain }
+import ./chart { Chart, Sighting, is_as_fresh }
+import ./letters { Letter, Report }
+import ./orders { Instruction, Order }
+import ./temper { Temper }
+import ./units { BrigadeId, Minute, Number, Side }
+
+// A general knows his own officers.
+pub data Commander { name: Text, temper: Temper }
+
+// What's known of the rider who took an order. One who was captured stays `out` for ever.
+pub type Outcome = out | delivered | not_found
+
+// `due` is when the rider should be back.
+pub data Errand { order: Order, due: Minute, outcome: Outcome = :out }
+
+// `was_overtaken` means that the general already had newer news of the writer.
+pub data Arrival { at: Minute, letter: Letter, was_overtaken: Bool }
+
+pub type NoRider {}
+
+pub type Headquarters {
+  pub readonly side: Side,
+  pub readonly hill: Spot,
+  pub readonly commanders: List<Commander>,
+  pub readonly now: Minute = 0,
+  pub readonly chart: Chart,
+  // An order's serial is its place in this list.
+  pub readonly errands: List<Errand> = [],
+  pub readonly inbox: List<Arrival> = [],
+  pub readonly riders_in_view: List<Spot> = [],
+}
+  // Whatever arrives, and in whatever order, the general's chart never goes back to older news.
+  claim every method { is_as_fresh(@chart, old @chart) }
+  // No letter is lost or changed.
+  claim every method { @inbox.first_items((old @inbox).size) == old @inbox }
+
+pub const staff_riders = 8
+
+// In squares. It's less than half of the way to the enemy's hill.
+pub const sight_from_hill = 10
+
+// In effort for each minute, as for an Arm.
+pub const rider_pace = 40
+
+// The time that's allowed for finding a brigade and getting its answer.
+const minutes_at_brigade = 15
+
+// When a rider is this late, he's given up for lost and a trooper of the escort takes his place.
+const minutes_to_give_up = 60
+
+// `roll_call` has each of the general's own brigades.
+pub fn Headquarters.new(
+  side: Side,
+  hill: Spot,
+  commanders: List<Commander>,
+  roll_call: [Sighting],
+) -> Headquarters {
+  var known = Chart.new()
+  for sighting in roll_call { known.note(sighting) }
+  Headquarters { side, hill, commanders, chart: known }
+}
+
+pub fn Headquarters.eye(self) -> Eye { Eye { at: @hill, range: sight_from_hill } }
+
+pub fn Headquarters.commander(self, number: Number) -> Commander { @commanders[number - 1] }
+
+pub fn Headquarters.last_seen(self, own: BrigadeId) -> Sighting {
+  @chart.of(own) else panic("each of his own brigades was at the roll call")
+}
+
+// Takes in what can be seen from the hill this minute.
+pub fn Headquarters.watch(edit self, now: Minute, in_view: [Sighting], riders: List<Spot>) {
+  @now = now
+  @riders_in_view = riders
+  for sighting in in_view { @chart.note(sighting) }
+}
+
+// Takes in a rider's letter, and the chart that he carried.
+pub fn Headquarters.receive(edit self, letter: Letter, news: Chart) {
+  // What a rider brings is never ignored.
+  claim is_as_fresh(@chart, news)
+
+  was_overtaken = letter.enclosed() is some(report) and @has_report_after(report)
+  @inbox.push(Arrival { at: @now, letter, was_overtaken })
+  @chart.merge(news)
+  match letter {
+    :report(_) => {}
+    :receipt(serial, _) => @errands[serial].outcome = :delivered
+    :not_found(serial) => @errands[serial].outcome = :not_found
+  }
+}
+
+fn Headquarters.has_report_after(self, report: Report) -> Bool {
+  @latest_report(report.own.brigade) is some(latest) and latest.written() > report.written()
+}
+
+// Returns the report that a brigade wrote last, which needn't be the last to arrive.
+pub fn Headquarters.latest_report(self, brigade: BrigadeId) -> Report? {
+  claim every arrival in @inbox {
+    if arrival.letter.enclosed() is some(other) and other.own.brigade == brigade {
+      result is some(latest) and latest.own.seen >= other.own.seen
+    }
+  }
+
+  claim if result is some(latest) {
+    latest.own.brigade == brigade and @inbox.any(arrival => arrival.letter.enclosed() == latest)
+  }
+
+  reports = @inbox.filter_map(arrival => arrival.letter.enclosed())
+  reports.filter(report => report.own.brigade == brigade).max_by(report => report.written())
+}
+
+pub fn Headquarters.last_errand(self, brigade: BrigadeId) -> Errand? {
+  @errands.last_where(errand => errand.order.instruction.brigade == brigade)
+}
+
+// Whether the general has been told that an order arrived, by its rider or by any other.
+pub fn Headquarters.is_confirmed(self, errand: Errand) -> Bool {
+  errand.outcome is :delivered
+    or @latest_report(errand.order.instruction.brigade)?.obeying == errand.order.serial
+}
+
+// This goes by who has come back, and so can't give away who has been captured.
+pub fn Headquarters.riders_at_hand(self) -> Int {
+  staff_riders - @errands.count(errand => {
+    errand.outcome is :out and @now < errand.due + minutes_to_give_up
+  })
+}
+
+// Estimates the ride to where a brigade was last reported.
+pub fn Headquarters.minutes_to_reach(self, land: Terrain, brigade: BrigadeId) -> Int {
+  var effort = 0, here = @hill
+  for next in land.route(@hill, @last_seen(brigade).at, _ => 0) {
+    effort += land.effort(here, next)
+    here = next
+  }
+
+  effort.ceil_div(rider_pace)
+}
+
+// Writes an order for a rider to take.
+pub fn Headquarters.write(edit self, land: Terrain, instruction: Instruction) -> Order {
+  require instruction.brigade.side == @side
+
+  claim fails == ((old self).riders_at_hand() <= 0)
+  claim if fails { identical(self, old self) }
+  claim if succeeds {
+    result == Order { serial: (old @errands).size, written: @now, instruction }
+      and @errands.size == (old @errands).size + 1
+  }
+
+  if @riders_at_hand() <= 0 { fail NoRider {} }
+  order = Order { serial: @errands.size, written: @now, instruction }
+  due = @now + 2 * @minutes_to_reach(land, instruction.brigade) + minutes_at_brigade
+  @errands.push(Errand { order, due })
+  order
+}
