@@ -22,7 +22,7 @@ pub data Village { name: Text, at: Spot }
 pub data Terrain { squares: [Ground; spots.width * spots.height], villages: List<Village> }
 
 // Someone who's looking. From high ground he sees over woods and roofs, but not over other hills.
-pub data Eye { at: Spot, range: Int }
+pub data Eye { at: Spot, range: u8 }
 
 // Troops in a wood can't be seen from farther away than this.
 const range_into_woods = 2
