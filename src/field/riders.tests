@@ -1,0 +1,75 @@
+import /src/command/orders { Instruction }
+import /src/command/samples { at, blue, foot, red, report }
+import ./muster { foot_at }
+
+const hill = Spot { x: 3, y: 8 }
+
+// A rider for the first brigade, which was last reported 16 squares to the east.
+fn sent_east(serial: Size = 0) -> Rider {
+  var known = Chart.new()
+  known.note(foot(blue(1), at(19, 8)))
+  instruction = Instruction { brigade: blue(1), task: :hold }
+  Rider.with_order(Order { serial, written: 0, instruction }, hill, known)
+}
+
+// Rides to the end of the journey, and returns each thing that happened, with its minute.
+fn journey(
+  edit rider: Rider,
+  armies: [Troops],
+  seed: u32 = 1,
+  land: Terrain = Terrain.flat(),
+) -> List<(Progress, Minute)> {
+  var happened = List<(Progress, Minute)>()
+  for now in 1..500 {
+    progress = rider.ride(land, armies, Dice { seed, now })
+    if progress is not :riding { happened.push((progress, now)) }
+    if progress is :found_brigade | :reached_hill | :captured { break }
+  }
+
+  happened
+}
+
+test "a ride takes time, and more over rough country" {
+  var rider = sent_east(), woods = Terrain.flat()
+  expect journey(edit rider, [foot_at(blue(1), 19, 8)]) == [(:found_brigade, 38)]
+
+  for spot in spots.all() { woods.set_ground(spot, :wood) }
+  rider = sent_east()
+  expect journey(edit rider, [foot_at(blue(1), 19, 8)], land: woods) == [(:found_brigade, 75)]
+}
+
+test "he rides to where the brigade was, and loses time if it has gone" (seed: u32) {
+  var rider = sent_east()
+  happened = journey(edit rider, [foot_at(blue(1), 19, 1)], seed)
+  expect happened[0] == (:lost_the_trail, 40) and happened[1].1 >= 48
+}
+
+test "sometimes he never finds it, and comes back to say so" {
+  var failures = 0
+  for seed in 0..100 {
+    var rider = sent_east()
+    if journey(edit rider, [foot_at(blue(1), 19, 1)], u32(seed)).last()?.0 == :reached_hill {
+      expect rider.mission == :homeward(:not_found(0))
+      failures += 1
+    }
+  }
+
+  expect 1 <= failures <= 30
+}
+
+test "enemy horse beside the brigade take some riders, and not all" {
+  armies = [foot_at(blue(1), 19, 8), Troops { ..foot_at(red(1), 19, 9), arm: :horse }]
+  var captures = 0
+  for serial in 0..100 {
+    var rider = sent_east(serial)
+    if journey(edit rider, armies).last()?.0 == :captured { captures += 1 }
+  }
+
+  expect 20 <= captures <= 80
+}
+
+test "he brings home what he passed on the way" {
+  var rider = Rider.with_report(report(0, at(19, 8)), hill, Chart.new())
+  expect journey(edit rider, [foot_at(red(1), 10, 5)]) == [(:reached_hill, 40)]
+  expect rider.chart.of(red(1))?.at == at(10, 5)
+}
