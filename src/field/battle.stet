@@ -6,6 +6,7 @@ import /src/command/headquarters { Headquarters }
 import /src/command/letters { Clerk, Report }
 import /src/command/officer { Decision, Officer }
 import /src/command/orders { Instruction }
+import /src/command/strategy
 import /src/command/units { BrigadeId, Minute, Side }
 import /src/command/victory { Verdict }
 import /src/land/generate
@@ -36,9 +37,13 @@ pub type Battle {
   pub readonly riders: List<Rider> = [],
   // Blue's and then red's.
   generals: [Headquarters; 2],
+  // The village that the enemy general cares least about.
+  neglected: Size,
   pub readonly incidents: List<Incident> = [],
   pub readonly verdict: Verdict? = none,
 }
+
+const minutes_between_councils = 5
 
 pub fn place(brigade: BrigadeId) -> Size {
   Int(brigade.side) * units.brigades_per_side + brigade.number - 1
@@ -64,6 +69,7 @@ pub fn Battle.new(seed: u32) -> Battle {
       take_command(:blue, field.west_hill, blue),
       take_command(:red, field.east_hill, red),
     ],
+    neglected: rng.below(field.terrain.villages.size),
   }
 }
 
@@ -97,6 +103,7 @@ pub fn Battle.concede(edit self) {
 pub fn Battle.advance(edit self) {
   require @verdict is none
 
+  @consult_enemy_general()
   @now += 1
   dice = Dice { seed: @seed, now: @now }
   @move_troops()
@@ -115,6 +122,13 @@ pub fn Battle.advance(edit self) {
   }
 
   @verdict = victory.judge(@land, @truth(), @now)
+}
+
+fn Battle.consult_enemy_general(edit self) {
+  if @now % minutes_between_councils != 0 { return }
+  while strategy.next_order(@land, @general(:red), @neglected) is some(instruction) {
+    @send(instruction) catch _ { panic("he writes only when he has a rider") }
+  }
 }
 
 // The sides take turns to move first, since the first into a square keeps the other out.
