@@ -6,7 +6,8 @@ import ./screen/board { Board }
 // This runs again after every key or timer, so change the state only inside a handler.
 pub fn show(edit app: App) {
   ui.canvas((edit frame) => {
-    board = Board.new(app.field.terrain, frame.columns, frame.rows, _ => true)
+    var board = Board.new(app.field.terrain, frame.columns, frame.rows, _ => true)
+    board.name_villages(app.field.terrain, [])
     board.show(edit frame, app.field.west_hill)
   })
 

@@ -3,24 +3,98 @@ pub module
 
 import splitmix
 import extra/tui { Frame, Style }
+import /src/command/chart { Sighting }
+import /src/command/units { BrigadeId, Minute, Side }
+import /src/command/victory
 import /src/land/spots { Spot }
 import /src/land/terrain { Ground, Terrain }
 import ./palette { Rgb, ink_on, rgb }
 
 // A map that's being drawn. It's never smaller than one cell for each square.
-pub type Board { frame: Frame }
+pub type Board { frame: Frame, papers: List<Rgb> }
 
 // Starts with the bare ground, which is brighter where `is_lit`.
 pub fn Board.new(land: Terrain, columns: Int, rows: Int, is_lit: fn(Spot) -> Bool) -> Board {
-  var board = Board { frame: Frame.new((max(columns, spots.width), max(rows, spots.height))) }
-  for spot in spots.all() { board.paint_square(spot, land.ground(spot), is_lit(spot)) }
-  for village in land.villages {
-    (column, row) = board.center(village.at)
-    style = Style { ..ink_on(palette.parchment, rgb(0x241c12)), italic: true }
-    board.frame.put(column - village.name.size / 2, row - 1, village.name, style)
+  var board = Board {
+    frame: Frame.new((max(columns, spots.width), max(rows, spots.height))),
+    papers: List.filled(spots.width * spots.height, palette.black),
   }
 
+  for spot in spots.all() { board.paint_square(spot, land.ground(spot), is_lit(spot)) }
   board
+}
+
+// Writes each village's name above it, in the color of whoever holds it among these brigades.
+pub fn Board.name_villages(edit self, land: Terrain, brigades: [Sighting]) {
+  for village in land.villages {
+    paper = match victory.holder(village.at, brigades) {
+      some(side) => palette.banner(side).toward(palette.black, 60)
+      none => palette.panel
+    }
+
+    (column, row) = @center(village.at)
+    style = Style { ..ink_on(palette.parchment, paper), italic: true }
+    @frame.put(column - (village.name.size - 1) / 2, row - 1, village.name, style)
+  }
+}
+
+// Puts one character on a square, and keeps the ground's color behind it.
+pub fn Board.mark(edit self, at: Spot, glyph: Str, ink: Rgb) {
+  (column, row) = @center(at)
+  @frame.put(column, row, glyph, Style { ..ink_on(ink, @papers[at.index()]), bold: true })
+}
+
+pub fn Board.mark_hill(edit self, side: Side, hill: Spot) {
+  (column, row) = @center(hill)
+  @frame.put(column, row, "★", ink_on(palette.gold, palette.banner(side).toward(palette.black, 40)))
+}
+
+// Draws a counter for each sighting. Where two are on one square, the older is moved aside, so that
+// none is hidden.
+pub fn Board.place_brigades(edit self, brigades: [Sighting], now: Minute, selected: BrigadeId) {
+  var taken = List<Spot>(), crowded_out = List<Sighting>()
+  for sighting in brigades.sorted_by(each => -each.seen) {
+    if taken.has(sighting.at) {
+      crowded_out.push(sighting)
+      continue
+    }
+
+    taken.push(sighting.at)
+    @place_counter(sighting.at, sighting, now - sighting.seen, sighting.brigade == selected)
+  }
+
+  for sighting in crowded_out {
+    free = spots.all().filter(spot => not taken.has(spot))
+    at = free.min_by(spot => spot.tenths_to(sighting.at)) else panic("squares outnumber brigades")
+    taken.push(at)
+    @place_counter(at, sighting, now - sighting.seen, sighting.brigade == selected)
+  }
+}
+
+fn Board.place_counter(edit self, at: Spot, sighting: Sighting, age: Int, is_selected: Bool) {
+  (left, _) = @corner(at.x, at.y)
+  (right, _) = @corner(at.x + 1, at.y)
+  (_, row) = @center(at)
+  label = sighting.brigade.label()
+  doubt = if age >= palette.minutes_doubtful { "?" } else { "" }
+  text = match right - left {
+    1 => label
+    2 => "{label}{if doubt.is_empty() { emblem(sighting) } else { doubt }}"
+    else => "{label}{emblem(sighting)}{doubt}".pad_end(3)
+  }
+
+  style = Style {
+    ..palette.counter(sighting.brigade.side, age, is_selected),
+    strike: not sighting.condition.can_fight,
+  }
+
+  @frame.put(left + max(right - left - 3, 0) / 2, row, text, style)
+}
+
+fn emblem(sighting: Sighting) -> Str {
+  if not sighting.condition.can_fight { return "!" }
+  if sighting.activity is :fighting { return "×" }
+  if sighting.arm is :horse { "♞" } else { "▪" }
 }
 
 // Returns the first column and row of a square, given its coordinates.
@@ -51,7 +125,8 @@ table look(ground: Ground) -> Look {
 fn Board.paint_square(edit self, at: Spot, ground: Ground, is_lit: Bool) {
   Look { marks, ink, paper } = look(ground)
   shade = if is_lit { 0 } else { 35 }
-  style = ink_on(ink.toward(palette.black, shade), paper.toward(palette.black, shade))
+  @papers[at.index()] = paper.toward(palette.black, shade)
+  style = ink_on(ink.toward(palette.black, shade), @papers[at.index()])
   choices = marks.char_list()
   (left, top) = @corner(at.x, at.y)
   (right, bottom) = @corner(at.x + 1, at.y + 1)
