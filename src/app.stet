@@ -1,10 +1,19 @@
-// The state of the interface.
-import random
-import ./land/generate { Battlefield }
+// Joins the battle to the player. The desk and the screen are given only his headquarters.
+import extra/tui { Key }
+import ./field/battle { Battle }
+import ./screen/desk { Desk }
 
-pub data App { field: Battlefield }
+pub type App { pub readonly battle: Battle, pub readonly desk: Desk = Desk {} }
 
-pub fn App.new(seed: u32) -> App {
-  var rng = random.new(seed)
-  App { field: generate.battlefield(edit rng) }
+pub fn App.new(seed: u32) -> App { App { battle: Battle.new(seed) } }
+
+pub fn App.press(edit self, key: Key, is_shifted: Bool) {
+  match @desk.press(key, is_shifted, @battle.general(:blue)) {
+    some(:wait(minutes)) => for _ in 0..minutes { @pass_minute() }
+    none => {}
+  }
+}
+
+pub fn App.pass_minute(edit self) {
+  if @battle.verdict is none { @battle.advance() }
 }

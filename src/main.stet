@@ -19,13 +19,16 @@ Options is cli.Cli { seed as "--seed N" }
 // How long the program has to finish after a signal such as SIGTERM.
 const time_to_stop = 5s
 
+// Esc and then a quick second key are two keys, and not Alt.
+const screen_options = ui.Options { uses_mouse: false, uses_alt: false }
+
 // Five digits are easy to pass on to a friend.
 fn random_seed() -> u32 { u32(Random.below(100_000)) }
 
 // Takes over the terminal, runs the view until it ends, and then puts the terminal back.
 fn run_on_screen(edit app: App) -> ui.Ending {
   (ending, received) = terminal.full_screen(time_to_stop, screen => with ScreenIo = screen.io() {
-    ui.run(edit app, (edit draft, edit provider) => with ui.View = edit provider {
+    ui.run(edit app, screen_options, (edit draft, edit provider) => with ui.View = edit provider {
       view.show(edit draft)
     })
   })

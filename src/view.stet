@@ -1,16 +1,20 @@
-// What the screen shows, and what each key does.
+// Connects the app to the terminal's keys, clock and screen.
 import extra/term_ui as ui
 import ./app { App }
-import ./screen/board { Board }
+import ./screen/hilltop
 
 // This runs again after every key or timer, so change the state only inside a handler.
 pub fn show(edit app: App) {
-  ui.canvas((edit frame) => {
-    var board = Board.new(app.field.terrain, frame.columns, frame.rows, _ => true)
-    board.name_villages(app.field.terrain, [])
-    board.show(edit frame, app.field.west_hill)
+  ui.intercept_keys(event => {
+    :key(key, mods) = event else return false
+    if mods.has_ctrl { return false }
+    if key == :char('q') { ui.quit() } else { app.press(key, mods.has_shift) }
+    true
   })
 
-  if ui.is_pressed(:char('q'), help: "quit") { ui.quit() }
-  ui.key_help()
+  if app.desk.is_running and ui.every("minute", app.desk.minute_length()) { app.pass_minute() }
+
+  ui.canvas((edit frame) => {
+    hilltop.draw(edit frame, app.battle.land, app.battle.general(:blue), app.desk)
+  })
 }

@@ -47,6 +47,13 @@ pub fn brigades_of(side: Side) -> List<BrigadeId> {
   List.filled_by(brigades_per_side, index => BrigadeId { side, number: index + 1 })
 }
 
+pub fn all_brigades() -> List<BrigadeId> { brigades_of(:blue) + brigades_of(:red) }
+
+// Returns the player's brigade that has this label, if any.
+pub fn blue_brigade(label: Char) -> BrigadeId? {
+  BrigadeId { side: :blue, number: try Number.of(try label.to_digit(10)) }
+}
+
 expect clock_time(0) == "09:00" and clock_time(nightfall) == "18:00" and clock_time(65) == "10:05"
 expect brigades_of(:red).map(id => id.label()).join("") == "ABCDEF"
 expect brigades_of(:blue).map(id => id.label()).join("") == "123456"

@@ -143,5 +143,9 @@ pub fn Board.show(self, edit frame: Frame, focus: Spot) {
   (column, row) = @center(focus)
   left = (column - frame.columns / 2).clamp(0, max(@frame.columns - frame.columns, 0))
   top = (row - frame.rows / 2).clamp(0, max(@frame.rows - frame.rows, 0))
-  for line, runs in @frame.runs() { frame.put_row(-left, line - top, runs) }
+  for line, runs in @frame.runs() {
+    // `put_row` would drop the blanks at the end of a row, and their color with them.
+    frame.put(-left, line - top, "", Style {})
+    for run in runs { frame.append(run.text, run.style) }
+  }
 }

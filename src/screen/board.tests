@@ -26,6 +26,12 @@ test "the map fills a frame of any size" {
   expect lines == List.filled(rows, columns)
 }
 
+test "blank ground is colored to the edge of the frame" {
+  var frame = Frame.new((80, 17))
+  Board.new(Terrain.flat(), 80, 17, _ => true).show(edit frame, Spot { x: 0, y: 0 })
+  expect frame.runs().all(row => tui.row_width(row) == 80 and row.size == 1)
+}
+
 test "a small frame shows the part around the focus" {
   expect not shown(20, 5, Spot { x: 0, y: 0 }).contains("Holm")
   expect shown(20, 5, Spot { x: 34, y: 15 }).contains("Holm")

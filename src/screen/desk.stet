@@ -1,0 +1,47 @@
+// What the player is doing during a battle, and what his keys do. Like all of this folder, it's
+// given his headquarters, and can't import the battle itself.
+pub module
+
+import extra/tui { Key }
+import /src/command/headquarters { Headquarters }
+import /src/command/units { BrigadeId }
+
+// The real time that a minute of the battle takes, at each speed.
+const minute_lengths = [500ms, 200ms, 70ms]
+
+pub type Speed = Int where 0 <= it < minute_lengths.size
+
+pub data Desk {
+  selected: BrigadeId = BrigadeId { side: :blue, number: 1 },
+  is_running: Bool = false,
+  speed: Speed = 1,
+}
+
+// What a key asks of the battle.
+pub type Request = wait(minutes: Int)
+
+pub fn Desk.minute_length(self) -> Duration { minute_lengths[@speed] }
+
+pub fn Desk.press(edit self, key: Key, is_shifted: Bool, hq: Headquarters) -> Request? {
+  match key {
+    :char(label) if units.blue_brigade(label) is some(brigade) => @selected = brigade
+    :tab => @select_next(hq, if is_shifted { -1 } else { 1 })
+    :char(' ') => @is_running = not @is_running
+    :char('+' | '=') => @speed = min(@speed + 1, minute_lengths.size - 1)
+    :char('-') => @speed = max(@speed - 1, 0)
+    :char('.') => {
+      @is_running = false
+      return :wait(5)
+    }
+    else => {}
+  }
+
+  none
+}
+
+// An enemy can be picked only once he's on the chart.
+fn Desk.select_next(edit self, hq: Headquarters, direction: Int) {
+  known = units.all_brigades().filter(brigade => hq.chart.of(brigade) is not none)
+  current = known.find(@selected) else panic("the chart forgets no brigade")
+  @selected = known[(current + direction).floor_mod(known.size)]
+}

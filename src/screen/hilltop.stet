@@ -1,0 +1,124 @@
+// Draws the battle as the general believes it to be.
+pub module
+
+import extra/tui { Frame, Run }
+import /src/command/headquarters { Headquarters }
+import /src/command/orders { Instruction }
+import /src/command/units { BrigadeId, clock_time }
+import /src/command/victory
+import /src/land/spots { Spot }
+import /src/land/terrain { Terrain }
+import ./board { Board }
+import ./desk { Desk }
+import ./palette
+import ./panel { strong, text }
+import ./words
+
+// The roster, two rows on one brigade, two of letters, and the keys.
+const least_panel_rows = 6
+
+pub fn draw(edit frame: Frame, land: Terrain, hq: Headquarters, desk: Desk) {
+  panel_rows = max(least_panel_rows, (frame.rows - 1 - spots.height) / 3 + least_panel_rows - 1)
+  roster_row = max(frame.rows - panel_rows, 1)
+  panel.put_line(edit frame, 0, heading(land, hq, desk), palette.bar)
+  frame.put_frame(0, 1, map(land, hq, desk, frame.columns, roster_row - 1))
+  panel.put_line(edit frame, roster_row, roster(hq, desk.selected, frame.columns))
+
+  var lines = about_brigade(land, hq, desk.selected) + letters(land, hq)
+  if panel_rows > least_panel_rows { lines = panel.wrapped(lines, frame.columns) }
+  panel.put_lines(edit frame, roster_row + 1, frame.rows - 1, lines)
+  panel.put_keys(edit frame, [
+    ("1-6", "pick"),
+    ("Space", if desk.is_running { "stop" } else { "run" }),
+    ("q", "quit"),
+  ])
+}
+
+fn heading(land: Terrain, hq: Headquarters, desk: Desk) -> List<Run> {
+  pace = if desk.is_running { "►".repeat(desk.speed + 1) } else { "paused" }
+  var runs: List<Run> = [
+    strong("{clock_time(hq.now)} {pace.pad_end(6)} "),
+    text("Dusk in {words.duration(units.nightfall - hq.now)}  Riders {hq.riders_at_hand()} "),
+  ]
+  for village in land.villages {
+    runs.push(text(" {village.name} ", palette.gray))
+    runs.push(match victory.holder(village.at, hq.chart.latest.values()) {
+      some(:blue) => strong("ours?", palette.banner(:blue).toward(palette.white, 50))
+      some(:red) => strong("theirs?", palette.alarm)
+      none => text("?")
+    })
+  }
+
+  runs
+}
+
+fn map(land: Terrain, hq: Headquarters, desk: Desk, columns: Int, rows: Int) -> Frame {
+  // On a narrow terminal the map scrolls, so that each square keeps room for a whole counter.
+  var board =
+    Board.new(land, max(columns, 2 * spots.width), rows, spot => land.can_see(hq.eye(), spot))
+  brigades = hq.chart.latest.values()
+  selected = hq.chart.of(desk.selected) else panic("only a brigade on the chart can be picked")
+  if hq.last_errand(desk.selected) is some(errand) {
+    trace_order(edit board, land, selected.at, errand.order.instruction)
+  }
+
+  board.name_villages(land, brigades)
+  for rider in hq.riders_in_view { board.mark(rider, "•", palette.white) }
+  board.mark_hill(hq.side, hq.hill)
+  board.place_brigades(brigades, hq.now, desk.selected)
+
+  var frame = Frame.new((columns, rows))
+  board.show(edit frame, selected.at)
+  frame
+}
+
+// Shows the way that the general expects a brigade to go, which needn't be the way that it goes.
+fn trace_order(edit board: Board, land: Terrain, from: Spot, instruction: Instruction) {
+  if instruction.task.goal() is some(goal) {
+    for spot in land.route(from, goal, _ => 0) { board.mark(spot, "∘", palette.gold) }
+    board.mark(goal, "◎", palette.gold)
+  }
+
+  if instruction.fallback is some(fallback) { board.mark(fallback.to, "◇", palette.white) }
+}
+
+// Each of the general's brigades, with the age of its news.
+fn roster(hq: Headquarters, selected: BrigadeId, columns: Int) -> List<Run> {
+  width = columns / units.brigades_per_side
+  units.brigades_of(hq.side).flat_map(brigade => {
+    age = hq.now - hq.last_seen(brigade).seen
+    entry = "{words.name(hq, brigade)} {if age == 0 { "now" } else { words.duration(age) }}"
+    style = palette.counter(hq.side, age, brigade == selected)
+    [
+      Run { text: entry.first_bytes(max(width - 1, 1)).pad_end(max(width - 1, 1)), style },
+      text(" "),
+    ]
+  })
+}
+
+fn about_brigade(land: Terrain, hq: Headquarters, brigade: BrigadeId) -> List<List<Run>> {
+  seen = hq.chart.of(brigade) else panic("only a brigade on the chart can be picked")
+  news = text(" at {clock_time(seen.seen)}: {words.sighting(land, seen)}")
+  if brigade.side != hq.side {
+    age = hq.now - seen.seen
+    when = if age == 0 { "In your sight." } else { "That was {words.duration(age)} ago." }
+    return [[strong(words.name(hq, brigade), palette.alarm), news], [text(when, palette.gray)]]
+  }
+
+  name = strong("{words.name(hq, brigade)} ({hq.commander(brigade.number).temper})")
+  errand =
+    hq.last_errand(brigade) else return [[name, news], [text("No orders yet.", palette.gray)]]
+  sent = "Order of {clock_time(errand.order.written)}, {words.errand_status(hq, errand)}: "
+  [
+    [name, news],
+    [text(sent, palette.gold), text(words.instruction(land, errand.order.instruction))],
+  ]
+}
+
+// The latest letters first. One that has just come is brighter.
+fn letters(land: Terrain, hq: Headquarters) -> List<List<Run>> {
+  hq.inbox.last_items(20).reversed().map(arrival => {
+    ink = if hq.now - arrival.at <= 5 { palette.white } else { palette.gray }
+    [text("{clock_time(arrival.at)} {words.arrival(land, hq, arrival)}", ink)]
+  })
+}
