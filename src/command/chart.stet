@@ -7,7 +7,7 @@ import ./units { Arm, BrigadeId, Men, Minute, Side }
 
 // A shattered brigade has run, and will never rally.
 pub table Condition | can_fight: Bool {
-  steady            | true
+  firm              | true
   shaken            | true
   routed            | false
   shattered         | false

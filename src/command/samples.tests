@@ -11,9 +11,9 @@ pub fn blue(number: Int) -> BrigadeId { BrigadeId { side: :blue, number } }
 
 pub fn red(number: Int) -> BrigadeId { BrigadeId { side: :red, number } }
 
-// A steady brigade of foot, standing still.
+// A firm brigade of foot, standing still.
 pub fn foot(brigade: BrigadeId, spot: Spot, men: Int = 2000, seen: Minute = 0) -> Sighting {
-  Sighting { brigade, arm: :foot, at: spot, men, condition: :steady, activity: :halted, seen }
+  Sighting { brigade, arm: :foot, at: spot, men, condition: :firm, activity: :halted, seen }
 }
 
 // A report from the player's first brigade, on the march at `spot`.

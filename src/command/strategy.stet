@@ -124,7 +124,7 @@ fn needs_order(hq: Headquarters, own: Sighting, objective: Objective) -> Bool {
   if not was_sent_to(hq, own.brigade, objective.at) { return own.activity is not :fighting }
 
   match hq.latest_report(own.brigade)?.reason {
-    some(:withdrawn(_) | :rallied) => own.condition is :steady or is_late(hq)
+    some(:withdrawn(_) | :rallied) => own.condition is :firm or is_late(hq)
     some(:halted_by(_)) => errand.order.instruction.task is :march(_) and objective.threat > 0
     else => false
   }

@@ -16,7 +16,7 @@ pub data Troops {
   mustered: Men,
   men: Men,
   morale: Morale = full_morale,
-  condition: Condition = :steady,
+  condition: Condition = :firm,
   activity: Activity = :halted,
   stride: Stride? = none,
   minutes_in_place: Int = 0,
@@ -106,6 +106,6 @@ pub fn Troops.endure(edit self, losses: Men, attackers: Size) {
   } else if @morale < shaken_below {
     :shaken
   } else {
-    :steady
+    :firm
   }
 }
