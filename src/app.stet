@@ -8,8 +8,11 @@ pub type App { pub readonly battle: Battle, pub readonly desk: Desk = Desk {} }
 pub fn App.new(seed: u32) -> App { App { battle: Battle.new(seed) } }
 
 pub fn App.press(edit self, key: Key, is_shifted: Bool) {
-  match @desk.press(key, is_shifted, @battle.general(:blue)) {
+  match @desk.press(key, is_shifted, @battle.land, @battle.general(:blue)) {
     some(:wait(minutes)) => for _ in 0..minutes { @pass_minute() }
+    some(:send(instruction)) => @battle.send(instruction) catch _ {
+      panic("an order is begun only with a rider at hand, and no time passes until it's sent")
+    }
     none => {}
   }
 }

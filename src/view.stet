@@ -12,7 +12,9 @@ pub fn show(edit app: App) {
     true
   })
 
-  if app.desk.is_running and ui.every("minute", app.desk.minute_length()) { app.pass_minute() }
+  if app.desk.is_clock_running() and ui.every("minute", app.desk.minute_length()) {
+    app.pass_minute()
+  }
 
   ui.canvas((edit frame) => {
     hilltop.draw(edit frame, app.battle.land, app.battle.general(:blue), app.desk)

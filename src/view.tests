@@ -1,4 +1,10 @@
 // A Session runs the view with no terminal.
+import ./command/orders { Fallback, Instruction }
+import ./command/samples { at, blue }
+
+const right = "\x1b[C"
+const shift_up = "\x1b[1;2A"
+const escape = "\x1b"
 
 type Game { app: App, session: ui.Session }
 
@@ -46,4 +52,48 @@ test "Tab goes round the brigades that you know of" {
   expect game.app.desk.selected.label() == "6"
   _ = game.press("\t")
   expect game.app.desk.selected.label() == "1"
+}
+
+fn Game.orders_sent(self) -> List<Instruction> {
+  @app.battle.general(:blue).errands.map(errand => errand.order.instruction)
+}
+
+test "single keys compose an attack on a village, with a fallback" {
+  var game = Game.new()
+  expect game.press("3a\t\t\rfok\r")
+    .contains("Write: attack Corven; if outnumbered, fall back to 4 W of Corven")
+  expect game.orders_sent().is_empty()
+  expect game.press("\r").contains("Order of 09:00, answer due")
+
+  village = game.app.battle.land.villages[1].at
+  fallback = Fallback { trigger: :outnumbered, to: at(village.x - 4, village.y - 1) }
+  expect game.orders_sent() == [Instruction { brigade: blue(3), task: :attack(village), fallback }]
+}
+
+test "the cursor moves by arrows or letters, and stops at the edge" {
+  var game = Game.new()
+  start = game.app.battle.armies[3].at
+  _ = game.press("4m{right}L{shift_up}j\r\r" + "5mHHHJJJ\r\r" + "6h\r")
+  expect game.orders_sent().map(order => order.task)
+    == [:march(at(start.x + 5, start.y - 3)), :march(at(0, 16)), :hold]
+}
+
+test "Esc drops a fallback, and then the order" {
+  var game = Game.new()
+  expect game.press("hfe").contains("fall back")
+  screen = game.press(escape)
+  expect screen.contains("Write: hold your ground") and not screen.contains("fall back to")
+  expect not game.press(escape).contains("Write:") and game.orders_sent().is_empty()
+}
+
+test "the clock waits while you write" {
+  var game = Game.new()
+  _ = game.press(" m")
+  expect game.wait(1s).contains("09:00 paused")
+}
+
+test "with no rider at hand, no order can be begun" {
+  var game = Game.new()
+  expect game.press("h\r".repeat(8) + "h").contains("All of your riders are out")
+  expect game.orders_sent().size == 8
 }

@@ -44,6 +44,16 @@ pub fn Board.mark(edit self, at: Spot, glyph: Str, ink: Rgb) {
   @frame.put(column, row, glyph, Style { ..ink_on(ink, @papers[at.index()]), bold: true })
 }
 
+// Brackets a square, and leaves what's on it in view.
+pub fn Board.point_at(edit self, at: Spot) {
+  (left, _) = @corner(at.x, at.y)
+  (right, _) = @corner(at.x + 1, at.y)
+  (_, row) = @center(at)
+  style = Style { ..ink_on(palette.black, palette.gold), bold: true }
+  @frame.put(left - 1, row, "[", style)
+  @frame.put(right, row, "]", style)
+}
+
 pub fn Board.mark_hill(edit self, side: Side, hill: Spot) {
   (column, row) = @center(hill)
   @frame.put(column, row, "★", ink_on(palette.gold, palette.banner(side).toward(palette.black, 40)))

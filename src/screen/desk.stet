@@ -4,7 +4,11 @@ pub module
 
 import extra/tui { Key }
 import /src/command/headquarters { Headquarters }
+import /src/command/orders { Instruction }
 import /src/command/units { BrigadeId }
+import /src/land/terrain { Terrain }
+import ./composer { Draft }
+import ./words
 
 // The real time that a minute of the battle takes, at each speed.
 const minute_lengths = [500ms, 200ms, 70ms]
@@ -15,15 +19,36 @@ pub data Desk {
   selected: BrigadeId = BrigadeId { side: :blue, number: 1 },
   is_running: Bool = false,
   speed: Speed = 1,
+  draft: Draft? = none,
+  // This is shown until the next key.
+  notice: Text = "",
 }
 
 // What a key asks of the battle.
-pub type Request = wait(minutes: Int)
+pub type Request = wait(minutes: Int) | send(Instruction)
 
 pub fn Desk.minute_length(self) -> Duration { minute_lengths[@speed] }
 
-pub fn Desk.press(edit self, key: Key, is_shifted: Bool, hq: Headquarters) -> Request? {
+// The clock waits while the general writes.
+pub fn Desk.is_clock_running(self) -> Bool { @is_running and @draft is none }
+
+pub fn Desk.press(
+  edit self,
+  key: Key,
+  is_shifted: Bool,
+  land: Terrain,
+  hq: Headquarters,
+) -> Request? {
+  @notice.clear()
+  if edit @draft is some(draft) {
+    outcome = draft.press(key, is_shifted, land, hq)
+    instruction = draft.instruction
+    if outcome is not :editing { @draft = none }
+    return if outcome is :finished { :send(instruction) } else { none }
+  }
+
   match key {
+    :char('m' | 'a' | 'h') => @begin_order(key, hq)
     :char(label) if units.blue_brigade(label) is some(brigade) => @selected = brigade
     :tab => @select_next(hq, if is_shifted { -1 } else { 1 })
     :char(' ') => @is_running = not @is_running
@@ -37,6 +62,16 @@ pub fn Desk.press(edit self, key: Key, is_shifted: Bool, hq: Headquarters) -> Re
   }
 
   none
+}
+
+fn Desk.begin_order(edit self, key: Key, hq: Headquarters) {
+  if @selected.side != hq.side {
+    @notice = "{words.name(hq, @selected)} takes no orders from you. Pick one of 1 to 6."
+  } else if hq.riders_at_hand() <= 0 {
+    @notice = "All of your riders are out. Wait for one to come back."
+  } else {
+    @draft = Draft.begin(key, hq, @selected)
+  }
 }
 
 // An enemy can be picked only once he's on the chart.

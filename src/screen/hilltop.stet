@@ -9,6 +9,7 @@ import /src/command/victory
 import /src/land/spots { Spot }
 import /src/land/terrain { Terrain }
 import ./board { Board }
+import ./composer { Draft }
 import ./desk { Desk }
 import ./palette
 import ./panel { strong, text }
@@ -24,18 +25,59 @@ pub fn draw(edit frame: Frame, land: Terrain, hq: Headquarters, desk: Desk) {
   frame.put_frame(0, 1, map(land, hq, desk, frame.columns, roster_row - 1))
   panel.put_line(edit frame, roster_row, roster(hq, desk.selected, frame.columns))
 
-  var lines = about_brigade(land, hq, desk.selected) + letters(land, hq)
+  var lines = about_brigade(land, hq, desk.selected)
+  if desk.draft is some(draft) {
+    lines.truncate(1)
+    lines += about_draft(land, hq, draft)
+  } else {
+    if not desk.notice.is_empty() { lines.push([strong(desk.notice, palette.alarm)]) }
+    lines += letters(land, hq)
+  }
+
   if panel_rows > least_panel_rows { lines = panel.wrapped(lines, frame.columns) }
   panel.put_lines(edit frame, roster_row + 1, frame.rows - 1, lines)
-  panel.put_keys(edit frame, [
-    ("1-6", "pick"),
-    ("Space", if desk.is_running { "stop" } else { "run" }),
-    ("q", "quit"),
-  ])
+  panel.put_keys(edit frame, keys(desk))
+}
+
+fn keys(desk: Desk) -> List<(Str, Str)> {
+  match desk.draft?.step {
+    none => [
+      ("1-6", "pick"),
+      ("m", "march"),
+      ("h", "hold"),
+      ("a", "attack"),
+      ("Space", if desk.is_running { "stop" } else { "run" }),
+      ("q", "quit"),
+    ]
+    some(:placing_goal) => [
+      ("Arrows", "move"),
+      ("Tab", "next landmark"),
+      ("Enter", "there"),
+      ("f", "fallback"),
+      ("Esc", "cancel"),
+    ]
+    some(:reviewing) => [
+      ("Enter", "send the rider"),
+      ("f", "add a fallback"),
+      ("Esc", "tear it up"),
+    ]
+    some(:choosing_trigger) => [
+      ("e", "if the enemy nears"),
+      ("o", "if outnumbered"),
+      ("l", "if losses mount"),
+      ("Esc", "no fallback"),
+    ]
+    some(:placing_fallback) => [
+      ("Arrows", "move"),
+      ("Tab", "next landmark"),
+      ("Enter", "fall back there"),
+      ("Esc", "no fallback"),
+    ]
+  }
 }
 
 fn heading(land: Terrain, hq: Headquarters, desk: Desk) -> List<Run> {
-  pace = if desk.is_running { "►".repeat(desk.speed + 1) } else { "paused" }
+  pace = if desk.is_clock_running() { "►".repeat(desk.speed + 1) } else { "paused" }
   var runs: List<Run> = [
     strong("{clock_time(hq.now)} {pace.pad_end(6)} "),
     text("Dusk in {words.duration(units.nightfall - hq.now)}  Riders {hq.riders_at_hand()} "),
@@ -58,17 +100,19 @@ fn map(land: Terrain, hq: Headquarters, desk: Desk, columns: Int, rows: Int) -> 
     Board.new(land, max(columns, 2 * spots.width), rows, spot => land.can_see(hq.eye(), spot))
   brigades = hq.chart.latest.values()
   selected = hq.chart.of(desk.selected) else panic("only a brigade on the chart can be picked")
-  if hq.last_errand(desk.selected) is some(errand) {
-    trace_order(edit board, land, selected.at, errand.order.instruction)
-  }
+  order = desk.draft?.instruction else hq.last_errand(desk.selected)?.order.instruction
+  if order is some(instruction) { trace_order(edit board, land, selected.at, instruction) }
 
   board.name_villages(land, brigades)
   for rider in hq.riders_in_view { board.mark(rider, "•", palette.white) }
   board.mark_hill(hq.side, hq.hill)
   board.place_brigades(brigades, hq.now, desk.selected)
 
+  cursor = if desk.draft is some(draft) { draft.cursor() } else { none }
+  if cursor is some(spot) { board.point_at(spot) }
+
   var frame = Frame.new((columns, rows))
-  board.show(edit frame, selected.at)
+  board.show(edit frame, cursor else selected.at)
   frame
 }
 
@@ -113,6 +157,32 @@ fn about_brigade(land: Terrain, hq: Headquarters, brigade: BrigadeId) -> List<Li
     [name, news],
     [text(sent, palette.gold), text(words.instruction(land, errand.order.instruction))],
   ]
+}
+
+fn about_draft(land: Terrain, hq: Headquarters, draft: Draft) -> List<List<Run>> {
+  brigade = draft.instruction.brigade
+  commander = hq.commander(brigade.number)
+  ride = words.duration(hq.minutes_to_reach(land, brigade))
+  advice = match draft.cursor() {
+    some(spot) => about_square(land, hq, spot)
+    none if draft.step is :choosing_trigger => words.limits(commander.temper)
+    none => "A rider needs about {ride} to reach where the brigade was last reported."
+  }
+
+  [
+    [strong("Write: "), strong(words.instruction(land, draft.instruction), palette.white)],
+    [text(advice)],
+    [text("{commander.name} {words.character(commander.temper)}.", palette.gray)],
+  ]
+}
+
+fn about_square(land: Terrain, hq: Headquarters, spot: Spot) -> Text {
+  var about = "There: {words.ground(land.ground(spot))}."
+  for seen in hq.chart.latest.values().filter(each => each.at == spot) {
+    about += " {words.name(hq, seen.brigade)} at {clock_time(seen.seen)}, {seen.men.with_commas()} {seen.arm}."
+  }
+
+  about
 }
 
 // The latest letters first. One that has just come is brighter.

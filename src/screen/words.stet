@@ -9,7 +9,7 @@ import /src/command/orders { Instruction }
 import /src/command/temper { Odds, Temper }
 import /src/command/units { BrigadeId, clock_time }
 import /src/land/spots { Spot }
-import /src/land/terrain { Terrain }
+import /src/land/terrain { Ground, Terrain }
 
 pub fn duration(minutes: Int) -> Text {
   if minutes < 60 { "{minutes}m" } else { "{minutes / 60}h{(minutes % 60).zero_pad(2)}" }
@@ -25,6 +25,32 @@ pub table character(temper: Temper) -> Str {
   :bold     => "picks fights, chases the beaten and is slow to use a fallback"
   :steady   => "does as he's told, but won't attack worse odds than 3 to 2"
   :cautious => "halts short of an enemy, wants even odds and falls back early"
+}
+
+// What each trigger of a fallback means to an officer.
+pub fn limits(temper: Temper) -> Text {
+  near = temper.near.with_noun("square", "squares")
+  "To him, near is {near}, outnumbered is over {temper.overmatch} to 100, and losses are {temper.heavy}%."
+}
+
+pub fn ground(kind: Ground) -> Text {
+  going = if kind.effort > 100 {
+    ", slow going"
+  } else if kind.effort < 100 {
+    ", quick going"
+  } else {
+    ""
+  }
+
+  cover = if kind.exposure < 100 {
+    ", good cover"
+  } else if kind.exposure > 100 {
+    ", exposed"
+  } else {
+    ""
+  }
+
+  "{kind.title}{going}{cover}"
 }
 
 pub fn instruction(land: Terrain, given: Instruction) -> Text {

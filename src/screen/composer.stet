@@ -1,0 +1,115 @@
+// Writing an order, one key at a time: a task, a place and, if you like, a fallback.
+pub module
+
+import extra/tui { Key }
+import /src/command/headquarters { Headquarters }
+import /src/command/orders { Fallback, Instruction, Task, Trigger }
+import /src/command/units { BrigadeId }
+import /src/land/spots { Spot }
+import /src/land/terrain { Terrain }
+
+pub type Step = placing_goal | reviewing | choosing_trigger | placing_fallback
+
+// The cursor is the goal or the fallback itself, so the order is whole at every step.
+pub data Draft { instruction: Instruction, step: Step }
+
+pub type Outcome = editing | canceled | finished
+
+// With Shift, the cursor moves this many squares.
+const long_move = 4
+
+// A fallback starts this many squares behind the goal.
+const usual_retreat = 4
+
+// Returns a new draft, if this is the key for a task.
+pub fn Draft.begin(key: Key, hq: Headquarters, brigade: BrigadeId) -> Draft? {
+  here = hq.last_seen(brigade).at
+  task: Task = match key {
+    :char('m') => :march(here)
+    :char('a') => :attack(here)
+    :char('h') => :hold
+    else => return none
+  }
+
+  step: Step = if task is :hold { :reviewing } else { :placing_goal }
+  Draft { instruction: Instruction { brigade, task }, step }
+}
+
+pub fn Draft.cursor(self) -> Spot? {
+  match @step {
+    :placing_goal => @instruction.task.goal()
+    :placing_fallback => @instruction.fallback?.to
+    :reviewing | :choosing_trigger => none
+  }
+}
+
+pub fn Draft.press(
+  edit self,
+  key: Key,
+  is_shifted: Bool,
+  land: Terrain,
+  hq: Headquarters,
+) -> Outcome {
+  match (@step, key) {
+    (:placing_goal | :reviewing, :escape) => return :canceled
+    (:reviewing, :enter) => return :finished
+    (:placing_goal | :reviewing, :char('f')) => @step = :choosing_trigger
+    (:placing_goal | :placing_fallback, :enter) => @step = :reviewing
+    (:choosing_trigger | :placing_fallback, :escape) => {
+      @instruction.fallback = none
+      @step = :reviewing
+    }
+    (:choosing_trigger, :char('e')) => @start_fallback(:enemy_near, hq)
+    (:choosing_trigger, :char('o')) => @start_fallback(:outnumbered, hq)
+    (:choosing_trigger, :char('l')) => @start_fallback(:heavy_losses, hq)
+    (:placing_goal | :placing_fallback, _) => {
+      cursor = @cursor() else panic("a place is being chosen")
+      @put_cursor(moved(cursor, key, is_shifted, landmarks(land, hq)))
+    }
+    else => {}
+  }
+
+  :editing
+}
+
+fn Draft.start_fallback(edit self, trigger: Trigger, hq: Headquarters) {
+  front = @instruction.task.goal() else hq.last_seen(@instruction.brigade).at
+  to = spots.nearest(front.x + usual_retreat * hq.side.rearward(), front.y)
+  @instruction.fallback = Fallback { trigger, to }
+  @step = :placing_fallback
+}
+
+fn Draft.put_cursor(edit self, spot: Spot) {
+  if @step is :placing_goal {
+    @instruction.task = if @instruction.task is :attack(_) { :attack(spot) } else { :march(spot) }
+  } else if edit @instruction.fallback is some(fallback) {
+    fallback.to = spot
+  }
+}
+
+// The places that Tab jumps to: the villages, the enemy as he was reported, and the general's hill.
+fn landmarks(land: Terrain, hq: Headquarters) -> List<Spot> {
+  var places = land.villages.map(village => village.at)
+  for foe in hq.chart.fighting_force(hq.side.enemy(), 0) { places.push_unique(foe.at) }
+  places.push_unique(hq.hill)
+  places
+}
+
+fn moved(cursor: Spot, key: Key, is_shifted: Bool, places: [Spot]) -> Spot {
+  if key is :tab {
+    current = places.find(cursor) else return places[if is_shifted { places.size - 1 } else { 0 }]
+    return places[(current + if is_shifted { -1 } else { 1 }).floor_mod(places.size)]
+  }
+
+  (across, down) = direction(key)
+  squares = if is_shifted or key is :char('A'..='Z') { long_move } else { 1 }
+  spots.nearest(cursor.x + across * squares, cursor.y + down * squares)
+}
+
+table direction(key: Key) -> (Int, Int) {
+  :left or :char('h') or :char('H')  => (-1, 0)
+  :right or :char('l') or :char('L') => (1, 0)
+  :up or :char('k') or :char('K')    => (0, -1)
+  :down or :char('j') or :char('J')  => (0, 1)
+  else                               => (0, 0)
+}
