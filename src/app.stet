@@ -9,7 +9,7 @@ pub fn App.new(seed: u32) -> App { App { battle: Battle.new(seed) } }
 
 pub fn App.press(edit self, key: Key, is_shifted: Bool) {
   match @desk.press(key, is_shifted, @battle.land, @battle.general(:blue)) {
-    some(:wait(minutes)) => for _ in 0..minutes { @pass_minute() }
+    some(:wait(minutes)) => @pass_time(minutes)
     some(:send(instruction)) => @battle.send(instruction) catch _ {
       panic("an order is begun only with a rider at hand, and no time passes until it's sent")
     }
@@ -17,6 +17,11 @@ pub fn App.press(edit self, key: Key, is_shifted: Bool) {
   }
 }
 
-pub fn App.pass_minute(edit self) {
-  if @battle.verdict is none { @battle.advance() }
+// Stops early for urgent news.
+pub fn App.pass_time(edit self, minutes: Int) {
+  for _ in 0..minutes {
+    if @battle.verdict is not none { return }
+    @battle.advance()
+    if @desk.read_news(@battle.general(:blue)) { return }
+  }
 }

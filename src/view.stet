@@ -13,7 +13,7 @@ pub fn show(edit app: App) {
   })
 
   if app.desk.is_clock_running() and ui.every("minute", app.desk.minute_length()) {
-    app.pass_minute()
+    app.pass_time(1)
   }
 
   ui.canvas((edit frame) => {

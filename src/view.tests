@@ -97,3 +97,26 @@ test "with no rider at hand, no order can be begun" {
   expect game.press("h\r".repeat(8) + "h").contains("All of your riders are out")
   expect game.orders_sent().size == 8
 }
+
+// Sends the horse to one village each, and the foot to the third.
+const opening = "1a\t\r\r2a\t\t\r\r3a\t\t\r\r4a\t\t\r\r5a\t\t\r\r6a\t\t\t\r\r"
+
+test "urgent news stops the clock, unless that's turned off" {
+  var game = Game.new()
+  _ = game.press("{opening}+ ")
+  screen = game.wait(20s)
+  expect screen.contains("paused") and screen.contains("is sighted")
+
+  game = Game.new()
+  _ = game.press("{opening}+p ")
+  expect game.wait(20s).contains("►►►")
+}
+
+test "the dispatch book has orders and answers, and scrolls back to the first" {
+  var game = Game.new()
+  expect game.press("d").contains("Nothing has been written yet")
+  screen = game.press("{escape}2h\r....d")
+  expect screen.contains("◄ 2 Ellis (wrote 09:0") and screen.contains("hold your ground (received)")
+  screen_at_end = game.press("jjjjj")
+  expect screen_at_end.contains("09:00 ► 2 Ellis") and not screen_at_end.contains("◄")
+}

@@ -49,9 +49,9 @@ pub fn Clerk.is_worth_sending(self, report: Report) -> Bool {
 }
 
 // A change of reason within one topic isn't news.
-type Topic = at_rest | on_the_move | in_action | stalled | in_retreat | broken
+pub type Topic = at_rest | on_the_move | in_action | stalled | in_retreat | broken
 
-table topic(reason: Reason) -> Topic {
+pub table topic(reason: Reason) -> Topic {
   :awaiting_orders or :holding(_) or :returning(_) or :withdrawn(_) or :rallied => :at_rest
   :marching(_) or :advancing(_) or :pursuing(_) => :on_the_move
   :assaulting(_) or :seizing_chance(_) or :defending(_) => :in_action

@@ -7,6 +7,8 @@ import /src/command/headquarters { Headquarters }
 import /src/command/orders { Instruction }
 import /src/command/units { BrigadeId }
 import /src/land/terrain { Terrain }
+import ./alarms { Alarms }
+import ./book { Book }
 import ./composer { Draft }
 import ./words
 
@@ -20,6 +22,9 @@ pub data Desk {
   is_running: Bool = false,
   speed: Speed = 1,
   draft: Draft? = none,
+  book: Book? = none,
+  alarms: Alarms = Alarms.new(),
+  stops_for_news: Bool = true,
   // This is shown until the next key.
   notice: Text = "",
 }
@@ -29,8 +34,17 @@ pub type Request = wait(minutes: Int) | send(Instruction)
 
 pub fn Desk.minute_length(self) -> Duration { minute_lengths[@speed] }
 
-// The clock waits while the general writes.
-pub fn Desk.is_clock_running(self) -> Bool { @is_running and @draft is none }
+// The clock waits while the general reads or writes.
+pub fn Desk.is_clock_running(self) -> Bool { @is_running and @draft is none and @book is none }
+
+// Looks through a minute's news, and returns true if it has stopped the clock for it.
+pub fn Desk.read_news(edit self, hq: Headquarters) -> Bool {
+  urgent = @alarms.check(hq)
+  if urgent.is_empty() { return false }
+  @notice = "{units.clock_time(hq.now)} News: {urgent.join(" ")}"
+  if @stops_for_news { @is_running = false }
+  @stops_for_news
+}
 
 pub fn Desk.press(
   edit self,
@@ -47,7 +61,17 @@ pub fn Desk.press(
     return if outcome is :finished { :send(instruction) } else { none }
   }
 
+  if edit @book is some(open) {
+    if key is :escape | :char('d') { @book = none } else { open.scroll(key, hq) }
+    return none
+  }
+
   match key {
+    :char('d') => @book = Book {}
+    :char('p') => {
+      @stops_for_news = not @stops_for_news
+      @notice = "The clock {if @stops_for_news { "stops" } else { "won't stop" }} for urgent news."
+    }
     :char('m' | 'a' | 'h') => @begin_order(key, hq)
     :char(label) if units.blue_brigade(label) is some(brigade) => @selected = brigade
     :tab => @select_next(hq, if is_shifted { -1 } else { 1 })

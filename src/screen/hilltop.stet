@@ -19,6 +19,8 @@ import ./words
 const least_panel_rows = 6
 
 pub fn draw(edit frame: Frame, land: Terrain, hq: Headquarters, desk: Desk) {
+  if desk.book is some(book) { return book.draw(edit frame, land, hq) }
+
   panel_rows = max(least_panel_rows, (frame.rows - 1 - spots.height) / 3 + least_panel_rows - 1)
   roster_row = max(frame.rows - panel_rows, 1)
   panel.put_line(edit frame, 0, heading(land, hq, desk), palette.bar)
@@ -47,6 +49,7 @@ fn keys(desk: Desk) -> List<(Str, Str)> {
       ("h", "hold"),
       ("a", "attack"),
       ("Space", if desk.is_running { "stop" } else { "run" }),
+      ("d", "letters"),
       ("q", "quit"),
     ]
     some(:placing_goal) => [

@@ -1,0 +1,48 @@
+// Picks out the news that's worth stopping the clock for.
+pub module
+
+import /src/command/headquarters { Headquarters }
+import /src/command/letters { Topic, topic }
+import /src/command/units { BrigadeId }
+import ./words
+
+// How far the general's news has been looked through.
+pub type Alarms {
+  letters_read: Size = 0,
+  enemies_known: Size = 0,
+  topics: Map<BrigadeId, Topic> = Map(),
+}
+
+pub fn Alarms.new() -> Alarms { Alarms {} }
+
+// Returns a line for each urgent thing that has been learned since the last call.
+pub fn Alarms.check(edit self, hq: Headquarters) -> List<Text> {
+  var urgent = List<Text>()
+  for arrival in hq.inbox[@letters_read..] {
+    if arrival.letter is :not_found(serial) {
+      sought = hq.errands[serial].order.instruction.brigade
+      urgent.push("{words.name(hq, sought)} couldn't be found.")
+    }
+
+    report = arrival.letter.enclosed() else continue
+    (brigade, latest) = (report.own.brigade, topic(report.reason))
+    if arrival.was_overtaken or @topics.get(brigade) == latest { continue }
+    @topics[brigade] = latest
+    if trouble(latest) is some(what) { urgent.push("{words.name(hq, brigade)} {what}.") }
+  }
+
+  // A chart keeps its brigades in the order that they were first heard of.
+  enemies = hq.chart.latest.keys().filter(brigade => brigade.side != hq.side)
+  for enemy in enemies[@enemies_known..] { urgent.push("{words.name(hq, enemy)} is sighted.") }
+
+  (@letters_read, @enemies_known) = (hq.inbox.size, enemies.size)
+  urgent
+}
+
+table trouble(subject: Topic) -> Str? {
+  :at_rest or :on_the_move => none
+  :in_action               => "is engaged"
+  :stalled                 => "has stopped"
+  :in_retreat              => "is falling back"
+  :broken                  => "has broken"
+}
