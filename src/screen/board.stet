@@ -24,7 +24,7 @@ pub fn Board.new(land: Terrain, columns: Int, rows: Int, is_lit: fn(Spot) -> Boo
   board
 }
 
-// Writes each village's name above it, in the color of whoever holds it among these brigades.
+// Writes each village's name beside it, in the color of whoever holds it among these brigades.
 pub fn Board.name_villages(edit self, land: Terrain, brigades: [Sighting]) {
   for village in land.villages {
     paper = match victory.holder(village.at, brigades) {
@@ -32,9 +32,14 @@ pub fn Board.name_villages(edit self, land: Terrain, brigades: [Sighting]) {
       none => palette.panel
     }
 
-    (column, row) = @center(village.at)
+    places = [-1, 1, -2, 2].map(down => spots.nearest(village.at.x, village.at.y + down))
+    clear = places.first_where(place => {
+      brigades.all(each => each.at.y != place.y or (each.at.x - place.x).abs() > 3)
+    })
+
+    (column, row) = @center(clear else places[0])
     style = Style { ..ink_on(palette.parchment, paper), italic: true }
-    @frame.put(column - (village.name.size - 1) / 2, row - 1, village.name, style)
+    @frame.put(column - (village.name.size - 1) / 2, row, village.name, style)
   }
 }
 

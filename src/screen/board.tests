@@ -64,3 +64,11 @@ test "no counter hides another" (at: Spot) {
   text = with_brigades(ids.map(id => foot(id, at)), 0).text()
   expect ids.all(id => text.contains("{id.label()}▪"))
 }
+
+test "a village's name makes way for a brigade" {
+  brigades = [foot(red(1), Spot { x: 34, y: 14 })]
+  var board = Board.new(lake(), 78, 17, _ => true)
+  board.name_villages(lake(), brigades)
+  board.place_brigades(brigades, 0, selected: blue(1))
+  expect board.frame.text().contains("Holm") and board.frame.text().contains("A▪")
+}

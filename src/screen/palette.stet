@@ -44,7 +44,7 @@ pub table banner(side: Side) -> Rgb {
 }
 
 // By this age, news has faded as far as it will.
-const minutes_to_fade = 150
+const minutes_to_fade = 120
 
 // News from this many minutes ago is bold, and from the second it's dim and has a question mark.
 const minutes_fresh = 15

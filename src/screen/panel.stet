@@ -16,12 +16,16 @@ pub fn strong(words: Str, ink: Rgb = palette.gold) -> Run {
 pub fn put_line(edit frame: Frame, row: Int, runs: [Run], paper: Rgb = palette.panel) {
   blank = ink_on(palette.gray, paper)
   frame.put(0, row, " ".repeat(frame.columns), blank)
-  var line = copy runs
-  for edit run in line {
-    if run.style.background == palette.panel.color() { run.style.background = paper.color() }
+  frame.put(0, row, "", blank)
+  for run in runs {
+    is_plain = run.style.background == palette.panel.color()
+    frame.append(
+      run.text,
+      if is_plain { Style { ..run.style, background: paper.color() } } else { run.style },
+    )
   }
 
-  frame.put_row(0, row, line)
+  var line = copy runs
   tui.trim_row_end(edit line)
   if tui.row_width(line) > frame.columns { frame.put(frame.columns - 1, row, "…", blank) }
 }
