@@ -15,6 +15,8 @@ pub fn duration(minutes: Int) -> Text {
   if minutes < 60 { "{minutes}m" } else { "{minutes / 60}h{(minutes % 60).zero_pad(2)}" }
 }
 
+pub fn sentence(clause: Str) -> Text { "{clause[..1].upper_ascii()}{clause[1..]}." }
+
 // A general knows the names of his own officers only.
 pub fn name(hq: Headquarters, brigade: BrigadeId) -> Text {
   if brigade.side != hq.side { return "Enemy {brigade.label()}" }
