@@ -92,7 +92,8 @@ pub fn Troops.endure(edit self, losses: Men, attackers: Size) {
   @men -= fallen
   ceiling = max(full_morale - scar_per_percent * @percent_lost(), 0)
   if attackers == 0 {
-    @morale = min(@morale + recovery_per_minute, ceiling)
+    recovery = if @activity is :fighting { 0 } else { recovery_per_minute }
+    @morale = min(@morale + recovery, ceiling)
   } else {
     flanking = if attackers > 1 { shock_of_flanking } else { 0 }
     @morale = max(@morale - 100 * shock_per_percent * fallen / @mustered - flanking, 0)

@@ -38,3 +38,9 @@ test "a brigade that runs with a third of its men lost never comes back" {
   for _ in 0..500 { troops.endure(0, attackers: 0) }
   expect troops.condition is :shattered
 }
+
+test "men don't recover while they fight, even if nobody fires back" {
+  var troops = Troops { ..foot_at(blue(1), 0, 0), morale: 400, activity: :fighting }
+  troops.endure(0, attackers: 0)
+  expect troops.morale == 400
+}
