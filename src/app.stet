@@ -1,13 +1,24 @@
 // Joins the battle to the player. The desk and the screen are given only his headquarters.
 import extra/tui { Key }
 import ./field/battle { Battle }
+import ./replay/viewer { Viewer }
 import ./screen/desk { Desk }
 
-pub type App { pub readonly battle: Battle, pub readonly desk: Desk = Desk {} }
+pub type App {
+  pub readonly battle: Battle,
+  pub readonly desk: Desk = Desk {},
+  pub readonly replay: Viewer? = none,
+}
+  // The replay, which shows the truth, doesn't exist until the battle is over.
+  claim @replay is none or @battle.verdict is not none
+
+const replay_minute = 80ms
 
 pub fn App.new(seed: u32) -> App { App { battle: Battle.new(seed) } }
 
 pub fn App.press(edit self, key: Key, is_shifted: Bool) {
+  if edit @replay is some(viewer) { return viewer.press(key, is_shifted) }
+
   match @desk.press(key, is_shifted, @battle.land, @battle.general(:blue)) {
     some(:wait(minutes)) => @pass_time(minutes)
     some(:send(instruction)) => @battle.send(instruction) catch _ {
@@ -17,11 +28,32 @@ pub fn App.press(edit self, key: Key, is_shifted: Bool) {
   }
 }
 
+// Returns the real time between beats of the clock, if it's running.
+pub fn App.beat_length(self) -> Duration? {
+  if @replay is some(viewer) {
+    return if viewer.is_playing { replay_minute } else { none }
+  }
+
+  if @desk.is_clock_running() { @desk.minute_length() } else { none }
+}
+
+pub fn App.beat(edit self) {
+  if edit @replay is some(viewer) { viewer.step(1) } else { @pass_time(1) }
+}
+
 // Stops early for urgent news.
-pub fn App.pass_time(edit self, minutes: Int) {
+fn App.pass_time(edit self, minutes: Int) {
+  proved require @replay is none
+
   for _ in 0..minutes {
-    if @battle.verdict is not none { return }
     @battle.advance()
+    if @battle.verdict is not none { return @begin_replay() }
     if @desk.read_news(@battle.general(:blue)) { return }
   }
+}
+
+fn App.begin_replay(edit self) {
+  proved require @battle.verdict is not none
+
+  @replay = Viewer.new(@battle)
 }

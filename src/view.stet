@@ -12,11 +12,10 @@ pub fn show(edit app: App) {
     true
   })
 
-  if app.desk.is_clock_running() and ui.every("minute", app.desk.minute_length()) {
-    app.pass_time(1)
-  }
+  if app.beat_length() is some(period) and ui.every("clock", period) { app.beat() }
 
-  ui.canvas((edit frame) => {
-    hilltop.draw(edit frame, app.battle.land, app.battle.general(:blue), app.desk)
+  ui.canvas((edit frame) => match app.replay {
+    some(viewer) => viewer.draw(edit frame, app.battle)
+    none => hilltop.draw(edit frame, app.battle.land, app.battle.general(:blue), app.desk)
   })
 }

@@ -120,3 +120,11 @@ test "the dispatch book has orders and answers, and scrolls back to the first" {
   screen_at_end = game.press("jjjjj")
   expect screen_at_end.contains("09:00 ► 2 Ellis") and not screen_at_end.contains("◄")
 }
+
+test "when night falls, the replay begins" {
+  var game = Game.new()
+  expect not game.press("p" + ".".repeat(107)).contains("What happened")
+  expect game.press(".").contains("09:00 What you believed")
+  _ = game.press(" ")
+  expect game.wait(1s).contains("09:10 What you believed")
+}
