@@ -1,14 +1,22 @@
 // Connects the app to the terminal's keys, clock and screen.
 import extra/term_ui as ui
-import ./app { App }
+import extra/tui
+import ./app { App, Prompt }
+import ./notices
 import ./screen/hilltop
+import ./screen/palette
 
 // This runs again after every key or timer, so change the state only inside a handler.
 pub fn show(edit app: App) {
   ui.intercept_keys(event => {
     :key(key, mods) = event else return false
     if mods.has_ctrl { return false }
-    if key == :char('q') { ui.quit() } else { app.press(key, mods.has_shift) }
+
+    // These scroll a box that's too tall for the terminal.
+    if app.prompt is not none and key is :page_up | :page_down { return false }
+
+    app.press(key, mods.has_shift)
+    if app.has_quit { ui.quit() }
     true
   })
 
@@ -17,5 +25,33 @@ pub fn show(edit app: App) {
   ui.canvas((edit frame) => match app.replay {
     some(viewer) => viewer.draw(edit frame, app.battle)
     none => hilltop.draw(edit frame, app.battle.land, app.battle.general(:blue), app.desk)
+  })
+
+  if app.prompt is some(prompt) { show_prompt(app, prompt) }
+}
+
+fn show_prompt(app: App, prompt: Prompt) {
+  match prompt {
+    :help if app.replay is not none => box("The replay", notices.replay_help, "Press any key.")
+    :help => box(
+      "Orders by Courier: battle {app.battle.seed}",
+      notices.briefing,
+      "Press any key to take command, and ? to see this again.",
+    )
+    :result => {
+      (title, account) = notices.result(app.battle)
+      box(title, account, "Press Enter for the replay.")
+    }
+    :concede =>
+      box("Concede?", "The battle ends, and you see what happened.", "y concede   Esc fight on")
+    :quit => box("Quit?", "The battle will be lost.", "y quit   Esc stay")
+  }
+}
+
+fn box(title: Str, body: Str, keys: Str) {
+  widest = (body.lines() + [keys]).map(line => tui.display_width(line)).max() else 0
+  ui.dialog("prompt", title, width: :fixed(widest + 4), gap: 1, () => {
+    ui.text(body)
+    ui.label(keys, style: tui.Style { color: palette.gold.color(), bold: true })
   })
 }

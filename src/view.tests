@@ -9,7 +9,9 @@ const escape = "\x1b"
 type Game { app: App, session: ui.Session }
 
 fn Game.new(seed: u32 = 1, size: (Int, Int) = (80, 24)) -> Game {
-  Game { app: App.new(seed), session: ui.Session.new(size) }
+  var game = Game { app: App.new(seed), session: ui.Session.new(size) }
+  _ = game.press("\r")  // This closes the briefing.
+  game
 }
 
 // Types these keys, and returns the text on the screen.
@@ -124,7 +126,26 @@ test "the dispatch book has orders and answers, and scrolls back to the first" {
 test "when night falls, the replay begins" {
   var game = Game.new()
   expect not game.press("p" + ".".repeat(107)).contains("What happened")
-  expect game.press(".").contains("09:00 What you believed")
-  _ = game.press(" ")
+  screen = game.press("...")
+  expect screen.contains("Defeat") and screen.contains("Night fell at 18:00.")
+  expect game.press("\r ").contains("09:00 What you believed")
   expect game.wait(1s).contains("09:10 What you believed")
+}
+
+test "the whole briefing fits a terminal of 80 by 24, and stops the clock" {
+  var game = Game.new()
+  screen = game.press(" ?")
+  expect notices.briefing.lines().all(line => screen.contains(line))
+    and screen.contains("Press any key")
+  _ = game.wait(1s)
+  expect game.app.battle.now == 0
+}
+
+test "conceding asks first, and then opens the replay" {
+  var game = Game.new()
+  _ = game.press(".x{escape}")
+  expect game.app.battle.verdict is none
+  expect game.press("xy").contains("You gave up the field at 09:05.")
+  screen = game.press("\r?")
+  expect notices.replay_help.lines().all(line => screen.contains(line))
 }

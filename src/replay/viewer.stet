@@ -84,7 +84,7 @@ pub fn Viewer.draw(self, edit frame: Frame, game: Battle) {
     ("↑↓", "events"),
     ("Tab", "brigade"),
     ("e", "enemy's map"),
-    ("q", "quit"),
+    ("?", "help"),
   ])
 }
 

@@ -50,6 +50,7 @@ fn keys(desk: Desk) -> List<(Str, Str)> {
       ("a", "attack"),
       ("Space", if desk.is_running { "stop" } else { "run" }),
       ("d", "letters"),
+      ("?", "help"),
       ("q", "quit"),
     ]
     some(:placing_goal) => [
