@@ -1,8 +1,6 @@
 // Squares of the battlefield, and the distances between them.
 pub module
 
-import bytes { Bytes }
-
 // At one column for a square, two maps fit side by side on a terminal of 80 columns.
 pub const width = 39
 pub const height = 17
@@ -11,8 +9,6 @@ pub type Column = Int where 0 <= it < width
 pub type Row = Int where 0 <= it < height
 
 pub data Spot { x: Column, y: Row }
-
-pub Spot is Bytes
 
 // Returns the square of the field that's closest to these coordinates.
 pub fn nearest(x: Int, y: Int) -> Spot {

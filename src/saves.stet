@@ -1,0 +1,89 @@
+// Saves and loads battles. A file holds a battle's record, so loading one fights it again.
+import bytes { Bytes }
+import fnv
+import io
+import ./command/units { Side }
+import ./field/battle { Battle }
+import ./field/record { Record }
+
+// `check` is a hash of the record and of where it led. It differs if the file is damaged, or if the
+// rules have changed so that the same orders would now give another battle.
+data SavedBattle { record: Record, check: u64 }
+
+SavedBattle is Bytes { is_saved = true }
+
+pub table Unreadable | message: LogLine {
+  not_a_battle       | "that file isn't a saved battle"
+  plays_differently  | "that battle is damaged, or was saved under other rules"
+}
+
+// Where a battle is kept, and what was last written there.
+pub type Shelf { pub readonly path: Path? = none, saved: Record? = none }
+
+pub fn Shelf.empty() -> Shelf { Shelf {} }
+
+pub fn load(path: Path) -> (Battle, Shelf) {
+  game = decode(io.read(path))
+  (game, Shelf { path, saved: Record.of(game) })
+}
+
+// A battle that hasn't begun has nothing to lose.
+pub fn Shelf.has_unsaved(self, game: Battle) -> Bool {
+  now = Record.of(game)
+  has_begun = now.until > 0 or not now.sent.is_empty()
+  has_begun and @saved != now
+}
+
+pub fn Shelf.save(edit self, game: Battle) {
+  // The only file that's ever replaced is the one that this battle came from or was saved in.
+  claim if old @path is none { io.save never called }
+
+  contents = encode(game)
+  if @path is some(path) {
+    io.save(path, contents)
+  } else {
+    @path = save_under_free_name(game.seed, contents)
+  }
+
+  @saved = Record.of(game)
+}
+
+fn save_under_free_name(seed: u32, contents: [u8]) -> Path {
+  var attempt = 1
+  loop {
+    suffix = if attempt == 1 { "" } else { "-{attempt}" }
+    path: Path = "./battle-{seed}{suffix}.save"
+    io.save_new(path, contents) catch io.Error { reason: :exists, .. } {
+      attempt += 1
+      continue
+    }
+
+    return path
+  }
+}
+
+fn encode(game: Battle) -> List<u8> {
+  bytes.encode(SavedBattle { record: Record.of(game), check: fingerprint(game) })
+}
+
+fn decode(contents: [u8]) -> Battle {
+  saved = bytes.try_decode<SavedBattle>(contents) else fail Unreadable.not_a_battle
+  game = saved.record.play(_ => {}) catch _ { fail Unreadable.plays_differently }
+  if fingerprint(game) != saved.check { fail Unreadable.plays_differently }
+  game
+}
+
+fn fingerprint(game: Battle) -> u64 {
+  var state = bytes.encode(SavedBattle { record: Record.of(game), check: 0 })
+  for ground in game.land.squares { state.push(u8(Int(ground))) }
+  for troops in game.armies {
+    state.extend("{troops.at.index()} {troops.men} {troops.morale};")
+  }
+
+  for rider in game.riders { state.extend("{rider.at.index()};") }
+  for side in Side.all {
+    state.extend("{game.general(side).inbox.map(arrival => arrival.at)}")
+  }
+
+  fnv.hash_64(state)
+}

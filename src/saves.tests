@@ -1,0 +1,79 @@
+import system { FakeDisk }
+import tasks
+import ./command/orders { Fallback, Instruction }
+import ./command/samples { at, blue }
+
+with Fs, Disk, FileInfo, FileControl = FakeDisk.new()
+
+fn battle_at(minute: Int) -> Battle {
+  var game = Battle.new(7)
+  fallback = Fallback { trigger: :outnumbered, to: at(9, 9) }
+  game.send(Instruction { brigade: blue(2), task: :attack(at(19, 8)), fallback })
+  game.send(Instruction { brigade: blue(3), task: :hold })
+  for _ in 0..minute { game.advance() }
+  game
+}
+
+test "a loaded battle is the one that was saved, down to the riders on the road" {
+  game = battle_at(each(0, 3, 200, 540))
+  var shelf = Shelf.empty()
+  expect shelf.has_unsaved(game)
+  shelf.save(game)
+  (loaded, loaded_shelf) = load("battle-7.save")
+  expect loaded == game and not shelf.has_unsaved(game) and not loaded_shelf.has_unsaved(game)
+}
+
+test "a battle replaces its own file, and never another's" {
+  var first = Shelf.empty(), second = Shelf.empty()
+  first.save(battle_at(10))
+  second.save(battle_at(20))
+  second.save(battle_at(30))
+  expect load("battle-7.save").0.now == 10 and load("battle-7-2.save").0.now == 30
+  expect Fs.files.size == 2
+}
+
+test "two games that save the same battle at once get a file each" {
+  minutes = [10, 20]
+  _ = tasks.map(minutes, minute => {
+    var shelf = Shelf.empty()
+    shelf.save(battle_at(minute))
+  })
+
+  expect [load("battle-7.save").0.now, load("battle-7-2.save").0.now].sorted() == minutes
+}
+
+test "a save that fails leaves the last one, and the battle still unsaved" {
+  var shelf = Shelf.empty()
+  shelf.save(battle_at(10))
+  Fs.free_bytes = 0
+  expect shelf.save(battle_at(20)) fails io.Error { reason: :full, .. }
+  expect load("battle-7.save").0.now == 10 and shelf.has_unsaved(battle_at(20))
+}
+
+test "a power cut during a save leaves the old battle or the new" {
+  var shelf = Shelf.empty()
+  shelf.save(battle_at(10))
+  Disk.power_loss_after = each(0..8)
+  shelf.save(battle_at(20)) catch _ {}
+  Disk.restart(each(0..4))
+  expect load("battle-7.save").0.now is 10 | 20
+}
+
+test "a file with any one bit changed is refused, or is still the same battle" {
+  game = battle_at(20)
+  whole = encode(game)
+  for index in 0..whole.size {
+    for bit in 0..8 {
+      var damaged = copy whole
+      damaged[index] ^= 1 << bit
+      loaded = decode(damaged) catch _ { continue }
+      expect loaded == game
+    }
+  }
+}
+
+test "a battle that now plays out differently is refused" {
+  saved = SavedBattle { record: Record.of(battle_at(20)), check: 1 }
+  expect decode(bytes.encode(saved)) fails :plays_differently
+  expect decode("a shopping list") fails :not_a_battle
+}
