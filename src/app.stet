@@ -2,16 +2,20 @@
 import extra/tui { Key }
 import ./field/battle { Battle }
 import ./replay/viewer { Viewer }
+import ./saves { Shelf }
 import ./screen/desk { Desk }
 
 // A box that covers the screen, and stops the clock.
-pub type Prompt = help | result | concede | quit
+pub type Prompt = help | result | concede | unsaved(Exit) | saved(file: Text) | not_saved(why: Text)
+
+pub type Exit = quit | new_battle
 
 pub type App {
   pub readonly battle: Battle,
   pub readonly desk: Desk = Desk {},
   pub readonly replay: Viewer? = none,
   pub readonly prompt: Prompt? = :help,
+  pub readonly shelf: Shelf = Shelf.empty(),
   pub readonly has_quit: Bool = false,
 }
   // The replay, which shows the truth, doesn't exist until the battle is over.
@@ -21,12 +25,52 @@ const replay_minute = 80ms
 
 pub fn App.new(seed: u32) -> App { App { battle: Battle.new(seed) } }
 
+// Five digits are easy to pass on to a friend.
+pub fn random_seed() -> u32 { u32(Random.below(100_000)) }
+
+pub fn App.load(path: Path) -> App {
+  (battle, shelf) = saves.load(path)
+  var app = App { battle, shelf, prompt: none }
+  app.desk.catch_up(app.battle.general(:blue))
+  if app.battle.verdict is not none { app.begin_replay() }
+  app
+}
+
+pub fn App.has_unsaved(self) -> Bool { @shelf.has_unsaved(@battle) }
+
+pub fn App.save(edit self) { @shelf.save(@battle) }
+
+// Returns whether it saved, and leaves a box that says so or says why not.
+fn App.try_to_save(edit self) -> Bool {
+  @save() catch e {
+    @prompt = :not_saved("{e}")
+    return false
+  }
+
+  path = @shelf.path else panic("a saved battle has a file")
+  @prompt = :saved(path.display())
+  true
+}
+
+fn App.ask_to_leave(edit self, exit: Exit) {
+  if @has_unsaved() { @prompt = :unsaved(exit) } else { @leave(exit) }
+}
+
+fn App.leave(edit self, exit: Exit) {
+  match exit {
+    :quit => @has_quit = true
+    :new_battle => self = App.new(random_seed())
+  }
+}
+
 pub fn App.press(edit self, key: Key, is_shifted: Bool) {
   if @prompt.take() is some(prompt) { return @answer(prompt, key) }
 
   match key {
     :char('?') => @prompt = :help
-    :char('q') => @prompt = :quit
+    :char('q') => @ask_to_leave(:quit)
+    :char('s') => _ = @try_to_save()
+    :char('n') if @replay is not none => @ask_to_leave(:new_battle)
     :char('x') if @replay is none => @prompt = :concede
     :char('v') if @replay is not none => @prompt = :result
     _ if edit @replay is some(viewer) => viewer.press(key, is_shifted)
@@ -43,7 +87,8 @@ fn App.answer(edit self, prompt: Prompt, key: Key) {
     }
     // The result appears by itself, so a key that was meant for the battle mustn't close it.
     (:result, _) if key is not :enter | :escape => @prompt = :result
-    (:quit, :char('y')) => @has_quit = true
+    (:unsaved(exit), :char('s')) => if @try_to_save() { @leave(exit) }
+    (:unsaved(exit), :char('d')) => @leave(exit)
     else => {}
   }
 }

@@ -1,4 +1,4 @@
-// courier [--seed N]
+// courier [FILE | --seed N]
 //
 // Orders by Courier, a battle that's fought by letter.
 import cli
@@ -7,14 +7,16 @@ import screen_io { ScreenIo }
 import terminal
 import extra/term_ui as ui
 import ./app { App }
+import ./saves
 import ./view
 
 // Command an army through mounted messengers.
 data Options {
-  seed: u32?,  // fight battle number N, and not a random one
-}
+  file: cli.File?,  // carry on with a saved battle, or replay a finished one
+  seed: u32?,       // fight battle number N, and not a random one
+} where file is none or seed is none, "a saved battle already has its seed"
 
-Options is cli.Cli { seed as "--seed N" }
+Options is cli.Cli { file as "FILE", seed as "--seed N" }
 
 // How long the program has to finish after a signal such as SIGTERM.
 const time_to_stop = 5s
@@ -22,13 +24,10 @@ const time_to_stop = 5s
 // Esc and then a quick second key are two keys, and not Alt.
 const screen_options = ui.Options { uses_mouse: false, uses_alt: false }
 
-// Five digits are easy to pass on to a friend.
-fn random_seed() -> u32 { u32(Random.below(100_000)) }
-
 // Takes over the terminal, runs the view until it ends, and then puts the terminal back.
-fn run_on_screen(edit app: App) -> ui.Ending {
+fn run_on_screen(edit game: App) -> ui.Ending {
   (ending, received) = terminal.full_screen(time_to_stop, screen => with ScreenIo = screen.io() {
-    ui.run(edit app, screen_options, (edit draft, edit provider) => with ui.View = edit provider {
+    ui.run(edit game, screen_options, (edit draft, edit provider) => with ui.View = edit provider {
       view.show(edit draft)
     })
   })
@@ -38,14 +37,33 @@ fn run_on_screen(edit app: App) -> ui.Ending {
   ending
 }
 
+fn start(options: Options) -> App {
+  if options.file is some(file) { return App.load(file.path()) }
+  App.new(options.seed else app.random_seed())
+}
+
 fn main() -> u8 {
   options = cli.read<Options>("courier") catch e { return cli.report(e) }
-  var app = App.new(options.seed else random_seed())
-  ending = run_on_screen(edit app) catch e {
+  var game = start(options) catch e {
+    return match e {
+      io.Error(reason) => io.report(1, "courier: {reason}")
+      saves.Unreadable(reason) => io.report(1, "courier: {reason.message}")
+    }
+  }
+
+  ending = run_on_screen(edit game) catch e {
     return io.report(1, "courier: can't use the terminal: {e}")
   }
 
-  // Save the user's work however it ended, but act on what they chose only after a quit.
+  // After Ctrl-C or a signal, there was no chance to ask.
+  if ending is :interrupted and game.has_unsaved() {
+    game.save() catch e { return io.report(1, "courier: can't save the battle: {e}") }
+  }
+
+  if game.shelf.path is some(path) {
+    Console.print("The last save of this battle is in {path.display()}")
+  }
+
   match ending {
     :quit => 0
     :interrupted => 130  // as a shell reports Ctrl-C

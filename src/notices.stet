@@ -20,7 +20,7 @@ pub const briefing: Text = """
   Tab        aim at a landmark        p      stop for urgent news, or don't
   f          add a fallback           d      read the dispatch book
   Enter      confirm, and send        x      concede
-  Esc        cancel                   q      quit
+  Esc        cancel                   s, q   save, quit
 
   Know your officers: the bold and the cautious read one order differently.
   """
@@ -32,7 +32,7 @@ pub const replay_help: Text = """
   Left, Right  five minutes            Up, Down  its last or next event
   , .          one minute              e         the other general's belief
   Home, End    the start or the end    v         the result
-  q            quit
+  s, q         save, quit              n         fight a new battle
   """
 
 // Returns a title and an account of a finished battle.

@@ -59,15 +59,13 @@ test "a power cut during a save leaves the old battle or the new" {
   expect load("battle-7.save").0.now is 10 | 20
 }
 
-test "a file with any one bit changed is refused, or is still the same battle" {
-  game = battle_at(20)
-  whole = encode(game)
+test "a file with any one bit changed is refused" {
+  whole = encode(battle_at(20))
   for index in 0..whole.size {
     for bit in 0..8 {
       var damaged = copy whole
       damaged[index] ^= 1 << bit
-      loaded = decode(damaged) catch _ { continue }
-      expect loaded == game
+      expect decode(damaged) fails _
     }
   }
 }

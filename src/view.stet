@@ -44,7 +44,13 @@ fn show_prompt(app: App, prompt: Prompt) {
     }
     :concede =>
       box("Concede?", "The battle ends, and you see what happened.", "y concede   Esc fight on")
-    :quit => box("Quit?", "The battle will be lost.", "y quit   Esc stay")
+    :unsaved(exit) => box(
+      if exit is :quit { "Quit?" } else { "Start a new battle?" },
+      "This battle isn't saved as it stands.",
+      "s save it   d discard it   Esc stay",
+    )
+    :saved(file) => box("Saved", "The battle is in {file}", "Press any key.")
+    :not_saved(why) => box("Not saved", why, "Press any key.")
   }
 }
 

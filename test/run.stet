@@ -34,7 +34,7 @@ fn main() {
   wait_for(terminal, edit screen, "has your order")
   terminal.add("xy\r".bytes)
   wait_for(terminal, edit screen, "What happened")
-  terminal.add("qy".bytes)
+  terminal.add("qd".bytes)
 
   // Read to the end, since it can't end while the terminal's buffer is full.
   while tasks.limit_waits(10s, () => terminal.next()) is not none {}

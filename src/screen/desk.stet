@@ -37,6 +37,9 @@ pub fn Desk.minute_length(self) -> Duration { minute_lengths[@speed] }
 // The clock waits while the general reads or writes.
 pub fn Desk.is_clock_running(self) -> Bool { @is_running and @draft is none and @book is none }
 
+// Passes over the news that came before a battle was saved.
+pub fn Desk.catch_up(edit self, hq: Headquarters) { _ = @alarms.check(hq) }
+
 // Looks through a minute's news, and returns true if it has stopped the clock for it.
 pub fn Desk.read_news(edit self, hq: Headquarters) -> Bool {
   urgent = @alarms.check(hq)
