@@ -1,6 +1,7 @@
 // A Session runs the view with no terminal.
 import ./command/orders { Fallback, Instruction }
 import ./command/samples { at, blue }
+import ./command/units
 
 const right = "\x1b[C"
 const shift_up = "\x1b[1;2A"
@@ -148,4 +149,37 @@ test "conceding asks first, and then opens the replay" {
   expect game.press("xy").contains("You gave up the field at 09:05.")
   screen = game.press("\r?")
   expect notices.replay_help.lines().all(line => screen.contains(line))
+}
+
+test "through a whole battle, the screen has an enemy only once he's on your chart" {
+  var game = Game.new(u32(each(1..4)), size: (120, 40))
+  _ = game.press("{opening}p")
+  enemy_names = game.app.battle.general(:red).commanders.map(commander => commander.name)
+  while game.app.battle.verdict is none {
+    screen = game.press("\t")
+    for enemy in units.brigades_of(:red) {
+      is_drawn = ["▪", "♞", "×", "!"].any(emblem => screen.contains("{enemy.label()}{emblem}"))
+      expect is_drawn == (game.app.battle.general(:blue).chart.of(enemy) is not none)
+    }
+
+    expect not enemy_names.any(name => screen.contains(name)) and not screen.contains("captured")
+    _ = game.press(".")
+  }
+}
+
+// These are whole moves as well as single keys, so that random play gets somewhere.
+const inputs: List<Text> = [
+  "1", "4", "\t", "\x1b[Z", "m", "a", "h", "f", "e", "o", "l", "\r", "\x1b", " ", ".", "+", "-",
+  "d", "p", "?", "x", "y", "v", "j", "K", "\x1b[D", "\x1b[F", "\x1b[6~", "é", "a\t\r\r", "h\r",
+  "..........",
+]
+
+test "no keys make it panic, on a terminal of any size" (choices: List<u8>, columns: u8, rows: u8) {
+  set_time_limit(120s)
+  var game = Game.new(2, size: (Int(columns), rows / 4))
+  for choice in choices.first_items(40) {
+    _ = game.press(inputs[choice % inputs.size])
+    _ = game.wait(100ms)
+    expect (game.app.replay is none) == (game.app.battle.verdict is none)
+  }
 }
