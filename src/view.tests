@@ -39,6 +39,11 @@ test "at first the map has the villages and your brigades, and no enemy" {
   expect screen.count("▪") + screen.count("♞") == 6
 }
 
+test "at 80 by 24, the whole map is in view above the roster" {
+  var game = Game.new()
+  expect game.press("").lines()[1 + 17].starts_with("1 Grey now")
+}
+
 test "the clock runs only when it's told to" {
   var game = Game.new()
   expect game.wait(1s).contains("09:00 paused")

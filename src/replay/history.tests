@@ -34,7 +34,7 @@ test "a brigade's story runs from the order to the rider to the officer" {
   expect story[..3].map(event => event.text) == [
     "You write: attack Ashby.",
     "A rider hands over the order of 09:00.",
-    "Advancing on Ashby, and sees no enemy there.",
+    "Advancing on Ashby as ordered.",
   ]
   expect events.any(event => event.text.contains("is captured"))
 }

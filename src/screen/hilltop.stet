@@ -21,7 +21,9 @@ const least_panel_rows = 6
 pub fn draw(edit frame: Frame, land: Terrain, hq: Headquarters, desk: Desk) {
   if desk.book is some(book) { return book.draw(edit frame, land, hq) }
 
-  panel_rows = max(least_panel_rows, (frame.rows - 1 - spots.height) / 3 + least_panel_rows - 1)
+  // The map gets two thirds of any rows beyond the 24 that everything needs.
+  spare_rows = max(frame.rows - 1 - spots.height - least_panel_rows, 0)
+  panel_rows = least_panel_rows + spare_rows / 3
   roster_row = max(frame.rows - panel_rows, 1)
   panel.put_line(edit frame, 0, heading(land, hq, desk), palette.bar)
   frame.put_frame(0, 1, map(land, hq, desk, frame.columns, roster_row - 1))
@@ -36,8 +38,7 @@ pub fn draw(edit frame: Frame, land: Terrain, hq: Headquarters, desk: Desk) {
     lines += letters(land, hq)
   }
 
-  if panel_rows > least_panel_rows { lines = panel.wrapped(lines, frame.columns) }
-  panel.put_lines(edit frame, roster_row + 1, frame.rows - 1, lines)
+  panel.put_lines(edit frame, roster_row + 1, frame.rows - 1, panel.wrapped(lines, frame.columns))
   panel.put_keys(edit frame, keys(desk))
 }
 
@@ -84,7 +85,7 @@ fn heading(land: Terrain, hq: Headquarters, desk: Desk) -> List<Run> {
   pace = if desk.is_clock_running() { "►".repeat(desk.speed + 1) } else { "paused" }
   var runs: List<Run> = [
     strong("{clock_time(hq.now)} {pace.pad_end(6)} "),
-    text("Dusk in {words.duration(units.nightfall - hq.now)}  Riders {hq.riders_at_hand()} "),
+    text("{words.duration(units.nightfall - hq.now)} left  Riders {hq.riders_at_hand()} "),
   ]
   for village in land.villages {
     runs.push(text(" {village.name} ", palette.gray))

@@ -80,7 +80,7 @@ pub fn reason(land: Terrain, why: Reason) -> Text {
     :holding(post) => "holding {land.place_name(post)}"
     :returning(post) => "going back to the post {whereabouts(land, post)}"
     :marching(goal) => "marching to {land.place_name(goal)} as ordered"
-    :advancing(goal) => "advancing on {land.place_name(goal)}, and sees no enemy there"
+    :advancing(goal) => "advancing on {land.place_name(goal)} as ordered"
     :assaulting(met) => "attacking {met.foe.label()} as ordered, {odds(met.odds)}"
     :balking(met) => "won't attack {met.foe.label()} without help, {odds(met.odds)}"
     :seizing_chance(met) => "going for {met.foe.label()} unbidden, liking {odds(met.odds)}"
