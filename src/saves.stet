@@ -36,7 +36,8 @@ pub fn Shelf.has_unsaved(self, game: Battle) -> Bool {
 
 pub fn Shelf.save(edit self, game: Battle) {
   // The only file that's ever replaced is the one that this battle came from or was saved in.
-  claim if old @path is none { io.save never called }
+  claim before io.save(replaced, _) { old @path is some(own) and identical(own, replaced) }
+  claim never uses files except [io.save, io.save_new]
 
   contents = encode(game)
   if @path is some(path) {
