@@ -15,3 +15,52 @@
 5. The replay shows what I really believed, what really happened, and the reason that each officer
    really acted on.
 6. A saved battle carries on exactly where I left it, and saving never costs me another battle.
+
+## Other rules
+News
+- You see 10 squares from your hill, foot 4, horse 5 and a rider 3. A brigade on a hill sees 2 more.
+- Hills, woods and villages block a view, though from a hill only other hills do. Troops in a wood
+  are seen only from 2 squares.
+- Onlookers count their own side to the nearest 100 men, and the enemy to the nearest 500.
+- A counter stays where it was last reported, even if you can see that the square is now empty.
+- Of two counters on one square, the older is drawn on the nearest free one. Its text gives the real
+  square.
+- The villages in the heading are judged from your chart, and so may be wrong.
+- An officer reports each hour, within 15 minutes of a new enemy or a change of plan, and at once if
+  his men break. A shattered brigade sends one last report. Riders also tell what they passed.
+- The clock stops for a first sighting, an undelivered order, or a report of a fight, a halt, a retreat
+  or a rout, unless `p` turns that off. It waits while you write, read the book or answer a box.
+
+Riders
+- Each general has 8 riders for orders, and can't write while all are out. One who's an hour overdue
+  is replaced. Brigades have their own riders for reports.
+- A rider who finds nobody spends 8 minutes asking the way, and is pointed to within 4 squares of the
+  brigade. After two false leads, he brings the order back.
+- He risks capture within 2 squares of enemy foot and 3 of horse. You're never told of a capture
+  during the battle, and the captor learns nothing from it.
+
+Orders
+- To hold is to stay where the order finds the brigade. After a march or an attack, it holds its goal,
+  or stands beside a friend who's there.
+- An order to attack a square covers enemies within 3 squares of it, and any that the brigade runs into.
+- An order to march away breaks off a fight.
+- Losses for a fallback count from when the order arrived. A brigade that has fallen back or rallied
+  waits for new orders, and an order that reaches it in a rout has no effect.
+
+Fighting and winning
+- Brigades fight when they're next to each other, diagonals included, and one that's marching away
+  doesn't fire back. Friends may share a square, but divide their fire.
+- Cover and 20 minutes in one place reduce losses, and bridges, marsh and rivers raise them. Horse fight
+  at double strength against troops without cover.
+- A brigade routs at about a quarter lost, or sooner if it's fought by several. It rallies when it's left
+  alone, unless it has lost over a third, and then it's shattered.
+- A village is held by the nearest brigade within 2 squares that isn't on the run, and by nobody in a
+  tie. Equal villages at nightfall, or both armies breaking at once, is a draw.
+- Generals can't move, and can't be attacked.
+
+Saving
+- A new battle is saved in the current folder as battle-SEED.save or, if that's taken, as
+  battle-SEED-2.save and so on. Later saves go to the same file.
+- Quitting asks about unsaved play. Ctrl-C and signals save it without asking.
+- A save holds the seed and your orders, so a change to the rules of battle makes older saves
+  unloadable.
