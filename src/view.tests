@@ -188,3 +188,8 @@ test "no keys make it panic, on a terminal of any size" (choices: List<u8>, colu
     expect (game.app.replay is none) == (game.app.battle.verdict is none)
   }
 }
+
+test "on a narrow terminal, the roster cuts names and keeps the age of the news" {
+  var game = Game.new(size: (60, 18))
+  expect game.press("").contains("1 Gre now 2 Ell now")
+}

@@ -133,15 +133,15 @@ fn trace_order(edit board: Board, land: Terrain, from: Spot, instruction: Instru
 
 // Each of the general's brigades, with the age of its news.
 fn roster(hq: Headquarters, selected: BrigadeId, columns: Int) -> List<Run> {
-  width = columns / units.brigades_per_side
+  width = max(columns / units.brigades_per_side - 1, 1)
   units.brigades_of(hq.side).flat_map(brigade => {
     age = hq.now - hq.last_seen(brigade).seen
-    entry = "{words.name(hq, brigade)} {if age == 0 { "now" } else { words.duration(age) }}"
+    when = if age == 0 { "now" } else { words.duration(age) }
+
+    // Where there's little room, the name is cut and not the age.
+    name = words.name(hq, brigade).first_bytes(max(width - 1 - when.size, 1))
     style = palette.counter(hq.side, age, brigade == selected)
-    [
-      Run { text: entry.first_bytes(max(width - 1, 1)).pad_end(max(width - 1, 1)), style },
-      text(" "),
-    ]
+    [Run { text: "{name} {when}".pad_end(width), style }, text(" ")]
   })
 }
 
