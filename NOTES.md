@@ -1,13 +1,8 @@
 # Notes
 
-## Open questions about the spec
-- The spec lets the screen show only what you could have seen or been told. I take that to cover
-  the troops, and not the ground: both generals and all their officers have a true map.
-- A battle ends at once when an army breaks, though you may not have heard yet. I count the verdict
-  as coming after the battle, and not during it.
-
 ## Rules that must always hold
-1. During a battle, the screen shows me nothing that I didn't see from my hill or hear from a rider.
+1. During a battle, the screen shows me nothing of the troops that I didn't see from my hill or hear
+   from a rider. Everyone has a true map of the ground.
 2. An old report that arrives late never replaces a newer one.
 3. An officer acts only on the orders that reached him and on what he can see. An old order that
    arrives late never replaces a newer one.
@@ -56,6 +51,7 @@ Fighting and winning
   alone, unless it has lost over a third, and then it's shattered.
 - A village is held by the nearest brigade within 2 squares that isn't on the run, and by nobody in a
   tie. Equal villages at nightfall, or both armies breaking at once, is a draw.
+- A battle ends the moment that an army breaks, though you may not have heard yet.
 - Generals can't move, and can't be attacked.
 
 Saving
