@@ -193,3 +193,35 @@ test "on a narrow terminal, the roster cuts names and keeps the age of the news"
   var game = Game.new(size: (60, 18))
   expect game.press("").contains("1 Gre now 2 Ell now")
 }
+
+// Sends two brigades against each village, from north to south.
+const three_attacks = "1a\t\r\r2a\t\r\r3a\t\t\r\r4a\t\t\r\r5a\t\t\t\r\r6a\t\t\t\r\r"
+
+// Presses `.` until the clock shows this time, and returns the screen.
+fn Game.wait_until(edit self, time: Str) -> Text {
+  while units.clock_time(@app.battle.now) < time { _ = @press(".") }
+  expect units.clock_time(@app.battle.now) == time
+  @press("")
+}
+
+fn news_at(seed: u32, time: Str) -> Text? {
+  var game = Game.new(seed)
+  _ = game.press(three_attacks)
+  line = try game.wait_until(time).lines().first_where(each => each.contains("News:"))
+  line.trim()
+}
+
+test "the News line says so if you've seen a brigade break or rally since it wrote" {
+  expect news_at(15, "10:55")
+    == "10:55 News: 1 Drake was engaged, but has since broken. Enemy E is sighted."
+  expect news_at(17, "13:00") == "13:00 News: 4 Frome broke, but has since rallied."
+  expect news_at(31, "12:13") == "12:13 News: 2 Drake was engaged, but has since broken."
+  expect news_at(31, "12:51") == "12:51 News: 2 Drake broke, but has since rallied."
+}
+
+test "the News line goes by the letter if you know no better" {
+  expect news_at(15, "10:54")
+    == "10:54 News: 3 Grey is engaged. 4 Keane is engaged. Enemy D is sighted."
+  expect news_at(15, "11:13") == "11:13 News: 1 Drake has broken."
+  expect news_at(8, "12:13") == "12:13 News: 4 Blake has broken."
+}
