@@ -1,5 +1,8 @@
+import /src/command/chart { Condition, Sighting }
 import /src/command/letters { Report }
-import /src/command/samples { at, foot, general, hear, red, report }
+import /src/command/officer { Contact, Reason }
+import /src/command/samples { at, blue, foot, general, hear, red, report }
+import /src/command/temper { Odds }
 
 test "trouble is announced once, and routine or old news never" {
   var hq = general(:blue), alarms = Alarms.new()
@@ -12,4 +15,35 @@ test "trouble is announced once, and routine or old news never" {
   hear(edit hq, report(90))
   hear(edit hq, Report { ..report(60), reason: :fleeing })
   expect alarms.check(hq).is_empty()
+}
+
+const met = Contact { foe: red(1), odds: Odds { friends: 2000, foes: 2000 } }
+
+// What a letter can tell of, and its news when a later sighting agrees with it and when one
+// doesn't.
+table Tale | reason: Reason                                | plain: Str        | outdated: Str {
+  fight    | :defending(met)                               | "is engaged"      | "was engaged, but has since broken"
+  halt     | :halted_by(met)                               | "has stopped"     | "had stopped, but has since broken"
+  retreat  | :withdrawing(at(5, 8), :lost_heart(met.odds)) | "is falling back" | "was falling back, but has since broken"
+  rout     | :fleeing                                      | "has broken"      | "broke, but has since rallied"
+}
+
+// How a sighting reaches the general, by the end of the minute in which a letter does.
+type Source = hill | same_rider | rider_ahead | rider_behind
+
+test "every kind of letter is set beside every kind of sighting, however that came" {
+  (tale, condition, source) = (each(Tale.all), each(Condition.all), each(Source.all))
+  own = Sighting { ..report(40).own, condition: if tale is :rout { :routed } else { :shaken } }
+  letter = Report { ..report(40), own, reason: tale.reason }
+  sighting = Sighting { ..own, condition, seen: each(39, 40, 41, 60) }
+  from_neighbor = Report { ..report(50), own: foot(blue(2), at(9, 8), seen: 50) }
+
+  var hq = general(:blue), alarms = Alarms.new()
+  hq.watch(60, if source is :hill { [sighting] } else { [] }, [])
+  if source is :rider_ahead { hear(edit hq, from_neighbor, [sighting]) }
+  hear(edit hq, letter, if source is :same_rider { [sighting] } else { [] })
+  if source is :rider_behind { hear(edit hq, from_neighbor, [sighting]) }
+
+  is_outdated = sighting.seen > 40 and (tale is :rout) == (condition is :firm | :shaken)
+  expect alarms.check(hq) == ["1 Abel {if is_outdated { tale.outdated } else { tale.plain }}."]
 }
