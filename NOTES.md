@@ -1,5 +1,10 @@
 # Notes
 
+## Open questions about the spec
+- A News line is worded in the minute that it's stamped with, and stays until the next key or the next
+  news. With `p` off, the clock runs on under it, so a brigade may break or rally while it's still up.
+  I take rule 7 to be about the line's own minute, and don't reword it or take it down afterward.
+
 ## Rules that must always hold
 1. During a battle, the screen shows me nothing of the troops that I didn't see from my hill or hear
    from a rider. Everyone has a true map of the ground.
@@ -10,6 +15,8 @@
 5. The replay shows what I really believed, what really happened, and the reason that each officer
    really acted on.
 6. A saved battle carries on exactly where I left it, and saving never costs me another battle.
+7. The News line never contradicts my own later news on whether a brigade is on the run (routed or
+   shattered), and tells me nothing that I haven't seen or been told.
 
 ## Other rules
 News
@@ -25,6 +32,10 @@ News
   his men break. A shattered brigade sends one last report. Riders also tell what they passed.
 - The clock stops for a first sighting, an undelivered order, or a report of a fight, a halt, a retreat
   or a rout, unless `p` turns that off. It waits while you write, read the book or answer a box.
+- News of your brigade is set beside your newest sighting of it, counting all that came in that minute.
+  If that's later than the letter, and they disagree on whether it's on the run, the line says "was
+  engaged", "had stopped" or "was falling back", and then "but has since broken", or else "broke, but has
+  since rallied". The letter itself reads as it was written.
 
 Riders
 - Each general has 8 riders for orders, and can't write while all are out. One who's an hour overdue

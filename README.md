@@ -68,6 +68,8 @@ The compiler also keeps the battle screen (src/screen), the officers and the ene
   and checks that each general knows only what his side saw, no sooner than a horse could bring it,
   and that each officer has only orders that a rider brought. A twin battle with an unseen disaster
   has to leave a general's knowledge and orders the same until news comes.
+- That the News line agrees with your newest sighting of a brigade on whether it's on the run, in the
+  minute that the news comes.
 - That the replay matches the battle minute for minute, and that a loaded battle equals the saved one.
   Each load also checks a hash, and refuses a file that's damaged or would now play differently.
 - Terrain, marching, combat, morale, searches, captures, who wins, the enemy's plans, the screens and

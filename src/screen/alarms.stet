@@ -1,8 +1,9 @@
 // Picks out the news that's worth stopping the clock for.
 pub module
 
+import /src/command/chart { Sighting }
 import /src/command/headquarters { Headquarters }
-import /src/command/letters { Topic, topic }
+import /src/command/letters { Report, Topic, topic }
 import /src/command/units { BrigadeId }
 import ./words
 
@@ -28,7 +29,8 @@ pub fn Alarms.check(edit self, hq: Headquarters) -> List<Text> {
     (brigade, latest) = (report.own.brigade, topic(report.reason))
     if arrival.was_overtaken or @topics.get(brigade) == latest { continue }
     @topics[brigade] = latest
-    if trouble(latest) is some(what) { urgent.push("{words.name(hq, brigade)} {what}.") }
+    what = trouble(latest, is_outdated(report, hq.last_seen(brigade))) else continue
+    urgent.push("{words.name(hq, brigade)} {what}.")
   }
 
   // A chart keeps its brigades in the order that they were first heard of.
@@ -39,10 +41,19 @@ pub fn Alarms.check(edit self, hq: Headquarters) -> List<Text> {
   urgent
 }
 
-table trouble(subject: Topic) -> Str? {
-  :at_rest or :on_the_move => none
-  :in_action               => "is engaged"
-  :stalled                 => "has stopped"
-  :in_retreat              => "is falling back"
-  :broken                  => "has broken"
+// Whether the brigade is known to have broken or rallied since it wrote.
+fn is_outdated(report: Report, newest: Sighting) -> Bool {
+  newest.seen > report.written() and newest.condition.can_fight != report.own.condition.can_fight
+}
+
+table trouble(subject: Topic, outdated: Bool) -> Str? {
+  :at_rest or :on_the_move | _     => none
+  :in_action               | false => "is engaged"
+  :in_action               | true  => "was engaged, but has since broken"
+  :stalled                 | false => "has stopped"
+  :stalled                 | true  => "had stopped, but has since broken"
+  :in_retreat              | false => "is falling back"
+  :in_retreat              | true  => "was falling back, but has since broken"
+  :broken                  | false => "has broken"
+  :broken                  | true  => "broke, but has since rallied"
 }
