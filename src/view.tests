@@ -1,4 +1,5 @@
 // A Session runs the view with no terminal.
+import system { FakeDisk }
 import ./command/orders { Fallback, Instruction }
 import ./command/samples { at, blue }
 import ./command/units
@@ -224,4 +225,32 @@ test "the News line goes by the letter if you know no better" {
     == "10:54 News: 3 Grey is engaged. 4 Keane is engaged. Enemy D is sighted."
   expect news_at(15, "11:13") == "11:13 News: 1 Drake has broken."
   expect news_at(8, "12:13") == "12:13 News: 4 Blake has broken."
+}
+
+fn Game.book_at(edit self, time: Str) -> Text {
+  _ = @wait_until(time)
+  screen = @press("d")
+  _ = @press("d")
+  screen
+}
+
+test "an order stays received when a later one is answered, and after loading"
+    with Fs, Disk, FileInfo, FileControl = FakeDisk.new() {
+  var game = Game.new(30, size: (120, 40))
+  _ = game.press(three_attacks)
+  for (time, village) in [("11:03", "Ketter"), ("11:28", "Belmar"), ("11:54", "Farne")] {
+    _ = game.wait_until(time)
+    index = game.app.battle.land.villages.find_where(each => each.name == village)
+      else panic("battle 30 has this village")
+    _ = game.press("5a{"\t".repeat(index + 1)}\r\r")
+  }
+
+  entry = "11:28 ► 5 Lowe: attack Belmar"
+  expect game.book_at("12:50").contains("{entry} (answer due 12:53)")
+  expect game.book_at("12:55").contains("{entry} (received)")
+  expect game.book_at("13:00").contains("{entry} (received)")
+
+  _ = game.press("s")
+  game.app = App.load("battle-30.save")
+  expect game.book_at("13:00").contains("{entry} (received)")
 }
