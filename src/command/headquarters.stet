@@ -39,6 +39,12 @@ pub type Headquarters {
   claim every method { is_as_fresh(@chart, old @chart) }
   // No letter is lost or changed.
   claim every method { @inbox.first_items((old @inbox).size) == old @inbox }
+  // Once he knows that an order arrived, nothing makes him doubt it.
+  claim every method {
+    every serial, errand in old @errands {
+      serial < @errands.size and if (old self).is_confirmed(errand) { @is_confirmed(@errands[serial]) }
+    }
+  }
 
 pub const staff_riders = 8
 

@@ -112,6 +112,8 @@ fn cause(why: Cause) -> Text {
 
 // What the general can tell of an order. A captured rider is just one who's late.
 pub fn errand_status(hq: Headquarters, errand: Errand) -> Text {
+  claim (result == "received") == hq.is_confirmed(errand)
+
   if hq.is_confirmed(errand) { return "received" }
   if errand.outcome is :not_found { return "UNDELIVERED" }
   if hq.now <= errand.due { return "answer due {clock_time(errand.due)}" }

@@ -1,3 +1,4 @@
+import /src/command/chart { Chart }
 import /src/command/orders { Fallback }
 import /src/command/samples { at, blue, general, hear, red }
 import /src/command/temper { Peril }
@@ -35,4 +36,43 @@ test "a rider who doesn't come back is due, and then overdue" {
   expect errand_status(hq, hq.errands[0]) == "answer due 09:35"
   hq.watch(100, [], [])
   expect errand_status(hq, hq.errands[0]) == "OVERDUE 1h05"
+}
+
+type Serial = Int where 0 <= it < 3
+
+// A letter about one of three orders. A rider whose order is set aside hears of the one after it.
+type Post = obeying(Serial) | receipt(Serial) | set_aside(Serial) | not_found(Serial) | no_order
+
+test "an order is received just when some letter has shown it, in whatever order they come" (
+  posts: List<(Post, u8)>,
+) {
+  var hq = general(:blue), shown = Set<Int>()
+  for _ in 0..4 {
+    _ = hq.write(land(), Instruction { brigade: blue(1), task: :hold })
+  }
+
+  hq.watch(300, [], [])
+  for (post, written) in posts {
+    plain = samples.report(written)
+    match post {
+      :obeying(serial) => {
+        hear(edit hq, Report { ..plain, obeying: serial })
+        shown.add(serial)
+      }
+      :receipt(serial) => {
+        hq.receive(:receipt(serial, Report { ..plain, obeying: serial }), Chart.new())
+        shown.add(serial)
+      }
+      :set_aside(serial) => {
+        hq.receive(:receipt(serial, Report { ..plain, obeying: serial + 1 }), Chart.new())
+        shown.extend([serial, serial + 1])
+      }
+      :not_found(serial) => hq.receive(:not_found(serial), Chart.new())
+      :no_order => hear(edit hq, plain)
+    }
+
+    for serial, errand in hq.errands {
+      expect (errand_status(hq, errand) == "received") == shown.has(serial)
+    }
+  }
 }
