@@ -4,6 +4,8 @@
 - A News line is worded in the minute that it's stamped with, and stays until the next key or the next
   news. With `p` off, the clock runs on under it, so a brigade may break or rally while it's still up.
   I take rule 7 to be about the line's own minute, and don't reword it or take it down afterward.
+- An order's own rider may bring back the answer "has a later order". He did hand it over, so I count
+  that order as "received", though the officer never acted on it.
 
 ## Rules that must always hold
 1. During a battle, the screen shows me nothing of the troops that I didn't see from my hill or hear
@@ -17,6 +19,7 @@
 6. A saved battle carries on exactly where I left it, and saving never costs me another battle.
 7. The News line never contradicts my own later news on whether a brigade is on the run (routed or
    shattered), and tells me nothing that I haven't seen or been told.
+8. An order that has read "received" never reads anything else.
 
 ## Other rules
 News
@@ -50,6 +53,8 @@ Orders
   or stands beside a friend who's there.
 - An order to attack a square covers enemies within 3 squares of it, and any that the brigade runs into.
 - An order to march away breaks off a fight.
+- An order reads "received" once its rider has brought an answer, or any letter has come that the
+  officer wrote while he had it. Any other letter that shows only a later order says nothing of it.
 - Losses for a fallback count from when the order arrived. A brigade that has fallen back or rallied
   waits for new orders, and an order that reaches it in a rout has no effect.
 

@@ -55,6 +55,8 @@ NOTES.md has the smaller rules.
 - An officer takes up an order just when it's later than the one that he has, and his decisions never
   change it. Sending an order changes no officer and no troops. A rider finds a brigade only when
   he's next to it. That orders are handed over only then is tested.
+- Once an order reads "received", it always does, whatever arrives afterward. Which letters make it
+  read so is only tested.
 - On the same facts, a bolder officer never meets a fallback's condition sooner, and never wants
   better odds to attack. What he then does is only tested.
 - A battle is judged to be over by nightfall, and the replay doesn't exist until it is.

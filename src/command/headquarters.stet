@@ -42,7 +42,8 @@ pub type Headquarters {
   // Once he knows that an order arrived, nothing makes him doubt it.
   claim every method {
     every serial, errand in old @errands {
-      serial < @errands.size and if (old self).is_confirmed(errand) { @is_confirmed(@errands[serial]) }
+      serial < @errands.size
+        and if (old self).is_confirmed(errand) { @is_confirmed(@errands[serial]) }
     }
   }
 
@@ -128,8 +129,7 @@ pub fn Headquarters.last_errand(self, brigade: BrigadeId) -> Errand? {
 
 // Whether the general has been told that an order arrived, by its rider or by any other.
 pub fn Headquarters.is_confirmed(self, errand: Errand) -> Bool {
-  errand.outcome is :delivered
-    or @latest_report(errand.order.instruction.brigade)?.obeying == errand.order.serial
+  @inbox.any(arrival => arrival.letter.confirms(errand.order.serial))
 }
 
 // This goes by who has come back, and so can't give away who has been captured.

@@ -21,6 +21,15 @@ pub fn Letter.enclosed(self) -> Report? {
   }
 }
 
+// Whether this shows that an order reached its officer. That he has a later one shows nothing.
+pub fn Letter.confirms(self, serial: Size) -> Bool {
+  match self {
+    :report(report) => report.obeying == serial
+    :receipt(carried, report) => carried == serial or report.obeying == serial
+    :not_found(_) => false
+  }
+}
+
 // An officer's clerk keeps the chart that goes with each report. The officer doesn't decide by it.
 pub type Clerk { pub readonly chart: Chart = Chart.new(), last_sent: Report? = none }
 
