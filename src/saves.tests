@@ -75,3 +75,11 @@ test "a battle that now plays out differently is refused" {
   expect decode(bytes.encode(saved)) fails :plays_differently
   expect decode("a shopping list") fails :not_a_battle
 }
+
+// The first version of the game wrote this. Its hash holds only while the battle goes the same way.
+const old_save: [u8] = embed "golden/battle-30.save"
+
+test "a save from an earlier version still loads" {
+  game = decode(old_save)
+  expect game.now == 500 and game.general(:blue).errands.size == 9
+}
