@@ -43,6 +43,8 @@ News
 Riders
 - Each general has 8 riders for orders, and can't write while all are out. One who's an hour overdue
   is replaced. Brigades have their own riders for reports.
+- A rider crosses an open square in two and a half minutes. If he turns aside, he loses the time that
+  he has spent on the square ahead.
 - A rider who finds nobody spends 8 minutes asking the way, and is pointed to within 4 squares of the
   brigade. After two false leads, he brings the order back.
 - He risks capture within 2 squares of enemy foot and 3 of horse. You're never told of a capture
@@ -74,5 +76,6 @@ Saving
 - A new battle is saved in the current folder as battle-SEED.save or, if that's taken, as
   battle-SEED-2.save and so on. Later saves go to the same file.
 - Quitting asks about unsaved play. Ctrl-C and signals save it without asking.
-- A save holds the seed and your orders, so a change to the rules of battle makes older saves
-  unloadable.
+- A save holds the seed and your orders, so a battle keeps the edition of the rules that it began
+  under. In the first edition, a rider who turns aside keeps the time that he has spent on the square
+  ahead, and so can outrun a horse for a few squares.

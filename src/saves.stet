@@ -4,10 +4,11 @@ import fnv
 import io
 import ./command/units { Side }
 import ./field/battle { Battle }
+import ./field/editions { Edition }
 import ./field/record { Record }
 
-// `check` is a hash of the record and of where it led. It differs if the file is damaged, or if the
-// rules have changed so that the same orders would now give another battle.
+// `check` is a hash of the record, its edition of the rules and where it led. It differs if the
+// file is damaged, or if the same orders would now give another battle.
 data SavedBattle { record: Record, check: u64 }
 
 SavedBattle is Bytes { is_saved = true }
@@ -69,9 +70,14 @@ fn encode(game: Battle) -> List<u8> {
 
 fn decode(contents: [u8]) -> Battle {
   saved = bytes.try_decode<SavedBattle>(contents) else fail Unreadable.not_a_battle
-  game = saved.record.play(_ => {}) catch _ { fail Unreadable.plays_differently }
-  if fingerprint(game) != saved.check { fail Unreadable.plays_differently }
-  game
+
+  // Only the hash tells which edition it was fought under.
+  for edition in Edition.all.reversed() {
+    game = saved.record.play(edition, _ => {}) catch _ { continue }
+    if fingerprint(game) == saved.check { return game }
+  }
+
+  fail Unreadable.plays_differently
 }
 
 fn fingerprint(game: Battle) -> u64 {
@@ -86,5 +92,7 @@ fn fingerprint(game: Battle) -> u64 {
     state.extend("{game.general(side).inbox.map(arrival => arrival.at)}")
   }
 
+  // The first edition's saves were written before it had a name.
+  if game.edition is not :first { state.extend(game.edition.name) }
   fnv.hash_64(state)
 }

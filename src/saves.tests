@@ -2,6 +2,7 @@ import system { FakeDisk }
 import tasks
 import ./command/orders { Fallback, Instruction }
 import ./command/samples { at, blue }
+import ./replay/history { History }
 
 with Fs, Disk, FileInfo, FileControl = FakeDisk.new()
 
@@ -82,4 +83,26 @@ const old_save: [u8] = embed "golden/battle-30.save"
 test "a save from an earlier version still loads" {
   game = decode(old_save)
   expect game.now == 500 and game.general(:blue).errands.size == 9
+}
+
+const second_edition_save: [u8] = embed "golden/battle-250.save"
+
+test "a save from the second edition still loads" {
+  game = decode(second_edition_save)
+  expect game.edition is :second and game.now == 450
+}
+
+test "an older battle keeps its rules when it's carried on, saved again and replayed" {
+  var game = decode(old_save)
+  while game.verdict is none { game.advance() }
+  expect game.edition is :first and decode(encode(game)) == game
+
+  last_scene = History.of(game).scenes[game.now]
+  expect last_scene.facts.map(fact => fact.state) == game.truth()
+  expect last_scene.charts == Side.all.map(side => game.general(side).chart)
+}
+
+test "a save keeps its edition even if the battle has so far gone the same under each" {
+  game = Battle.new(7, each(Edition.all))
+  expect decode(encode(game)) == game
 }

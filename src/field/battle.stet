@@ -15,6 +15,7 @@ import /src/land/terrain { Terrain }
 import ./combat
 import ./deployment { Army }
 import ./dice { Dice }
+import ./editions { Edition }
 import ./riders { Mission, Rider }
 import ./sight
 import ./troops { Troops }
@@ -29,6 +30,7 @@ pub data Incident { minute: Minute, brigade: BrigadeId, mission: Mission, at: Sp
 
 pub type Battle {
   pub readonly seed: u32,
+  pub readonly edition: Edition,
   pub readonly land: Terrain,
   pub readonly now: Minute = 0,
   // These two have an item for each brigade, at its `place`.
@@ -49,7 +51,7 @@ pub fn place(brigade: BrigadeId) -> Size {
   Int(brigade.side) * units.brigades_per_side + brigade.number - 1
 }
 
-pub fn Battle.new(seed: u32) -> Battle {
+pub fn Battle.new(seed: u32, edition: Edition = editions.latest) -> Battle {
   var rng = random.new(seed)
   field = generate.battlefield(edit rng)
   blue = deployment.raise(:blue, field.west_hill, edit rng)
@@ -62,6 +64,7 @@ pub fn Battle.new(seed: u32) -> Battle {
 
   Battle {
     seed,
+    edition,
     land: field.terrain,
     armies: blue.troops + red.troops,
     staffs,
@@ -165,7 +168,7 @@ fn Battle.move_riders(edit self, dice: Dice) -> (List<Rider>, List<Rider>) {
   var at_brigades = List<Rider>(), at_hills = List<Rider>()
   for taken in replace(edit @riders, []) {
     var rider = copy taken
-    progress = rider.ride(@land, @armies, dice)
+    progress = rider.ride(@land, @armies, dice, @edition)
     match progress {
       :found_brigade => at_brigades.push(rider)
       :reached_hill => at_hills.push(rider)

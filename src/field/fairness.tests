@@ -64,11 +64,7 @@ fn could_ride(from: Spot, to: Spot, minutes: Int) -> Bool {
   3 * (from.steps_to(to) - 1) <= 2 * minutes
 }
 
-test "a general knows only what his side saw, and no sooner than a horse could bring it" (
-  seed: u32,
-  moves: List<Move>,
-) {
-  set_time_limit(120s)
+fn umpire_the_news(seed: u32, moves: [Move]) {
   var scenes: List<Scene> = [scene_of(Battle.new(seed))]
   _ = play(seed, moves, (before, game) => {
     scenes.push(scene_of(game))
@@ -90,6 +86,29 @@ test "a general knows only what his side saw, and no sooner than a horse could b
       }
     }
   })
+}
+
+test "a general knows only what his side saw, and no sooner than a horse could bring it" (
+  seed: u32,
+  moves: List<Move>,
+) {
+  set_time_limit(120s)
+  umpire_the_news(seed, moves)
+}
+
+// Twelve attacks, all over the middle of the field.
+pub fn busy_day(seed: Int) -> List<Move> {
+  List.filled_by(12, turn => Move {
+    wait: u8((seed * 7 + turn * 53) % 200),
+    number: 1 + (seed + turn * 5) % 6,
+    task: :attack(Spot { x: 14 + (seed + turn * 7) % 12, y: (seed + turn * 5) % 17 }),
+    fallback: none,
+  })
+}
+
+test "news is no faster in the battles where a rider once outran his horse" {
+  seed = each(1621, 1882, 2196, 3548)
+  umpire_the_news(u32(seed), busy_day(seed))
 }
 
 test "an officer on either side has only orders that a rider brought him" (

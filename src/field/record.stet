@@ -2,6 +2,7 @@
 import /src/command/orders { Instruction }
 import /src/command/units { Minute }
 import ./battle { Battle }
+import ./editions { Edition }
 
 pub data Sent { minute: Minute, instruction: Instruction }
 
@@ -22,8 +23,8 @@ pub fn Record.of(game: Battle) -> Record {
 }
 
 // Fights the battle again, and calls `watch` at each minute once that minute's orders are sent.
-pub fn Record.play(self, watch: fn(Battle)) -> Battle {
-  var game = Battle.new(@seed), next = 0
+pub fn Record.play(self, edition: Edition, watch: fn(Battle)) -> Battle {
+  var game = Battle.new(@seed, edition), next = 0
   loop {
     while @sent.get(next) is some(sent) and sent.minute == game.now {
       if game.verdict is not none or sent.instruction.brigade.side != :blue { fail Impossible {} }

@@ -8,7 +8,7 @@ fn hold_at(minute: Minute) -> Sent {
 test "playing a record gives the very same battle" (seed: u32, moves: List<Move>) {
   set_time_limit(120s)
   fought = fairness.play(seed, moves, (_, _) => {})
-  expect Record.of(fought).play(_ => {}) == fought
+  expect Record.of(fought).play(editions.latest, _ => {}) == fought
 }
 
 test "a battle that's under way, or was conceded, comes back with its last orders" {
@@ -16,7 +16,7 @@ test "a battle that's under way, or was conceded, comes back with its last order
   for _ in 0..30 { game.advance() }
   game.send(hold_at(30).instruction)
   if each(false, true) { game.concede() }
-  expect Record.of(game).play(_ => {}) == game
+  expect Record.of(game).play(editions.latest, _ => {}) == game
 }
 
 test "a record that no battle could leave is refused" {
@@ -32,5 +32,5 @@ test "a record that no battle could leave is refused" {
     Record { ..fair, sent: List.filled(9, hold_at(0)) },
     Record { ..fair, sent: [to_the_enemy] },
   )
-  expect record.play(_ => {}) fails Impossible {}
+  expect record.play(editions.latest, _ => {}) fails Impossible {}
 }

@@ -8,6 +8,7 @@ import /src/command/units { Arm, BrigadeId, Minute }
 import /src/land/spots { Spot }
 import /src/land/terrain { Eye, Terrain }
 import ./dice { Dice, Purpose }
+import ./editions { Edition }
 import ./sight
 import ./troops { Troops }
 
@@ -81,14 +82,20 @@ pub fn Rider.turn_home(edit self, letter: Letter, news: Chart) {
   @chart.merge(news)
 }
 
-pub fn Rider.ride(edit self, land: Terrain, armies: [Troops], dice: Dice) -> Progress {
+pub fn Rider.ride(
+  edit self,
+  land: Terrain,
+  armies: [Troops],
+  dice: Dice,
+  edition: Edition,
+) -> Progress {
   // A letter is handed over only on the hill, and an order only next to its brigade.
   claim if result is :reached_hill { @at == @hill }
   claim if result is :found_brigade {
     any troops in armies { troops.id == @brigade and @at.steps_to(troops.at) <= 1 }
   }
 
-  if @minutes_to_wait > 0 { @minutes_to_wait -= 1 } else { @gallop(land, dice.now) }
+  if @minutes_to_wait > 0 { @minutes_to_wait -= 1 } else { @gallop(land, dice.now, edition) }
   if @is_caught(armies, dice) { return :captured }
 
   in_view = sight.look(land, Eye { at: @at, range: rider_sight }, @brigade.side, armies, dice.now)
@@ -111,7 +118,7 @@ pub fn Rider.ride(edit self, land: Terrain, armies: [Troops], dice: Dice) -> Pro
   :lost_the_trail
 }
 
-fn Rider.gallop(edit self, land: Terrain, now: Minute) {
+fn Rider.gallop(edit self, land: Terrain, now: Minute, edition: Edition) {
   if @at == @destination { return }
   dangers = @chart.fighting_force(@brigade.side.enemy(), now - minutes_of_dread).map(foe => foe.at)
   if @way?.to != @destination or @way?.avoiding != dangers {
@@ -119,6 +126,12 @@ fn Rider.gallop(edit self, land: Terrain, now: Minute) {
       200 * dangers.count(foe => foe.steps_to(spot) <= 1)
         + 100 * dangers.count(foe => foe.is_within(2, spot))
     })
+
+    // What he has spent on one square doesn't count toward another, beyond the odd part of a
+    // minute.
+    if edition is not :first and @way?.squares.first() != squares.first() {
+      @effort_spent = min(@effort_spent, rider_pace - 1)
+    }
 
     @way = Way { squares, to: @destination, avoiding: dangers }
   }

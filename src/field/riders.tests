@@ -21,7 +21,7 @@ fn journey(
 ) -> List<(Progress, Minute)> {
   var happened = List<(Progress, Minute)>()
   for now in 1..500 {
-    progress = rider.ride(land, armies, Dice { seed, now })
+    progress = rider.ride(land, armies, Dice { seed, now }, editions.latest)
     if progress is not :riding { happened.push((progress, now)) }
     if progress is :found_brigade | :reached_hill | :captured { break }
   }
@@ -72,4 +72,22 @@ test "he brings home what he passed on the way" {
   var rider = Rider.with_report(report(0, at(19, 8)), hill, Chart.new())
   expect journey(edit rider, [foot_at(red(1), 10, 5)]) == [(:reached_hill, 40)]
   expect rider.chart.of(red(1))?.at == at(10, 5)
+}
+
+test "a rider who turns back from a river is no faster for the time that he spent in it" {
+  var land = Terrain.flat()
+  for spot in spots.all() {
+    land.set_ground(spot, if spot.x == 16 { :river } else { :road })
+  }
+
+  var rider = sent_east()
+  armies = [foot_at(blue(1), 19, 1)]
+  for now in 1..=29 {
+    _ = rider.ride(land, armies, Dice { seed: 1, now }, editions.latest)
+  }
+
+  // He has been wading for nine minutes. Twelve squares of road take 19 and a half.
+  expect rider.at == at(15, 8)
+  rider.turn_home(:not_found(0), Chart.new())
+  expect journey(edit rider, armies, land: land) is [(:reached_hill, 19 | 20)]
 }

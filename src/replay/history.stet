@@ -25,7 +25,7 @@ pub fn History.of(finished: Battle) -> History {
   require finished.verdict is not none
 
   var scenes = List<Scene>()
-  _ = Record.of(finished).play(game => scenes.push(scene_of(game))) catch _ {
+  _ = Record.of(finished).play(finished.edition, game => scenes.push(scene_of(game))) catch _ {
     panic("a battle that was fought can be fought again")
   }
 
