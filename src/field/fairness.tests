@@ -5,6 +5,7 @@ import /src/land/spots { Spot }
 import /src/land/terrain { Eye }
 import ./battle { Battle, place }
 import ./troops { Troops }
+import ./umpire
 
 // The player waits, and then gives an order.
 pub data Move { wait: u8, number: Number, task: Task, fallback: Fallback? }
@@ -42,15 +43,13 @@ data Scene { armies: List<Troops>, eyes: List<List<Eye>> }
 
 fn scene_of(game: Battle) -> Scene {
   eyes = Side.all.map(side => {
-    var found: List<Eye> = [Eye { at: game.general(side).hill, range: 10 }]
+    var found: List<Eye> = [umpire.general_eye(game.general(side).hill)]
     for troops in game.armies.filter(each => each.id.side == side) {
-      range = (if troops.arm is :horse { 5 } else { 4 })
-        + (if game.land.ground(troops.at) is :hill { 2 } else { 0 })
-      found.push(Eye { at: troops.at, range: u8(range) })
+      found.push(umpire.officer_eye(game.land, troops))
     }
 
     for rider in game.riders.filter(each => each.brigade.side == side) {
-      found.push(Eye { at: rider.at, range: 3 })
+      found.push(umpire.rider_eye(rider.at))
     }
 
     found
@@ -148,7 +147,7 @@ test "no decision names an enemy that the officer can't see" (seed: u32, moves: 
         else => continue
       }
 
-      expect game.land.can_see(Eye { at: troops.at, range: 7 }, game.armies[place(named)].at)
+      expect game.land.can_see(umpire.officer_eye(game.land, troops), game.armies[place(named)].at)
     }
   })
 }
