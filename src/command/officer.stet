@@ -37,6 +37,26 @@ pub type Reason =
 // The reason is made with the action, so the replay never has to guess at it.
 pub data Decision { action: Action, reason: Reason }
 
+spec fn is_explained(decision: Decision) -> Bool {
+  match decision.reason {
+    :awaiting_orders | :holding(_) | :withdrawn(_) | :rallied => decision.action is :stand
+    :balking(_) | :halted_by(_) | :defending(_) => decision.action is :stand
+    :returning(_) | :marching(_) | :advancing(_) => decision.action is :move(_)
+    :withdrawing(_, _) | :fleeing => decision.action is :move(_)
+    :assaulting(_) | :seizing_chance(_) | :pursuing(_) =>
+      decision.action is :close_with(foe, _) and named_enemy(decision.reason) == foe
+  }
+}
+
+spec fn named_enemy(reason: Reason) -> BrigadeId? {
+  match reason {
+    :assaulting(met) | :balking(met) | :seizing_chance(met) => met.foe
+    :halted_by(met) | :defending(met) => met.foe
+    :pursuing(foe) => foe
+    else => none
+  }
+}
+
 // How far he has got with his order.
 type Stage = under_way | posted(Spot) | retiring(Spot, Cause) | retired(Spot) | scattered
 
@@ -75,6 +95,23 @@ pub fn Officer.receive(edit self, order: Order, men: Men) -> Bool {
 }
 
 pub fn Officer.decide(edit self, land: Terrain, outlook: Outlook) -> Decision {
+  // The reason that he gives is for what he does, and names no enemy that he can't see.
+  claim is_explained(result)
+  claim if named_enemy(result.reason) is some(named) {
+    any other in outlook.others { other.brigade == named }
+  }
+
+  // He says "as ordered" only of the order that he has.
+  claim match result.reason {
+    :marching(goal) => @order?.instruction.task == :march(goal)
+    :advancing(goal) => @order?.instruction.task == :attack(goal)
+    :assaulting(_) => @order?.instruction.task is some(:attack(_))
+    else => true
+  }
+
+  // He says that his men have broken just when they have.
+  claim (result.reason is :fleeing) == (outlook.own.condition is :routed | :shattered)
+
   @stage = @next_stage(land, outlook)
   match @stage {
     :under_way => match @order?.instruction.task {

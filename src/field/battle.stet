@@ -220,6 +220,26 @@ fn Staff.take_stock(
   }
 }
 
+// Whatever the brigades out of an officer's sight do, friend or foe, he decides, notes and writes
+// the same.
+pub fn officers_ignore_the_unseen(
+  staff: Staff,
+  land: Terrain,
+  own: Troops,
+  a: [Troops],
+  b: [Troops],
+  now: Minute,
+) -> ProofOnly<Bool> {
+  proved require sight.differ_out_of_sight(land, sight.officer_eye(land, own), a, b)
+
+  claim result
+
+  proof sight.the_unseen_changes_nothing(land, sight.officer_eye(land, own), own.id.side, a, b, now)
+  var in_a = copy staff, in_b = copy staff
+  (report_a, report_b) = (in_a.take_stock(land, own, a, now), in_b.take_stock(land, own, b, now))
+  proof_only(identical(in_a, in_b) and report_a == report_b)
+}
+
 // A rider who has just brought an order takes the answer back. Other reports go by the brigade's
 // own riders.
 fn Battle.send_reports(edit self, reports: [Report], take waiting: List<Rider>) {

@@ -47,17 +47,24 @@ pub fn exactly(troops: Troops, now: Minute) -> Sighting {
 }
 
 pub fn officer_eye(land: Terrain, own: Troops) -> Eye {
+  claim result.at == own.at
+  claim result.range
+    == (if own.arm is :horse { 5 } else { 4 }) + (if land.ground(own.at) is :hill { 2 } else { 0 })
+
   extra = if land.ground(own.at) is :hill { extra_range_from_hill } else { 0 }
   Eye { at: own.at, range: u8(own.arm.sight + extra) }
 }
 
 pub fn outlook_of(land: Terrain, own: Troops, armies: [Troops], now: Minute) -> Outlook {
+  claim result.own == exactly(own, now)
+  claim every other in result.others { land.can_see(officer_eye(land, own), other.at) }
+
   in_view = look(land, officer_eye(land, own), own.id.side, armies, now)
   Outlook { own: exactly(own, now), others: in_view.filter(other => other.brigade != own.id) }
 }
 
 // Whether two worlds differ only in brigades that this eye can't see in either.
-spec fn differ_out_of_sight(land: Terrain, eye: Eye, a: [Troops], b: [Troops]) -> Bool {
+pub spec fn differ_out_of_sight(land: Terrain, eye: Eye, a: [Troops], b: [Troops]) -> Bool {
   a.size == b.size and every i in 0..a.size {
     a[i] == b[i] or (not land.can_see(eye, a[i].at) and not land.can_see(eye, b[i].at))
   }
