@@ -40,7 +40,7 @@ pub type Battle {
   // Blue's and then red's.
   generals: [Headquarters; 2],
   // The village that the enemy general cares least about.
-  neglected: Size,
+  pub readonly neglected: Size,
   pub readonly incidents: List<Incident> = [],
   pub readonly verdict: Verdict? = none,
 }
