@@ -1,5 +1,6 @@
 import /src/command/orders { Task }
 import /src/command/samples { at, blue }
+import ./umpire
 
 fn Battle.run_until(edit self, minute: Minute) {
   while @now < minute and @verdict is none { @advance() }
@@ -48,23 +49,70 @@ test "a general who gives no orders loses" {
   expect battle.verdict == Verdict { winner: :red, ending: :night_fell }
 }
 
-// Returns the same battle, but with a disaster wherever this general can't see: every such rider
-// has been captured, and every such brigade with an odd number has lost half of its men.
-fn Battle.with_unseen_disaster(self, side: Side) -> Battle {
+// What can befall a battle where a general can't see.
+type Disaster = troops_and_riders | troops | enemy_riders
+
+// Returns the same battle, but out of this general's sight, riders have been captured or every
+// brigade with an odd number has lost half of its men.
+fn Battle.with_unseen(self, disaster: Disaster, side: Side) -> Battle {
   var twin = copy self
   eye = @general(side).eye()
   for edit troops in twin.armies {
-    if troops.id.number % 2 == 0 or @land.can_see(eye, troops.at) { continue }
-    troops.endure(troops.men / 2, attackers: 1)
+    if disaster is :enemy_riders or troops.id.number % 2 == 0 { continue }
+    if not @land.can_see(eye, troops.at) { troops.endure(troops.men / 2, attackers: 1) }
   }
 
-  twin.riders.retain(rider => @land.can_see(eye, rider.at))
+  twin.riders.retain(
+    rider => @land.can_see(eye, rider.at) or match disaster {
+      :troops_and_riders => false
+      :troops => true
+      :enemy_riders => rider.brigade.side == side
+    }
+  )
   twin
 }
 
+// Plays both on until this general could tell them apart, and returns for how many minutes he
+// couldn't. `meddle` is called on the twin before each.
+fn minutes_alike(
+  take battle: Battle,
+  take twin: Battle,
+  side: Side,
+  meddle: fn(edit Battle),
+) -> Int {
+  var minutes = 0
+  while battle.verdict is none and twin.verdict is none {
+    meddle(edit twin)
+    if at_the_door(battle, side) != at_the_door(twin, side) { break }
+    battle.advance()
+    twin.advance()
+    if in_view(battle, side) != in_view(twin, side) { break }
+    expect battle.general(side) == twin.general(side)
+    minutes += 1
+  }
+
+  minutes
+}
+
+// The riders who could come in with the next step.
+fn at_the_door(battle: Battle, side: Side) -> List<Rider> {
+  hill = battle.general(side).hill
+  battle.riders.filter(rider => rider.brigade.side == side and rider.at.steps_to(hill) <= 1)
+}
+
+fn in_view(battle: Battle, side: Side) -> (List<Sighting>, List<Spot>) {
+  eye = umpire.general_eye(battle.general(side).hill)
+  own_riders = battle.riders.filter(rider => rider.brigade.side == side)
+  (
+    umpire.in_view(battle.land, eye, side, battle.armies, battle.now),
+    own_riders.map(rider => rider.at).filter(spot => battle.land.can_see(eye, spot)),
+  )
+}
+
 test "an unseen disaster changes nothing that a general knows or orders, until news comes" {
+  set_time_limit(120s)
   side = each(Side.all)
-  var minutes_compared = 0
+  var minutes_compared = [0; Disaster.all.size]
   for seed in 0..40 {
     var battle = Battle.new(u32(seed))
     for id in units.brigades_of(:blue) {
@@ -72,25 +120,34 @@ test "an unseen disaster changes nothing that a general knows or orders, until n
     }
 
     battle.run_until(100 + 8 * seed)
-    var twin = battle.with_unseen_disaster(side)
-    while battle.verdict is none and twin.verdict is none {
-      battle.advance()
-      twin.advance()
-      if in_view(battle, side) != in_view(twin, side) { break }
-      expect battle.general(side) == twin.general(side)
-      minutes_compared += 1
+    for disaster in Disaster.all {
+      twin = battle.with_unseen(disaster, side)
+      minutes_compared[Int(disaster)] += minutes_alike(battle, twin, side, (edit _) => {})
     }
   }
 
-  expect minutes_compared >= 80
+  // A general soon misses his own riders, but it's hours before he could miss the enemy's.
+  expect minutes_compared[0] >= 80 and minutes_compared[1] >= 150 and minutes_compared[2] >= 6000
 }
 
-fn in_view(battle: Battle, side: Side) -> (List<Troops>, List<Rider>) {
-  eye = battle.general(side).eye()
-  (
-    battle.armies.filter(troops => battle.land.can_see(eye, troops.at)),
-    battle.riders.filter(
-      rider => rider.brigade.side == side and battle.land.can_see(eye, rider.at)
-    ),
-  )
+test "the enemy's plans don't depend on how many orders I write, or what they say" {
+  set_time_limit(120s)
+  var minutes_compared = [0, 0]
+  for seed in 0..10 {
+    var battle = Battle.new(u32(seed))
+    for number in 1..=4 {
+      battle.tell(blue(number), :attack(battle.land.villages[number % 3].at))
+    }
+
+    // In one twin, the reserve is kept busy behind my hill. In the other, the attack is redirected.
+    for index, (number, goal) in [(5, at(1, seed)), (1, at(24, seed))] {
+      minutes_compared[index] += minutes_alike(battle, battle, :red, (edit twin) => {
+        if twin.now % (3 + seed) == 0 and twin.general(:blue).riders_at_hand() > 0 {
+          twin.tell(blue(number + twin.now % 2), :march(goal))
+        }
+      })
+    }
+  }
+
+  expect minutes_compared[0] >= 4000 and minutes_compared[1] >= 500
 }
