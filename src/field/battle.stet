@@ -85,15 +85,35 @@ pub fn Battle.general(self, side: Side) -> read Headquarters { @generals[Int(sid
 
 pub fn Battle.truth(self) -> List<Sighting> { @armies.map(troops => sight.exactly(troops, @now)) }
 
-// Both generals give every order by this, and all that it does is put a rider on the road.
+// All that an order does is put a rider on the road.
 pub fn Battle.send(edit self, instruction: Instruction) {
   require @verdict is none
 
   claim identical(@staffs, old @staffs) and @armies == old @armies
+  claim if succeeds {
+    @riders.size == (old @riders).size + 1
+      and identical(@riders[..@riders.size - 1], old @riders)
+      and is_setting_out(@riders[@riders.size - 1], (old self).general(instruction.brigade.side))
+  }
 
-  edit general = @generals[Int(instruction.brigade.side)]
-  order = general.write(@land, instruction)
-  @riders.push(Rider.with_order(order, general.hill, general.chart))
+  // The other general learns nothing of it.
+  spec other = Int(instruction.brigade.side.enemy())
+  claim identical(@generals[other], (old @generals)[other])
+
+  @riders.push(dispatch(@land, edit @generals[Int(instruction.brigade.side)], instruction))
+}
+
+// Both generals give every order by this.
+fn dispatch(land: Terrain, edit general: Headquarters, instruction: Instruction) -> Rider {
+  order = general.write(land, instruction)
+  Rider.with_order(order, general.hill, general.chart)
+}
+
+// Whether he's leaving this general's hill with a new order, and knows just what the general does.
+spec fn is_setting_out(rider: Rider, general: Headquarters) -> Bool {
+  rider.mission is :outward(order)
+    and order.written == general.now
+    and identical(rider, Rider.with_order(order, general.hill, general.chart))
 }
 
 pub fn Battle.concede(edit self) {
@@ -128,10 +148,44 @@ pub fn Battle.advance(edit self) {
 }
 
 fn Battle.consult_enemy_general(edit self) {
-  if @now % minutes_between_councils != 0 { return }
-  while strategy.next_order(@land, @general(:red), @neglected) is some(instruction) {
-    @send(instruction) catch _ { panic("he writes only when he has a rider") }
+  claim identical(@staffs, old @staffs) and @armies == old @armies
+  claim every rider in @riders[(old @riders).size..] {
+    is_setting_out(rider, (old self).general(:red))
   }
+
+  @riders.append(hold_council(@land, edit @generals[Int(Side.red)], @neglected))
+}
+
+// Returns a rider for each order that the general wants to send in this minute.
+fn hold_council(land: Terrain, edit general: Headquarters, neglected: Size) -> List<Rider> {
+  claim every rider in result { is_setting_out(rider, old general) }
+
+  var sent = List<Rider>()
+  if general.now % minutes_between_councils != 0 { return sent }
+  while strategy.next_order(land, general, neglected) is some(instruction) {
+    sent.push(dispatch(land, edit general, instruction) catch _ {
+      panic("he writes only when he has a rider")
+    })
+  }
+
+  sent
+}
+
+// However else two battles differ, as in my orders or where anyone really is, an enemy general who
+// has the same news writes the same orders, and sends the same riders with them.
+pub fn the_enemy_plans_from_his_own_news(a: Battle, b: Battle) -> ProofOnly<Bool> {
+  proved require a.land == b.land and a.neglected == b.neglected
+  proved require identical(a.general(:red), b.general(:red))
+
+  claim result
+
+  var after_a = copy a, after_b = copy b
+  after_a.consult_enemy_general()
+  after_b.consult_enemy_general()
+  proof_only(
+    identical(after_a.general(:red), after_b.general(:red))
+      and identical(after_a.riders[a.riders.size..], after_b.riders[b.riders.size..])
+  )
 }
 
 // The sides take turns to move first, since the first into a square keeps the other out.

@@ -1,6 +1,6 @@
 // Couriers: how they find their way, search for a brigade and get caught.
 import random { Rng }
-import /src/command/chart { Chart }
+import /src/command/chart { Chart, Sighting }
 import /src/command/headquarters { rider_pace }
 import /src/command/letters { Letter, Report }
 import /src/command/orders { Order }
@@ -49,6 +49,10 @@ const minutes_of_dread = 45
 
 // He leaves the hill with a copy of the general's chart, and rides to where that has the brigade.
 pub fn Rider.with_order(order: Order, hill: Spot, known: Chart) -> Rider {
+  claim result.mission == :outward(order) and result.brigade == order.instruction.brigade
+  claim result.at == hill and identical(result.chart, known)
+  claim known.of(result.brigade)?.at == result.destination
+
   brigade = order.instruction.brigade
   last_seen = known.of(brigade) else panic("each brigade was at the roll call")
   Rider {
@@ -95,10 +99,22 @@ pub fn Rider.ride(
     any troops in armies { troops.id == @brigade and @at.steps_to(troops.at) <= 1 }
   }
 
+  // He learns only what he sees for himself, from three squares.
+  claim every id, entry in @chart.latest {
+    (old @chart).of(id) == entry
+      or sight.look(land, Eye { at: @at, range: 3 }, @brigade.side, armies, dice.now).has(entry)
+  }
+
   if @minutes_to_wait > 0 { @minutes_to_wait -= 1 } else { @gallop(land, dice.now, edition) }
   if @is_caught(armies, dice) { return :captured }
 
   in_view = sight.look(land, Eye { at: @at, range: rider_sight }, @brigade.side, armies, dice.now)
+  progress = @take_in(in_view)
+  if progress is :lost_the_trail { @ask_the_way(armies, dice) }
+  progress
+}
+
+fn Rider.take_in(edit self, in_view: [Sighting]) -> Progress {
   for sighting in in_view { @chart.note(sighting) }
   :outward(order) = @mission else return if @at == @hill { :reached_hill } else { :riding }
 
@@ -114,8 +130,34 @@ pub fn Rider.ride(
     return :gave_up
   }
 
-  @ask_the_way(armies, dice)
   :lost_the_trail
+}
+
+// A rider who isn't caught, and doesn't stop to ask the way, rides the same whatever the brigades
+// out of his sight do.
+pub fn riders_ignore_the_unseen(
+  rider: Rider,
+  land: Terrain,
+  a: [Troops],
+  b: [Troops],
+  dice: Dice,
+  edition: Edition,
+) -> ProofOnly<Bool> {
+  claim result
+
+  var in_a = copy rider, in_b = copy rider
+  (ended_a, ended_b) = (in_a.ride(land, a, dice, edition), in_b.ride(land, b, dice, edition))
+  if ended_a is :captured | :lost_the_trail or ended_b is :captured { return proof_only(true) }
+  eye = Eye { at: in_a.at, range: 3 }
+  spec is_unseen = sight.differ_out_of_sight(land, eye, a, b)
+  prove if is_unseen {
+    sight.look(land, eye, rider.brigade.side, a, dice.now)
+      == sight.look(land, eye, rider.brigade.side, b, dice.now)
+  } by {
+    sight.the_unseen_changes_nothing(land, eye, rider.brigade.side, a, b, dice.now)
+  }
+
+  proof_only(if is_unseen { ended_a == ended_b and identical(in_a, in_b) })
 }
 
 fn Rider.gallop(edit self, land: Terrain, now: Minute, edition: Edition) {

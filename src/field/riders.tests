@@ -1,4 +1,5 @@
 import /src/command/orders { Instruction }
+import /src/land/generate
 import /src/command/samples { at, blue, foot, red, report }
 import ./muster { foot_at }
 
@@ -90,4 +91,30 @@ test "a rider who turns back from a river is no faster for the time that he spen
   expect rider.at == at(15, 8)
   rider.turn_home(:not_found(0), Chart.new())
   expect journey(edit rider, armies, land: land) is [(:reached_hill, 19 | 20)]
+}
+
+test "however often he turns aside, no stretch of his ride is quicker than its ground allows" (
+  seed: u32,
+) {
+  var rng = random.new(seed), rider = sent_east()
+  land = generate.battlefield(edit rng).terrain
+
+  // For each square that he has entered, the minute and the effort of his whole ride to there.
+  var steps: List<(Minute, Int)> = [(0, 0)]
+  for now in 1..200 {
+    if rng.below(6) == 0 {
+      rider.destination = spots.from_index(rng.below(land.squares.size))
+    }
+
+    from = rider.at
+    rider.gallop(land, now, editions.latest)
+    if rider.at == from { continue }
+    total = steps[steps.size - 1].1 + land.effort(from, rider.at)
+
+    // An open square takes 100, and he may have had part of a minute in hand.
+    expect steps.all(((minute, effort)) => total - effort < 40 * (now - minute + 1))
+    steps.push((now, total))
+  }
+
+  expect steps.size > 10
 }
