@@ -17,9 +17,11 @@ fn Game.new(seed: u32 = 1, size: (Int, Int) = (80, 24)) -> Game {
 }
 
 // Types these keys, and returns the text on the screen.
-fn Game.press(edit self, keys: Str) -> Text {
+fn Game.press(edit self, keys: Str) -> Text { @frame_after(keys).text() }
+
+fn Game.frame_after(edit self, keys: Str) -> tui.Frame {
   @session.send_keys(keys, uses_alt: false)
-  @session.render((edit provider) => with ui.View = edit provider { show(edit @app) }).text()
+  @session.render((edit provider) => with ui.View = edit provider { show(edit @app) })
 }
 
 // Lets real time pass.
@@ -170,6 +172,18 @@ test "through a whole battle, the screen has an enemy only once he's on your cha
 
     expect not enemy_names.any(name => screen.contains(name)) and not screen.contains("captured")
     _ = game.press(".")
+  }
+}
+
+test "through a whole battle, every cell and color comes from your headquarters and desk" {
+  set_time_limit(120s)
+  var game = Game.new(u32(each(15, 31)))
+  var shown = game.frame_after(opening)
+  while game.app.battle.verdict is none {
+    var allowed = tui.Frame.new((80, 24))
+    hilltop.draw(edit allowed, game.app.battle.land, game.app.battle.general(:blue), game.app.desk)
+    expect shown.runs() == allowed.runs()
+    shown = game.frame_after("\t.")
   }
 }
 
