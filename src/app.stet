@@ -123,11 +123,57 @@ pub fn App.beat(edit self) {
 fn App.pass_time(edit self, minutes: Int) {
   proved require @replay is none
 
+  // It stops early just when a minute says to, and the battle moves in no other way.
+  claim App.pass_minute.calls.size == max(minutes, 0) or last App.pass_minute returned true
+  claim before App.pass_minute(_) { not App.pass_minute returned true }
+  claim @battle.now == old @battle.now + App.pass_minute.calls.size
+
   for _ in 0..minutes {
-    @battle.advance()
-    if @battle.verdict is not none { return @begin_replay() }
-    if @desk.read_news(@battle.general(:blue)) { return }
+    if @pass_minute() { return }
   }
+}
+
+// Returns whether to stop the clock.
+fn App.pass_minute(edit self) -> Bool {
+  proved require @replay is none
+
+  claim @battle.now == old @battle.now + 1
+  claim result or @replay is none
+
+  @battle.advance()
+  if @battle.verdict is none { return @desk.read_news(@battle.general(:blue)) }
+  @begin_replay()
+  true
+}
+
+// Whether all that the player knows and is doing is the same, in two battles that are under way.
+pub spec fn look_alike(a: App, b: App) -> Bool {
+  a.replay is none
+    and b.replay is none
+    and a.battle.land == b.battle.land
+    and identical(a.battle.general(:blue), b.battle.general(:blue))
+    and identical(a.desk, b.desk)
+    and a.prompt == b.prompt
+}
+
+// If a minute ends neither battle, and brings the player the same news in both, then whatever else
+// happens in it, his desk and his clock do the same.
+pub fn the_clock_goes_by_my_own_news(a: App, b: App) -> ProofOnly<Bool> {
+  proved require look_alike(a, b)
+
+  claim result
+
+  var after_a = copy a, after_b = copy b
+  (stops_a, stops_b) = (after_a.pass_minute(), after_b.pass_minute())
+  (battle_a, battle_b) = (after_a.battle, after_b.battle)
+  if battle_a.verdict is not none or battle_b.verdict is not none { return proof_only(true) }
+  proof_only(
+    if identical(battle_a.general(:blue), battle_b.general(:blue)) {
+      stops_a == stops_b
+        and look_alike(after_a, after_b)
+        and after_a.beat_length() == after_b.beat_length()
+    }
+  )
 }
 
 fn App.begin_replay(edit self) {

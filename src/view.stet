@@ -1,7 +1,7 @@
 // Connects the app to the terminal's keys, clock and screen.
 import extra/term_ui as ui
 import extra/tui
-import ./app { App, Prompt }
+import ./app { App, Prompt, look_alike }
 import ./notices
 import ./screen/hilltop
 import ./screen/palette
@@ -22,12 +22,27 @@ pub fn show(edit app: App) {
 
   if app.beat_length() is some(period) and ui.every("clock", period) { app.beat() }
 
-  ui.canvas((edit frame) => match app.replay {
+  ui.canvas((edit frame) => draw(edit frame, app))
+  if app.prompt is some(prompt) { show_prompt(app, prompt) }
+}
+
+fn draw(edit frame: tui.Frame, app: App) {
+  match app.replay {
     some(viewer) => viewer.draw(edit frame, app.battle)
     none => hilltop.draw(edit frame, app.battle.land, app.battle.general(:blue), app.desk)
-  })
+  }
+}
 
-  if app.prompt is some(prompt) { show_prompt(app, prompt) }
+// However else two battles differ, the same news and the same desk give the same picture.
+pub fn the_screen_shows_only_my_own_news(a: App, b: App, blank: tui.Frame) -> ProofOnly<Bool> {
+  proved require look_alike(a, b)
+
+  claim result
+
+  var picture_a = copy blank, picture_b = copy blank
+  draw(edit picture_a, a)
+  draw(edit picture_b, b)
+  proof_only(identical(picture_a, picture_b))
 }
 
 fn show_prompt(app: App, prompt: Prompt) {

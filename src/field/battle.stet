@@ -1,7 +1,7 @@
 // The battle as it really is. This is the only module that holds both the truth and the people who
 // don't know it, and it tells them only what `sight` and their riders give.
 import random
-import /src/command/chart { Sighting }
+import /src/command/chart { Sighting, is_as_fresh }
 import /src/command/headquarters { Headquarters }
 import /src/command/letters { Clerk, Report }
 import /src/command/officer { Decision, Officer }
@@ -43,6 +43,19 @@ pub type Battle {
   pub readonly neglected: Size,
   pub readonly incidents: List<Incident> = [],
   pub readonly verdict: Verdict? = none,
+}
+  // The ground and the enemy's leanings are settled before anyone gives an order.
+  claim every method { @land == old @land and @neglected == old @neglected }
+  // Nothing in a battle takes a general back to older news, or unconfirms one of his orders.
+  claim every method {
+    every side in 0..2 { forgets_nothing(@generals[side], (old @generals)[side]) }
+  }
+
+spec fn forgets_nothing(now: Headquarters, earlier: Headquarters) -> Bool {
+  is_as_fresh(now.chart, earlier.chart) and every serial, errand in earlier.errands {
+    serial < now.errands.size
+      and if earlier.is_confirmed(errand) { now.is_confirmed(now.errands[serial]) }
+  }
 }
 
 const minutes_between_councils = 5
