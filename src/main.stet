@@ -10,6 +10,9 @@ import ./app { App }
 import ./saves
 import ./view
 
+// Nothing but saving a battle changes any file.
+claim never uses files except [saves.Shelf.save, io.read]
+
 // Command an army through mounted messengers.
 data Options {
   file: cli.File?,  // carry on with a saved battle, or replay a finished one

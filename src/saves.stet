@@ -18,14 +18,18 @@ pub table Unreadable | message: LogLine {
   plays_differently  | "that battle is damaged, or was saved under other rules"
 }
 
-// Where a battle is kept, and what was last written there.
-pub type Shelf { pub readonly path: Path? = none, saved: Record? = none }
+// Where a battle is kept, and what it last wrote or read there, as a record and as bytes.
+pub type Shelf { pub readonly path: Path? = none, saved: Record? = none, contents: List<u8> = [] }
+
+// Something else has been put in a battle's file.
+type Taken {}
 
 pub fn Shelf.empty() -> Shelf { Shelf {} }
 
 pub fn load(path: Path) -> (Battle, Shelf) {
-  game = decode(io.read(path))
-  (game, Shelf { path, saved: Record.of(game) })
+  contents = io.read(path)
+  game = decode(contents)
+  (game, Shelf { path, saved: Record.of(game), contents })
 }
 
 // A battle that hasn't begun has nothing to lose.
@@ -37,17 +41,26 @@ pub fn Shelf.has_unsaved(self, game: Battle) -> Bool {
 
 pub fn Shelf.save(edit self, game: Battle) {
   // The only file that's ever replaced is the one that this battle came from or was saved in.
-  claim before io.save(replaced, _) { old @path is some(own) and identical(own, replaced) }
-  claim never uses files except [io.save, io.save_new]
+  claim before io.update(replaced, _, _, _) { old @path is some(own) and identical(own, replaced) }
+  claim never uses files except [io.update, io.save_new]
 
   contents = encode(game)
-  if @path is some(path) {
-    io.save(path, contents)
-  } else {
-    @path = save_under_free_name(game.seed, contents)
+  was_replaced = @path is some(path) and replace_own(path, @contents, contents)
+  if not was_replaced { @path = save_under_free_name(game.seed, contents) }
+  @saved = Record.of(game)
+  @contents = contents
+}
+
+// Returns false, and leaves the file alone, if it's there but no longer holds `own`.
+fn replace_own(path: Path, own: [u8], contents: [u8]) -> Bool {
+  io.update(path, found => {
+    if found is some(other) and other != own { fail Taken {} }
+    copy contents
+  }) catch Taken {} {
+    return false
   }
 
-  @saved = Record.of(game)
+  true
 }
 
 fn save_under_free_name(seed: u32, contents: [u8]) -> Path {

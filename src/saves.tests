@@ -43,6 +43,35 @@ test "two games that save the same battle at once get a file each" {
   expect [load("battle-7.save").0.now, load("battle-7-2.save").0.now].sorted() == minutes
 }
 
+test "two games that carry on from one file don't save over each other" {
+  var original = Shelf.empty()
+  original.save(battle_at(10))
+  shelves = [load("battle-7.save").1, load("battle-7.save").1]
+  simulate(only: [], () => {
+    _ = tasks.map([0, 1], index => {
+      var shelf = copy shelves[index]
+      shelf.save(battle_at(20 + index))
+      shelf.save(battle_at(30 + index))
+    })
+  })
+
+  expect Fs.files.size == 2
+  expect [load("battle-7.save").0.now, load("battle-7-2.save").0.now].sorted() == [30, 31]
+}
+
+test "a battle whose file has gone saves there again, unless another has taken the name" {
+  var first = Shelf.empty(), second = Shelf.empty()
+  first.save(battle_at(10))
+  io.remove("battle-7.save")
+  first.save(battle_at(15))
+  expect load("battle-7.save").0.now == 15
+
+  io.remove("battle-7.save")
+  second.save(battle_at(20))
+  first.save(battle_at(30))
+  expect load("battle-7.save").0.now == 20 and load("battle-7-2.save").0.now == 30
+}
+
 test "a save that fails leaves the last one, and the battle still unsaved" {
   var shelf = Shelf.empty()
   shelf.save(battle_at(10))
