@@ -16,7 +16,7 @@ pub fn officer_eye(land: Terrain, own: Troops) -> Eye {
   Eye { at: own.at, range: u8(range) }
 }
 
-fn counted(troops: Troops, to_nearest: Int, seen: Minute) -> Sighting {
+pub fn counted(troops: Troops, to_nearest: Int, seen: Minute) -> Sighting {
   men = max(troops.men.mul_div(1, to_nearest, :half_up) else panic("it's small"), 1) * to_nearest
   Troops { id, arm, at, condition, activity, .. } = troops
   Sighting { brigade: id, arm, at, men, condition, activity, seen }

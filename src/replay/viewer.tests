@@ -1,4 +1,5 @@
 import /src/field/fairness
+import /src/field/umpire
 
 fn screen(viewer: Viewer, game: Battle) -> Text {
   var frame = Frame.new((80, 24))
@@ -28,6 +29,48 @@ test "belief is on the left and the truth on the right, and either general's can
   viewer.press(:char('e'), false)
   (enemy_believed, _) = maps(viewer, game)
   expect enemy_believed.contains("F") and not enemy_believed.contains("1")
+}
+
+// Each brigade that has a square to itself is drawn on it, in the map that begins at this column.
+fn expect_counters(shown: Text, left: Int, brigades: [Sighting]) {
+  for each in brigades {
+    if brigades.count(other => other.at == each.at) > 1 { continue }
+    cell = shown.lines()[1 + each.at.y].char_list()[left + each.at.x]
+    expect "{cell}" == each.brigade.label()
+  }
+}
+
+test "the maps and the words on the screen are those of the minute that's shown" {
+  set_time_limit(120s)
+  var moments = List<Battle>()
+  finished = fairness.play(15, fairness.busy_day(15), (_, game) => {
+    if game.now % 97 == 0 { moments.push(game) }
+  })
+
+  var viewer = Viewer.new(finished)
+  believer = each(Side.all)
+  if believer is :red { viewer.press(:char('e'), false) }
+  for then in moments + [finished] {
+    viewer.step(then.now - viewer.minute)
+    chart = then.general(believer).chart
+    truth = then.armies.map(troops => umpire.counted(troops, to_nearest: 1, seen: then.now))
+    expect_counters(screen(viewer, finished), 0, chart.latest.values())
+    expect_counters(screen(viewer, finished), 41, truth)
+
+    for index, real in truth {
+      var frame = Frame.new((160, 36))  // No line is wrapped at this width.
+      viewer.draw(edit frame, finished)
+      shown = frame.text()
+      belief = chart.of(real.brigade).map(seen => {
+        "{words.sighting(then.land, seen)} (as of {clock_time(seen.seen)})"
+      })
+
+      expect shown.contains("Believed: {belief else "nothing at all"}")
+      expect shown.contains("In truth: {words.sighting(then.land, real)}")
+      expect shown.contains("): {words.reason(then.land, then.staffs[index].decision.reason)}")
+      viewer.press(:tab, false)
+    }
+  }
 }
 
 test "Down goes to a brigade's next event, and shows the order and the reason" {
