@@ -1,15 +1,19 @@
 import /src/command/orders { Instruction }
 import /src/land/generate
-import /src/command/samples { at, blue, foot, red, report }
+import /src/command/samples { at, foot, red, report }
+import /src/command/units { Side }
 import ./muster { foot_at }
 
 const hill = Spot { x: 3, y: 8 }
 
+// The tests of riders with orders are run for both armies, which have to be alike.
+fn first_of(side: Side) -> BrigadeId { BrigadeId { side, number: 1 } }
+
 // A rider for the first brigade, which was last reported 16 squares to the east.
-fn sent_east(serial: Size = 0) -> Rider {
+fn sent_east(side: Side, serial: Size = 0) -> Rider {
   var known = Chart.new()
-  known.note(foot(blue(1), at(19, 8)))
-  instruction = Instruction { brigade: blue(1), task: :hold }
+  known.note(foot(first_of(side), at(19, 8)))
+  instruction = Instruction { brigade: first_of(side), task: :hold }
   Rider.with_order(Order { serial, written: 0, instruction }, hill, known)
 }
 
@@ -31,25 +35,29 @@ fn journey(
 }
 
 test "a ride takes time, and more over rough country" {
-  var rider = sent_east(), woods = Terrain.flat()
-  expect journey(edit rider, [foot_at(blue(1), 19, 8)]) == [(:found_brigade, 38)]
+  side = each(Side.all)
+  var rider = sent_east(side), woods = Terrain.flat()
+  expect journey(edit rider, [foot_at(first_of(side), 19, 8)]) == [(:found_brigade, 38)]
 
   for spot in spots.all() { woods.set_ground(spot, :wood) }
-  rider = sent_east()
-  expect journey(edit rider, [foot_at(blue(1), 19, 8)], land: woods) == [(:found_brigade, 75)]
+  rider = sent_east(side)
+  expect journey(edit rider, [foot_at(first_of(side), 19, 8)], land: woods)
+    == [(:found_brigade, 75)]
 }
 
 test "he rides to where the brigade was, and loses time if it has gone" (seed: u32) {
-  var rider = sent_east()
-  happened = journey(edit rider, [foot_at(blue(1), 19, 1)], seed)
+  side = each(Side.all)
+  var rider = sent_east(side)
+  happened = journey(edit rider, [foot_at(first_of(side), 19, 1)], seed)
   expect happened[0] == (:lost_the_trail, 40) and happened[1].1 >= 48
 }
 
 test "sometimes he never finds it, and comes back to say so" {
+  side = each(Side.all)
   var failures = 0
   for seed in 0..100 {
-    var rider = sent_east()
-    if journey(edit rider, [foot_at(blue(1), 19, 1)], u32(seed)).last()?.0 == :reached_hill {
+    var rider = sent_east(side)
+    if journey(edit rider, [foot_at(first_of(side), 19, 1)], u32(seed)).last()?.0 == :reached_hill {
       expect rider.mission == :homeward(:not_found(0))
       failures += 1
     }
@@ -59,10 +67,14 @@ test "sometimes he never finds it, and comes back to say so" {
 }
 
 test "enemy horse beside the brigade take some riders, and not all" {
-  armies = [foot_at(blue(1), 19, 8), Troops { ..foot_at(red(1), 19, 9), arm: :horse }]
+  side = each(Side.all)
+  armies = [
+    foot_at(first_of(side), 19, 8),
+    Troops { ..foot_at(first_of(side.enemy()), 19, 9), arm: :horse },
+  ]
   var captures = 0
   for serial in 0..100 {
-    var rider = sent_east(serial)
+    var rider = sent_east(side, serial)
     if journey(edit rider, armies).last()?.0 == :captured { captures += 1 }
   }
 
@@ -76,13 +88,14 @@ test "he brings home what he passed on the way" {
 }
 
 test "a rider who turns back from a river is no faster for the time that he spent in it" {
+  side = each(Side.all)
   var land = Terrain.flat()
   for spot in spots.all() {
     land.set_ground(spot, if spot.x == 16 { :river } else { :road })
   }
 
-  var rider = sent_east()
-  armies = [foot_at(blue(1), 19, 1)]
+  var rider = sent_east(side)
+  armies = [foot_at(first_of(side), 19, 1)]
   for now in 1..=29 {
     _ = rider.ride(land, armies, Dice { seed: 1, now }, editions.latest)
   }
@@ -96,7 +109,8 @@ test "a rider who turns back from a river is no faster for the time that he spen
 test "however often he turns aside, no stretch of his ride is quicker than its ground allows" (
   seed: u32,
 ) {
-  var rng = random.new(seed), rider = sent_east()
+  side = each(Side.all)
+  var rng = random.new(seed), rider = sent_east(side)
   land = generate.battlefield(edit rng).terrain
 
   // For each square that he has entered, the minute and the effort of his whole ride to there.
