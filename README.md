@@ -47,32 +47,58 @@ Each army has two officers of each temper, and they read the same words differen
 NOTES.md has the smaller rules.
 
 ## What's proved
-- A general's chart never goes back to older news, whatever arrives in whatever order, and never
-  misses newer news that a rider brings. The same holds for officers' and riders' charts.
-- A look at the field gives just the brigades in the onlooker's line of sight, and is the same
-  whatever those out of it are doing. Nobody sees beyond his range. Which ground blocks a view is only
-  tested.
-- An officer takes up an order just when it's later than the one that he has, and his decisions never
-  change it. Sending an order changes no officer and no troops. A rider finds a brigade only when
-  he's next to it. That orders are handed over only then is tested.
-- Once an order reads "received", it always does, whatever arrives afterward. Which letters make it
-  read so is only tested.
-- On the same facts, a bolder officer never meets a fallback's condition sooner, and never wants
-  better odds to attack. What he then does is only tested.
-- A battle is judged to be over by nightfall, and the replay doesn't exist until it is.
-- A save replaces no file but the one that its battle was loaded from or saved in.
+Each of these holds for every input, unless the code panics. After each is where its proof stops.
+
+- **Your screen.** Two battles with the same ground, the same news and the same desk draw the same
+  picture. A minute that ends neither, and brings the same news to both, leaves the same News line and
+  stops the clock alike. A wait is cut short for nothing else. What the keys do, the boxes over the map,
+  and that the picture reaches the terminal unchanged are only tested.
+- **Sight.** A look at the field gives just the brigades in the onlooker's line of sight, and is the
+  same whatever those out of it are doing. Nobody sees beyond his range. Which ground blocks a view is
+  only tested.
+- **Old news.** No chart ever goes back to older news, whatever arrives in whatever order, and a
+  general's never misses newer news that's handed to it. No step of a battle undoes that for either
+  general. That he's handed just what his riders bring and his hill shows is only tested.
+- **Officers.** What one decides, notes and writes is the same whatever the brigades out of his sight
+  do, friend or foe. He takes up an order just when it's later than the one that he has, and his
+  decisions never change it. Sending an order changes no officer and no troops. That he's handed only
+  what a rider brings, and picks his road by what he sees, is only tested.
+- **Their reasons.** A reason fits the action, names no enemy that's out of sight, says "as ordered"
+  only of the order that he has, and says that his men have broken just when they have. On the same
+  facts, a bolder officer never meets a fallback's condition sooner, and never wants better odds to
+  attack. Which action he chooses is only tested.
+- **Riders.** One with an order, on either side, sets out from the hill with just his general's chart,
+  for where that has the brigade. On the road he adds only what he sees, and unless he's caught or asks
+  the way, the unseen changes nothing for him. He finds a brigade only when he's next to it. His pace,
+  and what he's given at the brigade, are only tested.
+- **The enemy general.** In two battles on the same ground, with the same leaning and the same news, he
+  writes the same orders and sends the same riders, whatever you've ordered and wherever anyone is.
+  Sending an order tells the other general nothing. That the rest of a minute tells him no more than it
+  should is only tested.
+- **"Received".** Once an order reads so, it always does, whatever arrives and whatever else happens in
+  the battle. Which letters make it read so is only tested.
+- **The end.** A battle is judged to be over by nightfall, and the replay doesn't exist until it is.
+- **Saves.** The program changes files only to save a battle, and replaces none but the one that the
+  battle was loaded from or saved in. That it leaves even that one alone if another battle has been put
+  there is only tested.
 
 The compiler also keeps the battle screen (src/screen), the officers and the enemy general
 (src/command) from importing the real battle (src/field).
 
 ## What's only tested
-- That the battle gives each of those only what he should have. An umpire watches generated battles,
-  and checks that each general knows only what his side saw, no sooner than a horse could bring it,
-  and that each officer has only orders that a rider brought. A twin battle with an unseen disaster
-  has to leave a general's knowledge and orders the same until news comes.
+- That the battle gives each person only what he should have. In generated battles, every officer,
+  rider and general has an understudy, who's told just what an umpire says he could know, and the two
+  have to agree in every minute. So does the app's desk and clock, under generated keys. The umpire
+  also checks that no news or order comes sooner than a horse could bring it.
+- That twin battles, which differ by an unseen disaster or by your orders, leave a general's knowledge
+  and orders the same until he could tell them apart.
 - That the News line agrees with your newest sighting of a brigade on whether it's on the run, in the
   minute that the news comes.
-- That the replay matches the battle minute for minute, and that a loaded battle equals the saved one.
-  Each load also checks a hash, and refuses a file that's damaged or would now play differently.
+- That the replay matches the battle minute for minute, and its screen the minute that it shows.
+- That a loaded battle equals the saved one and carries on with the same news, and that a save from
+  each edition of the rules still loads.
 - Terrain, marching, combat, morale, searches, captures, who wins, the enemy's plans, the screens and
   the keys.
+
+## What's checked as it runs
+Each load checks a hash, and refuses a file that's damaged or would now play differently.

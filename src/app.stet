@@ -123,7 +123,7 @@ pub fn App.beat(edit self) {
 fn App.pass_time(edit self, minutes: Int) {
   proved require @replay is none
 
-  // It stops early just when a minute says to, and the battle moves in no other way.
+  // It stops early just when a minute says to, and no time passes in any other way.
   claim App.pass_minute.calls.size == max(minutes, 0) or last App.pass_minute returned true
   claim before App.pass_minute(_) { not App.pass_minute returned true }
   claim @battle.now == old @battle.now + App.pass_minute.calls.size
