@@ -6,6 +6,8 @@
   I take rule 7 to be about the line's own minute, and don't reword it or take it down afterward.
 - An order's own rider may bring back the answer "has a later order". He did hand it over, so I count
   that order as "received", though the officer never acted on it.
+- Mending the riders' pace changed how most battles go. I take rule 6 to mean that older saves must
+  still load, so they keep the old pace to the end, and only new battles get the mended one.
 
 ## Rules that must always hold
 1. During a battle, the screen shows me nothing of the troops that I didn't see from my hill or hear

@@ -162,6 +162,7 @@ pub fn Battle.advance(edit self) {
 
 fn Battle.consult_enemy_general(edit self) {
   claim identical(@staffs, old @staffs) and @armies == old @armies
+  claim identical(@general(:blue), (old self).general(:blue))
   claim every rider in @riders[(old @riders).size..] {
     is_setting_out(rider, (old self).general(:red))
   }
