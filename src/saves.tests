@@ -45,18 +45,18 @@ test "two games that save the same battle at once get a file each" {
 
 test "two games that carry on from one file don't save over each other" {
   var original = Shelf.empty()
-  original.save(battle_at(10))
+  original.save(battle_at(0))
   shelves = [load("battle-7.save").1, load("battle-7.save").1]
   simulate(only: [], () => {
     _ = tasks.map([0, 1], index => {
       var shelf = copy shelves[index]
-      shelf.save(battle_at(20 + index))
-      shelf.save(battle_at(30 + index))
+      shelf.save(battle_at(1 + index))
+      shelf.save(battle_at(3 + index))
     })
   })
 
   expect Fs.files.size == 2
-  expect [load("battle-7.save").0.now, load("battle-7-2.save").0.now].sorted() == [30, 31]
+  expect [load("battle-7.save").0.now, load("battle-7-2.save").0.now].sorted() == [3, 4]
 }
 
 test "a battle whose file has gone saves there again, unless another has taken the name" {
