@@ -268,3 +268,19 @@ test "an order stays received when a later one is answered, and after loading"
   game.app = App.load("battle-30.save")
   expect game.book_at("13:00").contains("{entry} (received)")
 }
+
+// Runs the clock to this time with `p` off, and returns the News line that's then showing.
+fn news_left_up(seed: u32, time: Str) -> Text? {
+  var game = Game.new(seed)
+  _ = game.press("{three_attacks}p ")
+  while units.clock_time(game.app.battle.now) < time { game.app.beat() }
+  line = try game.press("").lines().first_where(each => each.contains("News:"))
+  line.trim()
+}
+
+test "a News line that stays up while the clock runs keeps up with what you learn" {
+  expect news_left_up(4, "11:22") == "11:22 News: 1 Moore has stopped."
+  expect news_left_up(4, "11:23") == "11:22 News: 1 Moore had stopped, but has since broken."
+  expect news_left_up(3, "14:15") == "12:51 News: 2 Lowe has broken."
+  expect news_left_up(3, "14:16") == "12:51 News: 2 Lowe broke, but has since rallied."
+}
