@@ -1,9 +1,6 @@
 # Notes
 
 ## Open questions about the spec
-- A News line is worded in the minute that it's stamped with, and stays until the next key or the next
-  news. With `p` off, the clock runs on under it, so a brigade may break or rally while it's still up.
-  I take rule 7 to be about the line's own minute, and don't reword it or take it down afterward.
 - An order's own rider may bring back the answer "has a later order". He did hand it over, so I count
   that order as "received", though the officer never acted on it.
 - Mending the riders' pace changed how most battles go. I take rule 6 to mean that older saves must
@@ -37,7 +34,8 @@ News
   his men break. A shattered brigade sends one last report. Riders also tell what they passed.
 - The clock stops for a first sighting, an undelivered order, or a report of a fight, a halt, a retreat
   or a rout, unless `p` turns that off. It waits while you write, read the book or answer a box.
-- News of your brigade is set beside your newest sighting of it, counting all that came in that minute.
+- A News line stays until the next key or the next news, and keeps the time at which it came.
+- For as long as it's up, news of your brigade is set beside your newest sighting of it.
   If that's later than the letter, and they disagree on whether it's on the run, the line says "was
   engaged", "had stopped" or "was falling back", and then "but has since broken", or else "broke, but has
   since rallied". The letter itself reads as it was written.

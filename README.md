@@ -92,8 +92,8 @@ The compiler also keeps the battle screen (src/screen), the officers and the ene
   also checks that no news or order comes sooner than a horse could bring it.
 - That twin battles, which differ by an unseen disaster or by your orders, leave a general's knowledge
   and orders the same until he could tell them apart.
-- That the News line agrees with your newest sighting of a brigade on whether it's on the run, in the
-  minute that the news comes.
+- That the News line agrees with your newest sighting of a brigade on whether it's on the run, for as
+  long as the line is up.
 - That the replay matches the battle minute for minute, and its screen the minute that it shows.
 - That a loaded battle equals the saved one and carries on with the same news, and that a save from
   each edition of the rules still loads.

@@ -3,9 +3,20 @@ pub module
 
 import /src/command/chart { Sighting }
 import /src/command/headquarters { Headquarters }
-import /src/command/letters { Report, Topic, topic }
+import /src/command/letters { Topic, topic }
 import /src/command/units { BrigadeId }
 import ./words
+
+// `writer` is a brigade as it was when its officer wrote.
+pub type Alarm = not_found(BrigadeId) | in_trouble(writer: Sighting, Trouble) | sighted(BrigadeId)
+
+// The second wording is for a brigade that's known to have broken or rallied since it wrote.
+pub table Trouble | plain: Str        | outdated: Str {
+  fight           | "is engaged"      | "was engaged, but has since broken"
+  halt            | "has stopped"     | "had stopped, but has since broken"
+  retreat         | "is falling back" | "was falling back, but has since broken"
+  rout            | "has broken"      | "broke, but has since rallied"
+}
 
 // How far the general's news has been looked through.
 pub type Alarms {
@@ -16,44 +27,47 @@ pub type Alarms {
 
 pub fn Alarms.new() -> Alarms { Alarms {} }
 
-// Returns a line for each urgent thing that has been learned since the last call.
-pub fn Alarms.check(edit self, hq: Headquarters) -> List<Text> {
-  var urgent = List<Text>()
+// Returns each urgent thing that has been learned since the last call.
+pub fn Alarms.check(edit self, hq: Headquarters) -> List<Alarm> {
+  var urgent = List<Alarm>()
   for arrival in hq.inbox[@letters_read..] {
     if arrival.letter is :not_found(serial) {
-      sought = hq.errands[serial].order.instruction.brigade
-      urgent.push("{words.name(hq, sought)} couldn't be found.")
+      urgent.push(:not_found(hq.errands[serial].order.instruction.brigade))
     }
 
     report = arrival.letter.enclosed() else continue
     (brigade, latest) = (report.own.brigade, topic(report.reason))
     if arrival.was_overtaken or @topics.get(brigade) == latest { continue }
     @topics[brigade] = latest
-    what = trouble(latest, is_outdated(report, hq.last_seen(brigade))) else continue
-    urgent.push("{words.name(hq, brigade)} {what}.")
+    if trouble_in(latest) is some(trouble) { urgent.push(:in_trouble(report.own, trouble)) }
   }
 
   // A chart keeps its brigades in the order that they were first heard of.
   enemies = hq.chart.latest.keys().filter(brigade => brigade.side != hq.side)
-  for enemy in enemies[@enemies_known..] { urgent.push("{words.name(hq, enemy)} is sighted.") }
+  for enemy in enemies[@enemies_known..] { urgent.push(:sighted(enemy)) }
 
   (@letters_read, @enemies_known) = (hq.inbox.size, enemies.size)
   urgent
 }
 
-// Whether the brigade is known to have broken or rallied since it wrote.
-fn is_outdated(report: Report, newest: Sighting) -> Bool {
-  newest.seen > report.written() and newest.condition.can_fight != report.own.condition.can_fight
+table trouble_in(subject: Topic) -> Trouble? {
+  :at_rest or :on_the_move => none
+  :in_action               => :fight
+  :stalled                 => :halt
+  :in_retreat              => :retreat
+  :broken                  => :rout
 }
 
-table trouble(subject: Topic, outdated: Bool) -> Str? {
-  :at_rest or :on_the_move | _     => none
-  :in_action               | false => "is engaged"
-  :in_action               | true  => "was engaged, but has since broken"
-  :stalled                 | false => "has stopped"
-  :stalled                 | true  => "had stopped, but has since broken"
-  :in_retreat              | false => "is falling back"
-  :in_retreat              | true  => "was falling back, but has since broken"
-  :broken                  | false => "has broken"
-  :broken                  | true  => "broke, but has since rallied"
+// The words go by all that the general knows now, which may be more than when it was raised.
+pub fn Alarm.sentence(self, hq: Headquarters) -> Text {
+  match self {
+    :not_found(sought) => "{words.name(hq, sought)} couldn't be found."
+    :sighted(enemy) => "{words.name(hq, enemy)} is sighted."
+    :in_trouble(writer, trouble) => {
+      newest = hq.last_seen(writer.brigade)
+      is_outdated =
+        newest.seen > writer.seen and newest.condition.can_fight != writer.condition.can_fight
+      "{words.name(hq, writer.brigade)} {if is_outdated { trouble.outdated } else { trouble.plain }}."
+    }
+  }
 }

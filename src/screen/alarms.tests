@@ -4,12 +4,16 @@ import /src/command/officer { Contact, Reason }
 import /src/command/samples { at, blue, foot, general, hear, red, report }
 import /src/command/temper { Odds }
 
+fn Alarms.read_out(edit self, hq: Headquarters) -> List<Text> {
+  @check(hq).map(alarm => alarm.sentence(hq))
+}
+
 test "trouble is announced once, and routine or old news never" {
   var hq = general(:blue), alarms = Alarms.new()
   hear(edit hq, report(10))
   expect alarms.check(hq).is_empty()
   hear(edit hq, Report { ..report(40), reason: :fleeing }, [foot(red(2), at(20, 8))])
-  expect alarms.check(hq) == ["1 Abel has broken.", "Enemy B is sighted."]
+  expect alarms.read_out(hq) == ["1 Abel has broken.", "Enemy B is sighted."]
   hear(edit hq, Report { ..report(50), reason: :fleeing }, [foot(red(2), at(19, 8), seen: 50)])
   expect alarms.check(hq).is_empty()
   hear(edit hq, report(90))
@@ -45,5 +49,5 @@ test "every kind of letter is set beside every kind of sighting, however that ca
   if source is :rider_behind { hear(edit hq, from_neighbor, [sighting]) }
 
   is_outdated = sighting.seen > 40 and (tale is :rout) == (condition is :firm | :shaken)
-  expect alarms.check(hq) == ["1 Abel {if is_outdated { tale.outdated } else { tale.plain }}."]
+  expect alarms.read_out(hq) == ["1 Abel {if is_outdated { tale.outdated } else { tale.plain }}."]
 }

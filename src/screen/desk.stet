@@ -5,9 +5,9 @@ pub module
 import extra/tui { Key }
 import /src/command/headquarters { Headquarters }
 import /src/command/orders { Instruction }
-import /src/command/units { BrigadeId }
+import /src/command/units { BrigadeId, Minute }
 import /src/land/terrain { Terrain }
-import ./alarms { Alarms }
+import ./alarms { Alarm, Alarms }
 import ./book { Book }
 import ./composer { Draft }
 import ./words
@@ -26,7 +26,18 @@ pub data Desk {
   alarms: Alarms = Alarms.new(),
   stops_for_news: Bool = true,
   // This is shown until the next key.
-  notice: Text = "",
+  notice: Notice? = none,
+}
+
+// News isn't kept as words, since the clock may run on under it and bring later news.
+pub type Notice = remark(Text) | news(came: Minute, List<Alarm>)
+
+pub fn Notice.line(self, hq: Headquarters) -> Text {
+  match self {
+    :remark(remark) => remark
+    :news(came, urgent) =>
+      "{units.clock_time(came)} News: {urgent.map(alarm => alarm.sentence(hq)).join(" ")}"
+  }
 }
 
 // What a key asks of the battle.
@@ -44,7 +55,7 @@ pub fn Desk.catch_up(edit self, hq: Headquarters) { _ = @alarms.check(hq) }
 pub fn Desk.read_news(edit self, hq: Headquarters) -> Bool {
   urgent = @alarms.check(hq)
   if urgent.is_empty() { return false }
-  @notice = "{units.clock_time(hq.now)} News: {urgent.join(" ")}"
+  @notice = :news(hq.now, urgent)
   if @stops_for_news { @is_running = false }
   @stops_for_news
 }
@@ -56,7 +67,7 @@ pub fn Desk.press(
   land: Terrain,
   hq: Headquarters,
 ) -> Request? {
-  @notice.clear()
+  @notice = none
   if edit @draft is some(draft) {
     outcome = draft.press(key, is_shifted, land, hq)
     instruction = draft.instruction
@@ -73,7 +84,8 @@ pub fn Desk.press(
     :char('d') => @book = Book {}
     :char('p') => {
       @stops_for_news = not @stops_for_news
-      @notice = "The clock {if @stops_for_news { "stops" } else { "won't stop" }} for urgent news."
+      @notice =
+        :remark("The clock {if @stops_for_news { "stops" } else { "won't stop" }} for urgent news.")
     }
     :char('m' | 'a' | 'h') => @begin_order(key, hq)
     :char(label) if units.blue_brigade(label) is some(brigade) => @selected = brigade
@@ -93,9 +105,9 @@ pub fn Desk.press(
 
 fn Desk.begin_order(edit self, key: Key, hq: Headquarters) {
   if @selected.side != hq.side {
-    @notice = "{words.name(hq, @selected)} takes no orders from you. Pick one of 1 to 6."
+    @notice = :remark("{words.name(hq, @selected)} takes no orders from you. Pick one of 1 to 6.")
   } else if hq.riders_at_hand() <= 0 {
-    @notice = "All of your riders are out. Wait for one to come back."
+    @notice = :remark("All of your riders are out. Wait for one to come back.")
   } else {
     @draft = Draft.begin(key, hq, @selected)
   }

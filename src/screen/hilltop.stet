@@ -34,7 +34,7 @@ pub fn draw(edit frame: Frame, land: Terrain, hq: Headquarters, desk: Desk) {
     lines.truncate(1)
     lines += about_draft(land, hq, draft)
   } else {
-    if not desk.notice.is_empty() { lines.push([strong(desk.notice, palette.alarm)]) }
+    if desk.notice is some(notice) { lines.push([strong(notice.line(hq), palette.alarm)]) }
     lines += letters(land, hq)
   }
 
