@@ -284,3 +284,21 @@ test "a News line that stays up while the clock runs keeps up with what you lear
   expect news_left_up(3, "14:15") == "12:51 News: 2 Lowe has broken."
   expect news_left_up(3, "14:16") == "12:51 News: 2 Lowe broke, but has since rallied."
 }
+
+test "at 80 by 24, a long order doesn't cut off the News line" {
+  var game = Game.new(2)
+  _ = game.press(three_attacks.replace("\r\r", "\rfe\r\r"))
+  screen = game.wait_until("11:09").replace("\n", " ")
+  expect screen.contains(
+    "News: 5 Blake is falling back. Enemy C is sighted. Enemy D is sighted. Enemy B is sighted."
+  )
+}
+
+test "at 80 by 24, a long order hides neither a reason nor an event in the replay" {
+  var game = Game.new()
+  _ = game.press("1a\tL\rfeH\r\rp{".".repeat(20)}xy\r")
+  handed_over = game.press("j")
+  falling_back = game.press("jj").replace("\n", " ")
+  expect falling_back.contains("falling back to 4 W of Ashby, calling an enemy at 4 squares near")
+  expect handed_over.contains("09:08 A rider hands over the order of 09:00.")
+}
