@@ -37,3 +37,20 @@ test "for as long as it's up, the News line has a brigade on the run just when y
     }
   })
 }
+
+test "at 80 by 24, all of the news is on the screen, whichever brigade is picked" (
+  seed: u32,
+  moves: List<Move>,
+) {
+  set_time_limit(120s)
+  var reader = Desk {}
+  _ = fairness.play(seed, fairness.long_orders(seed) + moves, (_, game) => {
+    hq = game.general(:blue)
+    if not reader.read_news(hq) { return }
+    news = reader.notice else panic("news leaves a notice")
+    reader.selected = BrigadeId { side: :blue, number: 1 + game.now % 6 }
+    var frame = Frame.new((80, 24))
+    hilltop.draw(edit frame, game.land, hq, reader)
+    expect frame.text().replace("\n", " ").contains(news.line(hq))
+  })
+}

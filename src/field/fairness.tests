@@ -1,5 +1,5 @@
 // Whole battles, watched by an umpire who knows everything, to see that nobody else does.
-import /src/command/orders { Fallback, Instruction, Task }
+import /src/command/orders { Fallback, Instruction, Task, Trigger }
 import /src/command/units { BrigadeId, Number, Side }
 import /src/land/spots { Spot }
 import /src/land/terrain { Eye }
@@ -102,6 +102,16 @@ pub fn busy_day(seed: Int) -> List<Move> {
     number: 1 + (seed + turn * 5) % 6,
     task: :attack(Spot { x: 14 + (seed + turn * 7) % 12, y: (seed + turn * 5) % 17 }),
     fallback: none,
+  })
+}
+
+// An order for each brigade that takes many words: a march between the villages, with a fallback.
+pub fn long_orders(seed: Int) -> List<Move> {
+  List.filled_by(6, turn => Move {
+    wait: 40,
+    number: 1 + turn,
+    task: :march(Spot { x: 25, y: 5 + 6 * (turn / 3) }),
+    fallback: Fallback { trigger: Trigger.all[(seed + turn) % 3], to: Spot { x: 10, y: 5 } },
   })
 }
 

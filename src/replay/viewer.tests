@@ -1,4 +1,5 @@
-import /src/field/fairness
+import /src/command/units { Number }
+import /src/field/fairness { Move }
 import /src/field/umpire
 
 fn screen(viewer: Viewer, game: Battle) -> Text {
@@ -84,6 +85,31 @@ test "Down goes to a brigade's next event, and shows the order and the reason" {
     "A rider hands over the order of 09:00",
   ] {
     expect screen(viewer, game).contains(part)
+  }
+}
+
+test "at 80 by 24, Down shows the whole of the event that it goes to, and of the reason" (
+  seed: u32,
+  moves: List<Move>,
+  side: Side,
+  number: Number,
+) {
+  set_time_limit(120s)
+  game = fairness.play(seed, fairness.long_orders(seed) + moves, (_, _) => {})
+  var viewer = Viewer { ..Viewer.new(game), selected: BrigadeId { side, number } }
+  while viewer.minute < game.now {
+    shown = screen(viewer, game).replace("\n", " ")
+    fact = viewer.past.scenes[viewer.minute].facts[place(viewer.selected)]
+    expect shown.contains(words.reason(game.land, fact.reason))
+    expect shown.contains("Believed: ")
+
+    // A decision is the reason itself.
+    if viewer.story().last_where(each => each.minute == viewer.minute and not each.is_decision)
+        is some(event) {
+      expect shown.contains(event.text)
+    }
+
+    viewer.press(:down, false)
   }
 }
 
