@@ -39,6 +39,8 @@ News
   If that's later than the letter, and they disagree on whether it's on the run, the line says "was
   engaged", "had stopped" or "was falling back", and then "but has since broken", or else "broke, but has
   since rallied". The letter itself reads as it was written.
+- Where the rows under the map run short, the News line gets them first, as do the officer's reason and
+  the minute's last event in the replay. A line that's cut ends in "…".
 
 Riders
 - Each general has 8 riders for orders, and can't write while all are out. One who's an hour overdue

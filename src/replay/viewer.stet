@@ -6,7 +6,7 @@ import /src/field/battle { Battle, place }
 import /src/land/spots { Spot }
 import /src/screen/board { Board }
 import /src/screen/palette
-import /src/screen/panel { strong, text }
+import /src/screen/panel { Passage, strong, text }
 import /src/screen/words
 import ./history { Event, History, Scene }
 
@@ -76,8 +76,7 @@ pub fn Viewer.draw(self, edit frame: Frame, game: Battle) {
   truth = scene.facts.map(fact => fact.state)
   frame.put_frame(frame.columns - columns, 1, @map(game, truth, scene.riders, columns, rows))
 
-  lines = panel.wrapped(@about_brigade(game, scene) + @events_so_far(), frame.columns)
-  panel.put_lines(edit frame, 1 + rows, frame.rows - 1, lines)
+  panel.put_passage(edit frame, 1 + rows, frame.rows - 1, @about_brigade(game, scene))
   panel.put_keys(edit frame, [
     ("Space", if @is_playing { "stop" } else { "play" }),
     ("←→", "time"),
@@ -110,7 +109,7 @@ fn Viewer.map(
   frame
 }
 
-fn Viewer.about_brigade(self, game: Battle, scene: Scene) -> List<List<Run>> {
+fn Viewer.about_brigade(self, game: Battle, scene: Scene) -> Passage {
   fact = scene.facts[place(@selected)]
   commander = game.general(@selected.side).commander(@selected.number)
   belief = match scene.charts[Int(@believer)].of(@selected) {
@@ -123,26 +122,41 @@ fn Viewer.about_brigade(self, game: Battle, scene: Scene) -> List<List<Run>> {
     none => "none has reached him"
   }
 
-  [
-    [text("Believed: ", palette.gray), text(belief)],
-    [text("In truth: ", palette.gray), text(words.sighting(game.land, fact.state))],
-    [text("Order:    ", palette.gray), text(order)],
-    [
-      strong("{@selected.label()} {commander.name} ({commander.temper}): "),
-      text(words.reason(game.land, fact.reason), palette.white),
+  var passage = Passage {
+    above: [
+      [text("Believed: ", palette.gray), text(belief)],
+      [text("In truth: ", palette.gray), text(words.sighting(game.land, fact.state))],
+      [text("Order:    ", palette.gray), text(order)],
     ],
-  ]
+    vital: [
+      [
+        strong("{@selected.label()} {commander.name} ({commander.temper}): "),
+        text(words.reason(game.land, fact.reason), palette.white),
+      ],
+    ],
+  }
+
+  // Up and Down go to an event, so there's always room for one of this minute's.
+  for index, event in @events_so_far() {
+    is_now = event.minute == @minute
+    line = [
+      text(
+        "{clock_time(event.minute)} {event.text}",
+        if is_now { palette.white } else { palette.gray },
+      ),
+    ]
+    if is_now and index == 0 { passage.vital.push(line) } else { passage.below.push(line) }
+  }
+
+  passage
 }
 
 // The latest first. The officer's latest decision is left out, since it's in the row above.
-fn Viewer.events_so_far(self) -> List<List<Run>> {
+fn Viewer.events_so_far(self) -> List<Event> {
   var events = @story().filter(event => event.minute <= @minute)
   if events.find_last_where(event => event.is_decision) is some(latest) {
     _ = events.remove(latest)
   }
 
-  events.reversed().map(event => {
-    ink = if event.minute == @minute { palette.white } else { palette.gray }
-    [text("{clock_time(event.minute)} {event.text}", ink)]
-  })
+  events.reversed()
 }

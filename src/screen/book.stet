@@ -6,7 +6,7 @@ import /src/command/headquarters { Headquarters }
 import /src/command/units { Minute, clock_time }
 import /src/land/terrain { Terrain }
 import ./palette
-import ./panel { strong, text }
+import ./panel { Passage, strong, text }
 import ./words
 
 // `skipped` counts the newest entries that have been scrolled past.
@@ -34,7 +34,7 @@ pub fn Book.draw(self, edit frame: Frame, land: Terrain, hq: Headquarters) {
     shown.push([text("Nothing has been written yet.", palette.gray)])
   }
 
-  panel.put_lines(edit frame, 1, frame.rows - 1, panel.wrapped(shown, frame.columns))
+  panel.put_passage(edit frame, 1, frame.rows - 1, Passage { vital: shown })
   panel.put_keys(edit frame, [("Up Down", "scroll"), ("Esc", "back to the map")])
 }
 

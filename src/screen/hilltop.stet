@@ -12,7 +12,7 @@ import ./board { Board }
 import ./composer { Draft }
 import ./desk { Desk }
 import ./palette
-import ./panel { strong, text }
+import ./panel { Passage, strong, text }
 import ./words
 
 // The roster, two rows on one brigade, two of letters, and the keys.
@@ -29,17 +29,20 @@ pub fn draw(edit frame: Frame, land: Terrain, hq: Headquarters, desk: Desk) {
   frame.put_frame(0, 1, map(land, hq, desk, frame.columns, roster_row - 1))
   panel.put_line(edit frame, roster_row, roster(hq, desk.selected, frame.columns))
 
-  var lines = about_brigade(land, hq, desk.selected)
+  panel.put_passage(edit frame, roster_row + 1, frame.rows - 1, passage(land, hq, desk))
+  panel.put_keys(edit frame, keys(desk))
+}
+
+fn passage(land: Terrain, hq: Headquarters, desk: Desk) -> Passage {
+  brigade = about_brigade(land, hq, desk.selected)
   if desk.draft is some(draft) {
-    lines.truncate(1)
-    lines += about_draft(land, hq, draft)
-  } else {
-    if desk.notice is some(notice) { lines.push([strong(notice.line(hq), palette.alarm)]) }
-    lines += letters(land, hq)
+    writing = [strong("Write: "), strong(words.instruction(land, draft.instruction), palette.white)]
+    return Passage { above: [brigade[0]], vital: [writing], below: about_draft(land, hq, draft) }
   }
 
-  panel.put_lines(edit frame, roster_row + 1, frame.rows - 1, panel.wrapped(lines, frame.columns))
-  panel.put_keys(edit frame, keys(desk))
+  var vital = List<List<Run>>()
+  if desk.notice is some(notice) { vital.push([strong(notice.line(hq), palette.alarm)]) }
+  Passage { above: brigade, vital, below: letters(land, hq) }
 }
 
 fn keys(desk: Desk) -> List<(Str, Str)> {
@@ -174,11 +177,7 @@ fn about_draft(land: Terrain, hq: Headquarters, draft: Draft) -> List<List<Run>>
     none => "A rider needs about {ride} to reach where the brigade was last reported."
   }
 
-  [
-    [strong("Write: "), strong(words.instruction(land, draft.instruction), palette.white)],
-    [text(advice)],
-    [text("{commander.name} {words.character(commander.temper)}.", palette.gray)],
-  ]
+  [[text(advice)], [text("{commander.name} {words.character(commander.temper)}.", palette.gray)]]
 }
 
 fn about_square(land: Terrain, hq: Headquarters, spot: Spot) -> Text {

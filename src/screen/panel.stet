@@ -41,8 +41,36 @@ pub fn put_lines(edit frame: Frame, top: Int, end: Int, lines: [List<Run>]) {
   }
 }
 
-pub fn wrapped(paragraphs: [List<Run>], columns: Size) -> List<List<Run>> {
-  paragraphs.flat_map(runs => tui.wrap(runs, columns))
+// Paragraphs from top to bottom. Where there's no room for all, the vital ones get it first, and
+// then those above them.
+pub data Passage {
+  above: List<List<Run>> = [],
+  vital: List<List<Run>>,
+  below: List<List<Run>> = [],
+}
+
+// Fills the rows from `top` to just before `end`.
+pub fn put_passage(edit frame: Frame, top: Int, end: Int, passage: Passage) {
+  rows = max(end - top, 0)
+  vital = wrapped(passage.vital, frame.columns, rows)
+  above = wrapped(passage.above, frame.columns, rows - vital.size)
+  below = wrapped(passage.below, frame.columns, rows - vital.size - above.size)
+  put_lines(edit frame, top, end, above + vital + below)
+}
+
+// Where the rows run out, the rest of the paragraph stays on the last, to end in an ellipsis.
+fn wrapped(paragraphs: [List<Run>], columns: Size, rows: Size) -> List<List<Run>> {
+  claim result.size <= rows
+
+  var lines = List<List<Run>>()
+  for runs in paragraphs {
+    if lines.size == rows { break }
+    for line in tui.wrap(runs, columns) {
+      if lines.size < rows { lines.push(line) } else { lines[rows - 1].extend(line) }
+    }
+  }
+
+  lines
 }
 
 // Fills the last row with keys, and what each does.
@@ -55,4 +83,22 @@ test "a line that's too long ends in an ellipsis" {
   var frame = Frame.new((8, 2))
   put_lines(edit frame, 0, 2, [[text("12345678")], [text("1234"), strong("56789")]])
   expect frame.text().lines() == ["12345678", "1234567…"]
+}
+
+test "what's vital gets its rows first, and a paragraph that's cut ends in an ellipsis" {
+  passage = Passage {
+    above: [[text("one two three")]],
+    vital: [[text("four five six")]],
+    below: [[text("seven eight")]],
+  }
+
+  (rows, shown) = each(
+    (1, "four fiv…"),
+    (2, "four five|six"),
+    (3, "one two …|four five|six"),
+    (5, "one two|three|four five|six|seven ei…"),
+  )
+  var frame = Frame.new((9, rows))
+  put_passage(edit frame, 0, rows, passage)
+  expect frame.text().lines().join("|") == shown
 }
