@@ -72,6 +72,18 @@ test "a battle whose file has gone saves there again, unless another has taken t
   expect load("battle-7.save").0.now == 20 and load("battle-7-2.save").0.now == 30
 }
 
+test "a battle that can't go back in its own file takes a free name" {
+  io.make_folders("stick")
+  io.save("stick/mine.save", encode(battle_at(10)))
+  var shelf = load("stick/mine.save").1
+  io.remove_tree("stick")
+  if each(false, true) { io.make_folders("stick/mine.save") }
+
+  shelf.save(battle_at(20))
+  shelf.save(battle_at(30))
+  expect load("battle-7.save").0.now == 30 and Fs.files.size == 1
+}
+
 test "a save that fails leaves the last one, and the battle still unsaved" {
   var shelf = Shelf.empty()
   shelf.save(battle_at(10))
