@@ -44,6 +44,10 @@ pub fn Shelf.save(edit self, game: Battle) {
   claim before io.update(replaced, _, _, _) { old @path is some(own) and identical(own, replaced) }
   claim never uses files except [io.update, io.save_new]
 
+  // It gives up only if a new file can't be made either, and succeeds only if it has written one.
+  claim if fails { io.save_new failed _ }
+  claim if succeeds { io.update returned _ or io.save_new returned _ }
+
   contents = encode(game)
   was_replaced = @path is some(path) and replace_own(path, @contents, contents)
   if not was_replaced { @path = save_under_free_name(game.seed, contents) }
