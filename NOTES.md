@@ -77,7 +77,8 @@ Fighting and winning
 Saving
 - A new battle is saved in the current folder as battle-SEED.save or, if that's taken, as
   battle-SEED-2.save and so on. Later saves go to the same file, unless something else has been put
-  there, as by a second game that was loaded from it. Then the battle takes a free name again.
+  there, as by a second game that was loaded from it, or it can't be written. Then the battle takes a
+  free name again.
 - Quitting asks about unsaved play. Ctrl-C and signals save it without asking.
 - A save holds the seed and your orders, so a battle keeps the edition of the rules that it began
   under. In the first edition, a rider who turns aside keeps the time that he has spent on the square

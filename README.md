@@ -79,8 +79,8 @@ Each of these holds for every input, unless the code panics. After each is where
   the battle. Which letters make it read so is only tested.
 - **The end.** A battle is judged to be over by nightfall, and the replay doesn't exist until it is.
 - **Saves.** The program changes files only to save a battle, and replaces none but the one that the
-  battle was loaded from or saved in. That it leaves even that one alone if another battle has been put
-  there is only tested.
+  battle was loaded from or saved in. A save fails only if a new file can't be made either. That it
+  leaves even its own file alone if another battle has been put there is only tested.
 
 The compiler also keeps the battle screen (src/screen), the officers and the enemy general
 (src/command) from importing the real battle (src/field).

@@ -55,12 +55,13 @@ pub fn Shelf.save(edit self, game: Battle) {
   @contents = contents
 }
 
-// Returns false, and leaves the file alone, if it's there but no longer holds `own`.
+// Returns false if the file can't be written, for whatever reason. It also does, and leaves the
+// file alone, if it's there but no longer holds `own`.
 fn replace_own(path: Path, own: [u8], contents: [u8]) -> Bool {
   io.update(path, found => {
     if found is some(other) and other != own { fail Taken {} }
     copy contents
-  }) catch Taken {} {
+  }) catch _ {
     return false
   }
 
