@@ -1,5 +1,6 @@
 import /src/command/orders { Task }
 import /src/command/samples { at, blue }
+import ./fairness
 import ./umpire
 
 fn Battle.run_until(edit self, minute: Minute) {
@@ -150,4 +151,19 @@ test "the enemy's plans don't depend on how many orders I write, or what they sa
   }
 
   expect minutes_compared[0] >= 4000 and minutes_compared[1] >= 500
+}
+
+// Whether these squares, in the order that they were entered, end by going to and fro four times.
+fn ends_in_pacing(entered: [Spot]) -> Bool {
+  entered.size >= 8 and Set.of(entered.last_items(8)).size == 2
+}
+
+test "no brigade paces between two squares in the battles where one did so for hours" {
+  var tracks = List.filled(12, List<Spot>())
+  _ = fairness.play(u32(each(6, 7, 16, 19, 97)), [], (before, game) => {
+    for index, troops in game.armies {
+      if troops.at != before.armies[index].at { tracks[index].push(troops.at) }
+      expect not ends_in_pacing(tracks[index])
+    }
+  })
 }
