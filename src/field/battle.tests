@@ -1,5 +1,6 @@
-import /src/command/orders { Task }
+import /src/command/orders { Order, Task }
 import /src/command/samples { at, blue }
+import /src/land/spots
 import ./fairness
 import ./umpire
 
@@ -166,4 +167,54 @@ test "no brigade paces between two squares in the battles where one did so for h
       expect not ends_in_pacing(tracks[index])
     }
   })
+}
+
+fn near(middle: Spot, squares: Int, edit rng: random.Rng) -> Spot {
+  (across, down) = (rng.between(-squares, squares), rng.between(-squares, squares))
+  spots.nearest(middle.x + across, middle.y + down)
+}
+
+// The player's first brigade is sent to `goal`, where up to four friends and two enemies stand
+// about.
+fn Battle.staged(self, goal: Spot, edit rng: random.Rng) -> Battle {
+  var stage = copy self
+  stage.armies[0].at = near(goal, 6, edit rng)
+  for index in [1, 2, 3, 4, 6, 7] {
+    spot = near(goal, if index == 1 { 0 } else if index < 6 { 1 } else { 4 }, edit rng)
+    if rng.below(3) > 0 and stage.armies.all(other => other.at != spot) {
+      stage.armies[index].at = spot
+    }
+  }
+
+  task: Task = if rng.below(2) == 0 { :march(goal) } else { :attack(goal) }
+  order = Order { serial: 0, written: 0, instruction: Instruction { brigade: blue(1), task } }
+  _ = stage.staffs[0].officer.receive(order, stage.armies[0].men)
+  stage
+}
+
+test "if nobody else moves, an officer comes to a stop, and it's at his goal unless he sees why not" (
+  seed: u32,
+) {
+  set_time_limit(120s)
+  var rng = random.new(seed)
+  field = Battle.new(seed)
+  for _ in 0..20 {
+    goal = near(at(19, 8), 8, edit rng)
+    var stage = field.staged(goal, edit rng), entered = List<Spot>()
+    while stage.now == 0 or stage.armies[0].activity is :marching {
+      from = stage.armies[0].at
+      _ = stage.staffs[0].take_stock(stage.land, stage.armies[0], stage.armies, stage.now)
+      stage.now += 1
+      stage.move_troops()
+      if stage.armies[0].at != from { entered.push(stage.armies[0].at) }
+      expect stage.now < 1000 and not ends_in_pacing(entered)
+    }
+
+    outlook = umpire.outlook(stage.land, stage.armies[0], stage.armies, stage.now)
+    has_fallen_back = stage.staffs[0].decision.reason is :withdrawn(_)
+    is_taken = outlook.others.any(other => other.at == goal)
+    expect outlook.own.at.steps_to(goal) <= (if is_taken { 1 } else { 0 })
+      or has_fallen_back
+      or not outlook.foes().is_empty()
+  }
 }
