@@ -3,8 +3,8 @@
 ## Open questions about the spec
 - An order's own rider may bring back the answer "has a later order". He did hand it over, so I count
   that order as "received", though the officer never acted on it.
-- Mending the riders' pace changed how most battles go. I take rule 6 to mean that older saves must
-  still load, so they keep the old pace to the end, and only new battles get the mended one.
+- Should an older save get the mended rules? I take rule 6 to mean that it must load as it was, so it
+  keeps its edition's faults to the end (see Saving). It could instead change over where it was saved.
 
 ## Rules that must always hold
 1. During a battle, the screen shows me nothing of the troops that I didn't see from my hill or hear
@@ -57,6 +57,9 @@ Orders
   or stands beside a friend who's there.
 - An order to attack a square covers enemies within 3 squares of it, and any that the brigade runs into.
 - An order to march away breaks off a fight.
+- An officer remembers his own steps since he last stood or had an order, but not where he saw others.
+  He avoids a square that he has already come back to, or stays on it if it's beside a goal that a friend
+  has. Once he has come back to one three times, he won't set out from it after an enemy.
 - An order reads "received" once its rider has brought an answer, or any letter has come that the
   officer wrote while he had it. Any other letter that shows only a later order says nothing of it.
 - Losses for a fallback count from when the order arrived. A brigade that has fallen back or rallied
@@ -82,4 +85,5 @@ Saving
 - Quitting asks about unsaved play. Ctrl-C and signals save it without asking.
 - A save holds the seed and your orders, so a battle keeps the edition of the rules that it began
   under. In the first edition, a rider who turns aside keeps the time that he has spent on the square
-  ahead, and so can outrun a horse for a few squares.
+  ahead, and so can outrun a horse for a few squares. In the first two, an officer doesn't remember his
+  steps, and so can pace between two squares for hours.

@@ -94,6 +94,7 @@ The compiler also keeps the battle screen (src/screen), the officers and the ene
   and orders the same until he could tell them apart.
 - That the News line agrees with your newest sighting of a brigade on whether it's on the run, for as
   long as the line is up.
+- That an officer comes to a stop, without pacing to and fro, if nobody else moves.
 - That the replay matches the battle minute for minute, and its screen the minute that it shows.
 - That a loaded battle equals the saved one and carries on with the same news, and that a save from
   each edition of the rules still loads.

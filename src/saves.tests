@@ -133,6 +133,17 @@ test "a save from the second edition still loads" {
   expect game.edition is :second and game.now == 450
 }
 
+// An officer paces in each of these battles if it's fought under the second edition.
+const save_with_pacing: [u8] = embed "golden/battle-7.save"
+const third_edition_save: [u8] = embed "golden/battle-19.save"
+
+test "saves from just before and after officers kept their tracks still load" {
+  (contents, edition) =
+    each((save_with_pacing, Edition.second), (third_edition_save, Edition.third))
+  game = decode(contents)
+  expect game.edition == edition and game.now == 360
+}
+
 test "an older battle keeps its rules when it's carried on, saved again and replayed" {
   var game = decode(old_save)
   while game.verdict is none { game.advance() }

@@ -29,6 +29,7 @@ pub type Reason =
   | halted_by(Contact)
   | defending(Contact)
   | pursuing(BrigadeId)
+  | baffled_by(BrigadeId)
   | withdrawing(Spot, Cause)
   | withdrawn(Spot)
   | fleeing
@@ -40,7 +41,7 @@ pub data Decision { action: Action, reason: Reason }
 spec fn is_explained(decision: Decision) -> Bool {
   match decision.reason {
     :awaiting_orders | :holding(_) | :withdrawn(_) | :rallied => decision.action is :stand
-    :balking(_) | :halted_by(_) | :defending(_) => decision.action is :stand
+    :balking(_) | :halted_by(_) | :defending(_) | :baffled_by(_) => decision.action is :stand
     :returning(_) | :marching(_) | :advancing(_) => decision.action is :move(_)
     :withdrawing(_, _) | :fleeing => decision.action is :move(_)
     :assaulting(_) | :seizing_chance(_) | :pursuing(_) =>
@@ -52,7 +53,7 @@ spec fn named_enemy(reason: Reason) -> BrigadeId? {
   match reason {
     :assaulting(met) | :balking(met) | :seizing_chance(met) => met.foe
     :halted_by(met) | :defending(met) => met.foe
-    :pursuing(foe) => foe
+    :pursuing(foe) | :baffled_by(foe) => foe
     else => none
   }
 }
@@ -65,6 +66,11 @@ pub type Officer {
   pub readonly order: Order? = none,
   stage: Stage = :under_way,
   men_when_ordered: Men = 0,
+  // The squares that he has come to since he last stood or had an order. What he sees changes with
+  // each, so without these he could go to and fro for ever.
+  tracks: List<Spot> = [],
+  // This is false in a battle from before officers did.
+  keeps_tracks: Bool,
 }
   // Nothing but receiving an order changes the one that he's acting on.
   claim every method except [receive] { @order == old @order }
@@ -76,7 +82,15 @@ const reach = 3
 // How far a bold officer chases a beaten enemy from the square that he was told to attack.
 const pursuit_reach = 5
 
-pub fn Officer.new(temper: Temper) -> Officer { Officer { temper } }
+// The effort that he'll spend to stay off a square, for each time that he has come back to it.
+const dread_of_pacing = 400
+
+// Once he has come back to a square this often, he won't set out from it after an enemy.
+const most_returns = 3
+
+pub fn Officer.new(temper: Temper, keeps_tracks: Bool = true) -> Officer {
+  Officer { temper, keeps_tracks }
+}
 
 // Takes up an order, and returns true, unless he already has one that was written later.
 pub fn Officer.receive(edit self, order: Order, men: Men) -> Bool {
@@ -91,6 +105,7 @@ pub fn Officer.receive(edit self, order: Order, men: Men) -> Bool {
   @order = order
   @stage = :under_way
   @men_when_ordered = men
+  @tracks.clear()
   true
 }
 
@@ -112,19 +127,47 @@ pub fn Officer.decide(edit self, land: Terrain, outlook: Outlook) -> Decision {
   // He says that his men have broken just when they have.
   claim (result.reason is :fleeing) == (outlook.own.condition is :routed | :shattered)
 
+  here = outlook.own.at
+  if @keeps_tracks and @tracks.last() != here { @tracks.push(here) }
   @stage = @next_stage(land, outlook)
-  match @stage {
+  decision = match @stage {
     :under_way => match @order?.instruction.task {
       some(:march(goal)) => @march(land, outlook, goal)
       some(:attack(goal)) => @attack(land, outlook, goal)
       some(:hold) | none => panic("an officer with nowhere to go is posted")
     }
     :posted(post) => @guard(land, outlook, post)
-    :retiring(refuge, cause) => move_to(outlook.berth(land, refuge), :withdrawing(refuge, cause))
+    :retiring(refuge, cause) => move_to(@berth(land, outlook, refuge), :withdrawing(refuge, cause))
     :retired(refuge) => stand(outlook, :withdrawn(refuge))
     :scattered if outlook.own.condition.can_fight => stand(outlook, :rallied)
     :scattered => move_to(toward_rear(outlook.own, spots.width), :fleeing)
   }
+
+  returns = @times_back_at(here)
+  if decision.action is :close_with(foe, at) and here.steps_to(at) > 1 and returns >= most_returns {
+    return stand(outlook, :baffled_by(foe))
+  }
+
+  // At rest, he keeps in mind only whether he came back to this square.
+  if decision.action is :stand {
+    @tracks = if returns > 0 { [here, here] } else { [] }
+  }
+
+  decision
+}
+
+// Returns the next square on his way, or none if he's there.
+pub fn Officer.next_step(self, land: Terrain, outlook: Outlook, goal: Spot) -> Spot? {
+  outlook.next_step(land, goal, spot => dread_of_pacing * @times_back_at(spot))
+}
+
+fn Officer.times_back_at(self, spot: Spot) -> Int {
+  max(@tracks.count(each => each == spot) - 1, 0)
+}
+
+// Returns where to stand at `goal`. If he has looked for a better square and come back, he stays.
+fn Officer.berth(self, land: Terrain, outlook: Outlook, goal: Spot) -> Spot {
+  outlook.berth(land, goal, will_stay: @times_back_at(outlook.own.at) > 0)
 }
 
 fn Officer.next_stage(self, land: Terrain, outlook: Outlook) -> Stage {
@@ -137,9 +180,9 @@ fn Officer.next_stage(self, land: Terrain, outlook: Outlook) -> Stage {
       task = @order?.instruction.task else return :posted(here)
       goal = task.goal() else return :posted(here)
       is_contested = task is :attack(_) and @quarry(outlook, goal) is not none
-      if outlook.berth(land, goal) == here and not is_contested { :posted(goal) } else { @stage }
+      if @berth(land, outlook, goal) == here and not is_contested { :posted(goal) } else { @stage }
     }
-    :retiring(refuge, _) if outlook.berth(land, refuge) == here => :retired(refuge)
+    :retiring(refuge, _) if @berth(land, outlook, refuge) == here => :retired(refuge)
     else => @stage
   }
 }
@@ -174,11 +217,11 @@ fn Officer.march(self, land: Terrain, outlook: Outlook, goal: Spot) -> Decision 
     if here.is_within(@temper.wariness, foe.at) { return stand(outlook, :halted_by(met)) }
   }
 
-  move_to(outlook.berth(land, goal), :marching(goal))
+  move_to(@berth(land, outlook, goal), :marching(goal))
 }
 
 fn Officer.attack(self, land: Terrain, outlook: Outlook, goal: Spot) -> Decision {
-  foe = @quarry(outlook, goal) else return move_to(outlook.berth(land, goal), :advancing(goal))
+  foe = @quarry(outlook, goal) else return move_to(@berth(land, outlook, goal), :advancing(goal))
   if not foe.condition.can_fight { return close_with(foe, :pursuing(foe.brigade)) }
   met = contact(outlook, foe)
   if @temper.dares_attack(met.odds) { return close_with(foe, :assaulting(met)) }
@@ -200,7 +243,7 @@ fn Officer.quarry(self, outlook: Outlook, goal: Spot) -> Sighting? {
 }
 
 fn Officer.guard(self, land: Terrain, outlook: Outlook, post: Spot) -> Decision {
-  berth = outlook.berth(land, post)
+  berth = @berth(land, outlook, post)
   if outlook.foes().first() is some(foe) {
     met = contact(outlook, foe)
     is_tempted = post.is_within(reach, foe.at) and @temper.seizes_chance(met.odds)

@@ -101,3 +101,26 @@ test "a routed brigade runs for the rear, and waits for new orders when it ralli
   expect officer.decide(Terrain.flat(), Outlook { own, others: [] }).action == :move(at(0, 8))
   expect officer.sees([]) == Decision { action: :stand, reason: :rallied }
 }
+
+test "he stops going for an enemy whom he loses sight of each time, until he has been at rest" {
+  var officer = ordered(:bold, :hold)
+  enemy = foot(red(1), at(13, 8), men: 1000)
+  for _ in 0..3 {
+    expect officer.sees([enemy]).reason is :seizing_chance(_)
+    expect officer.sees([], spot: at(11, 8)).reason is :returning(_)
+  }
+
+  expect officer.sees([enemy]) == Decision { action: :stand, reason: :baffled_by(red(1)) }
+  expect officer.sees([enemy]).action is :stand
+  expect officer.sees([]).reason == :holding(start)
+  expect officer.sees([enemy]).reason is :seizing_chance(_)
+}
+
+test "he sallies any number of times if he rests between them" {
+  var officer = ordered(:bold, :hold)
+  for _ in 0..10 {
+    expect officer.sees([foot(red(1), at(13, 8), men: 1000)]).reason is :seizing_chance(_)
+    _ = officer.sees([], spot: at(11, 8))
+    expect officer.sees([]).reason == :holding(start)
+  }
+}

@@ -43,9 +43,11 @@ pub fn Outlook.odds_against(self, foe: Sighting) -> Odds {
 }
 
 // Returns where to stand at `goal`: the square itself or, if a friend has it, the best beside it.
-pub fn Outlook.berth(self, land: Terrain, goal: Spot) -> Spot {
+// With `will_stay`, none beside it is better than the one that he's on.
+pub fn Outlook.berth(self, land: Terrain, goal: Spot, will_stay: Bool = false) -> Spot {
   if not @is_taken(goal) { return goal }
   free = goal.neighbors().filter(spot => not @is_taken(spot))
+  if will_stay and free.has(@own.at) { return @own.at }
   free.min_by(spot => (land.ground(spot).exposure, spot.tenths_to(@own.at))) else goal
 }
 
@@ -59,14 +61,15 @@ fn Outlook.is_taken(self, spot: Spot) -> Bool {
   })
 }
 
-// Returns the next square on his way, or none if he's there. He steers around what he can see.
-pub fn Outlook.next_step(self, land: Terrain, goal: Spot) -> Spot? {
+// Returns the next square on his way, or none if he's there. He steers around what he can see, and
+// `dread` is any more effort that he'd spend to stay off a square.
+pub fn Outlook.next_step(self, land: Terrain, goal: Spot, dread: fn(Spot) -> Int) -> Spot? {
   foes = @foes()
   route = land.route(@own.at, goal, spot => {
     crowding = @others.count(other => other.at == spot and other.activity is not :marching)
     danger = foes.count(foe => foe.at != goal and foe.at.steps_to(spot) <= 1)
     blocking = foes.count(foe => foe.at != goal and foe.at == spot)
-    200 * crowding + 150 * danger + 5000 * blocking
+    200 * crowding + 150 * danger + 5000 * blocking + dread(spot)
   })
 
   route.first()

@@ -70,7 +70,7 @@ pub fn Battle.new(seed: u32, edition: Edition = editions.latest) -> Battle {
   blue = deployment.raise(:blue, field.west_hill, edit rng)
   red = deployment.raise(:red, field.east_hill, edit rng)
   staffs = (blue.commanders + red.commanders).map(commander => Staff {
-    officer: Officer.new(commander.temper),
+    officer: Officer.new(commander.temper, keeps_tracks: edition is not :first | :second),
     clerk: Clerk.new(),
     decision: Decision { action: :stand, reason: :awaiting_orders },
   })
@@ -218,7 +218,7 @@ fn Battle.move_troops(edit self) {
       troops.march(
         @land,
         spot,
-        () => outlook.next_step(@land, spot),
+        () => @staffs[index].officer.next_step(@land, outlook, spot),
         square => {
           @armies.any(other => other.at == square and other.opposes(@armies[index]))
         },

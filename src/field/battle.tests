@@ -192,10 +192,7 @@ fn Battle.staged(self, goal: Spot, edit rng: random.Rng) -> Battle {
   stage
 }
 
-test "if nobody else moves, an officer comes to a stop, and it's at his goal unless he sees why not" (
-  seed: u32,
-) {
-  set_time_limit(120s)
+fn expect_to_stop(seed: u32) {
   var rng = random.new(seed)
   field = Battle.new(seed)
   for _ in 0..20 {
@@ -217,4 +214,15 @@ test "if nobody else moves, an officer comes to a stop, and it's at his goal unl
       or has_fallen_back
       or not outlook.foes().is_empty()
   }
+}
+
+test "if nobody else moves, an officer comes to a stop, and it's at his goal unless he sees why not" (
+  seed: u32,
+) {
+  set_time_limit(120s)
+  expect_to_stop(seed)
+}
+
+test "he comes to a stop though he loses sight of an enemy whenever he goes for him" {
+  expect_to_stop(each(4294964024, 4294965317, 4294965368, 4294967295))
 }

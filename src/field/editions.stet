@@ -2,7 +2,8 @@
 // Add an edition for any change that makes battles go differently.
 
 // In the first, a rider who turned aside kept the effort that he had spent on the square ahead.
-pub type Edition = first | second
+// In the first two, an officer kept no tracks, and so could pace between two squares for hours.
+pub type Edition = first | second | third
 
 // New battles are fought under this.
-pub const latest: Edition = :second
+pub const latest: Edition = :third

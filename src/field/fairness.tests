@@ -153,7 +153,7 @@ test "no decision names an enemy that the officer can't see" (seed: u32, moves: 
       named = match game.staffs[index].decision.reason {
         :assaulting(met) | :balking(met) | :seizing_chance(met) => met.foe
         :halted_by(met) | :defending(met) => met.foe
-        :pursuing(foe) => foe
+        :pursuing(foe) | :baffled_by(foe) => foe
         else => continue
       }
 

@@ -36,7 +36,7 @@ fn umpire_the_marches(before: Battle, game: Battle) {
       troops.march(
         game.land,
         goal,
-        () => outlook.next_step(game.land, goal),
+        () => before.staffs[index].officer.next_step(game.land, outlook, goal),
         square => outlook.foes().any(foe => foe.at == square),
       )
     } else {

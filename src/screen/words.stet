@@ -87,6 +87,7 @@ pub fn reason(land: Terrain, why: Reason) -> Text {
     :halted_by(met) => "halted, with {met.foe.label()} in the way, {odds(met.odds)}"
     :defending(met) => "standing to fight {met.foe.label()}, {odds(met.odds)}"
     :pursuing(foe) => "chasing {foe.label()}, who is on the run"
+    :baffled_by(foe) => "won't go for {foe.label()}, having turned back too often"
     :withdrawing(refuge, why_so) => "falling back to {land.place_name(refuge)}, {cause(why_so)}"
     :withdrawn(refuge) => "fell back to {land.place_name(refuge)}, and wants orders"
     :fleeing => "the men have broken, and heed no orders"
