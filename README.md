@@ -56,17 +56,19 @@ Each of these holds for every input, unless the code panics. After each is where
 - **Sight.** A look at the field gives just the brigades in the onlooker's line of sight, and is the
   same whatever those out of it are doing. Nobody sees beyond his range. Which ground blocks a view is
   only tested.
-- **Old news.** No chart ever goes back to older news, whatever arrives in whatever order, and a
-  general's never misses newer news that's handed to it. No step of a battle undoes that for either
-  general. That he's handed just what his riders bring and his hill shows is only tested.
+- **Old news.** Nothing that a general, a rider or an officer's clerk is told takes his chart back to
+  older news, whatever arrives in whatever order. A general's never misses newer news that a rider hands
+  him, nor a rider's what he's given at the brigade. No step of a battle takes either general back. That
+  he's handed just what his riders bring and his hill shows is only tested.
 - **Officers.** What one decides, notes and writes is the same whatever the brigades out of his sight
   do, friend or foe. He takes up an order just when it's later than the one that he has, and his
   decisions never change it. Sending an order changes no officer and no troops. That he's handed only
   what a rider brings, and picks his road by what he sees, is only tested.
-- **Their reasons.** A reason fits the action, names no enemy that's out of sight, says "as ordered"
-  only of the order that he has, and says that his men have broken just when they have. On the same
+- **Their reasons.** A reason fits the action, so he makes for the place that it gives or a square
+  beside it. It names no enemy that's out of sight, says "as ordered" only of the order that he has,
+  that none has come only if none has, and that his men have broken just when they have. On the same
   facts, a bolder officer never meets a fallback's condition sooner, and never wants better odds to
-  attack. Which action he chooses is only tested.
+  attack. Which action he chooses, and the figures that he gives, are only tested.
 - **Riders.** One with an order, on either side, sets out from the hill with just his general's chart,
   for where that has the brigade. On the road he adds only what he sees, and unless he's caught or asks
   the way, the unseen changes nothing for him. He finds a brigade only when he's next to it. His pace,
@@ -77,7 +79,7 @@ Each of these holds for every input, unless the code panics. After each is where
   should is only tested.
 - **"Received".** Once an order reads so, it always does, whatever arrives and whatever else happens in
   the battle. Which letters make it read so is only tested.
-- **The end.** A battle is judged to be over by nightfall, and the replay doesn't exist until it is.
+- **The end.** A minute that reaches nightfall ends the battle, and there's no replay until it's over.
 - **Saves.** The program changes files only to save a battle, and replaces none but the one that the
   battle was loaded from or saved in. A save fails only if a new file can't be made either. That it
   leaves even its own file alone if another battle has been put there is only tested.

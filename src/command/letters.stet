@@ -1,7 +1,7 @@
 // What an officer writes to his general, and when he thinks it worth a rider.
 pub module
 
-import ./chart { Chart, Sighting }
+import ./chart { Chart, Sighting, is_as_fresh }
 import ./officer { Reason }
 import ./outlook { Outlook }
 import ./units { BrigadeId, Minute }
@@ -32,6 +32,8 @@ pub fn Letter.confirms(self, serial: Size) -> Bool {
 
 // An officer's clerk keeps the chart that goes with each report. The officer doesn't decide by it.
 pub type Clerk { pub readonly chart: Chart = Chart.new(), last_sent: Report? = none }
+  // He forgets no news, and never swaps it for older.
+  claim every method { is_as_fresh(@chart, old @chart) }
 
 // He writes no sooner than the first, unless his men break, and no later than the second.
 const least_minutes_apart = 15

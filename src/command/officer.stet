@@ -42,8 +42,9 @@ spec fn is_explained(decision: Decision) -> Bool {
   match decision.reason {
     :awaiting_orders | :holding(_) | :withdrawn(_) | :rallied => decision.action is :stand
     :balking(_) | :halted_by(_) | :defending(_) | :baffled_by(_) => decision.action is :stand
-    :returning(_) | :marching(_) | :advancing(_) => decision.action is :move(_)
-    :withdrawing(_, _) | :fleeing => decision.action is :move(_)
+    :returning(goal) | :marching(goal) | :advancing(goal) | :withdrawing(goal, _) =>
+      decision.action is :move(to) and to.steps_to(goal) <= 1
+    :fleeing => decision.action is :move(_)
     :assaulting(_) | :seizing_chance(_) | :pursuing(_) =>
       decision.action is :close_with(foe, _) and named_enemy(decision.reason) == foe
   }
@@ -116,8 +117,9 @@ pub fn Officer.decide(edit self, land: Terrain, outlook: Outlook) -> Decision {
     any other in outlook.others { other.brigade == named }
   }
 
-  // He says "as ordered" only of the order that he has.
+  // He says "as ordered" only of the order that he has, and that none has come only if none has.
   claim match result.reason {
+    :awaiting_orders => @order is none
     :marching(goal) => @order?.instruction.task == :march(goal)
     :advancing(goal) => @order?.instruction.task == :attack(goal)
     :assaulting(_) => @order?.instruction.task is some(:attack(_))

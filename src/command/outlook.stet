@@ -45,6 +45,8 @@ pub fn Outlook.odds_against(self, foe: Sighting) -> Odds {
 // Returns where to stand at `goal`: the square itself or, if a friend has it, the best beside it.
 // With `will_stay`, none beside it is better than the one that he's on.
 pub fn Outlook.berth(self, land: Terrain, goal: Spot, will_stay: Bool = false) -> Spot {
+  claim result.steps_to(goal) <= 1
+
   if not @is_taken(goal) { return goal }
   free = goal.neighbors().filter(spot => not @is_taken(spot))
   if will_stay and free.has(@own.at) { return @own.at }

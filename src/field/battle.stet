@@ -139,6 +139,8 @@ pub fn Battle.concede(edit self) {
 pub fn Battle.advance(edit self) {
   require @verdict is none
 
+  claim @verdict is not none or @now < units.nightfall
+
   @consult_enemy_general()
   @now += 1
   dice = Dice { seed: @seed, now: @now }

@@ -1,6 +1,6 @@
 // Couriers: how they find their way, search for a brigade and get caught.
 import random { Rng }
-import /src/command/chart { Chart, Sighting }
+import /src/command/chart { Chart, Sighting, is_as_fresh }
 import /src/command/headquarters { rider_pace }
 import /src/command/letters { Letter, Report }
 import /src/command/orders { Order }
@@ -29,6 +29,8 @@ pub type Rider {
   minutes_to_wait: Int = 0,
   leads_followed: Int = 0,
 }
+  // He forgets no news on the road, and never swaps it for older.
+  claim every method { is_as_fresh(@chart, old @chart) }
 
 // The squares that are left to ride, and what they were chosen for.
 data Way { squares: List<Spot>, to: Spot, avoiding: List<Spot> }
@@ -80,6 +82,8 @@ pub fn Rider.with_report(report: Report, hill: Spot, known: Chart) -> Rider {
 
 // Starts back to the hill with a letter, and with whatever is new on the writer's chart.
 pub fn Rider.turn_home(edit self, letter: Letter, news: Chart) {
+  claim is_as_fresh(@chart, news)
+
   @mission = :homeward(letter)
   @destination = @hill
   @minutes_to_wait = 0

@@ -37,6 +37,8 @@ pub fn Spot.is_within(self, radius: Int, other: Spot) -> Bool {
 }
 
 pub fn Spot.neighbors(self) -> List<Spot> {
+  claim every spot in result { spot.steps_to(self) == 1 }
+
   var found = List<Spot>()
   for y in max(@y - 1, 0)..=min(@y + 1, height - 1) {
     for x in max(@x - 1, 0)..=min(@x + 1, width - 1) {
