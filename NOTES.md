@@ -1,8 +1,15 @@
 # Notes
 
 ## Open questions about the spec
-- An order's own rider may bring back the answer "has a later order". He did hand it over, so I count
-  that order as "received", though the officer never acted on it.
+- Should an order that was set aside read "received"? Its own rider brings back "has a later order", so
+  it does, though the officer never acted on it. It could read "superseded" instead.
+- Should a brief sight of an enemy be reported early? One who's gone again before the officer may next
+  write waits for the next letter, which can be most of an hour. Sending sooner would change many battles.
+- When two letters from one brigade come in the same minute, should the older still raise news? It does,
+  so the line can say "has stopped" above a later letter that says "advancing". Dropping it would change
+  when the clock stops.
+- Should a battle be saved as it goes? A signal can't save it while the terminal has stopped taking
+  output, as over a dead connection, and the program is ended after five seconds.
 - Should an older save get the mended rules? I take rule 6 to mean that it must load as it was, so it
   keeps its edition's faults to the end (see Saving). It could instead change over where it was saved.
 
@@ -23,15 +30,16 @@
 ## Other rules
 News
 - You see 10 squares from your hill, foot 4, horse 5 and a rider 3. A brigade on a hill sees 2 more.
-- Hills, woods and villages block a view, though from a hill only other hills do. Troops in a wood
-  are seen only from 2 squares.
+- Hills, woods and villages block a view, though from a hill only hills more than 2 squares off do.
+  Troops in a wood are seen only from 2 squares.
 - Onlookers count their own side to the nearest 100 men, and the enemy to the nearest 500.
 - A counter stays where it was last reported, even if you can see that the square is now empty.
 - Of two counters on one square, the older is drawn on the nearest free one. Its text gives the real
   square.
 - The villages in the heading are judged from your chart, and so may be wrong.
-- An officer reports each hour, within 15 minutes of a new enemy or a change of plan, and at once if
-  his men break. A shattered brigade sends one last report. Riders also tell what they passed.
+- An officer reports each hour, and at once if his men break. From 15 minutes after a report, he also
+  writes if he then sees an enemy that it didn't name, or has changed his plan. A shattered brigade sends
+  one last report. Riders also tell what they passed.
 - The clock stops for a first sighting, an undelivered order, or a report of a fight, a halt, a retreat
   or a rout, unless `p` turns that off. It waits while you write, read the book or answer a box.
 - A News line stays until the next key or the next news, and keeps the time at which it came.
@@ -82,6 +90,8 @@ Saving
   battle-SEED-2.save and so on. Later saves go to the same file, unless something else has been put
   there, as by a second game that was loaded from it, or it can't be written. Then the battle takes a
   free name again.
+- A loaded battle starts with the clock stopped. An unsent order, the News line, the speed and `p` aren't
+  kept. A link in the current folder that leads out of it is refused, so name the file itself.
 - Quitting asks about unsaved play. Ctrl-C and signals save it without asking.
 - A save holds the seed and your orders, so a battle keeps the edition of the rules that it began
   under. In the first edition, a rider who turns aside keeps the time that he has spent on the square

@@ -104,4 +104,5 @@ The compiler also keeps the battle screen (src/screen), the officers and the ene
   the keys.
 
 ## What's checked as it runs
-Each load checks a hash, and refuses a file that's damaged or would now play differently.
+Each load checks a hash, and refuses a file that's damaged, or whose orders would now leave the troops,
+the riders or the letters' times other than they were.

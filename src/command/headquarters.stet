@@ -19,7 +19,7 @@ pub type Outcome = out | delivered | not_found
 // `due` is when the rider should be back.
 pub data Errand { order: Order, due: Minute, outcome: Outcome = :out }
 
-// `was_overtaken` means that the general already had newer news of the writer.
+// `was_overtaken` means that the general already had a later letter from the writer.
 pub data Arrival { at: Minute, letter: Letter, was_overtaken: Bool }
 
 pub type NoRider {}
