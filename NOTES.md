@@ -1,17 +1,7 @@
 # Notes
 
 ## Open questions about the spec
-- Should an order that was set aside read "received"? Its own rider brings back "has a later order", so
-  it does, though the officer never acted on it. It could read "superseded" instead.
-- Should a brief sight of an enemy be reported early? One who's gone again before the officer may next
-  write waits for the next letter, which can be most of an hour. Sending sooner would change many battles.
-- When two letters from one brigade come in the same minute, should the older still raise news? It does,
-  so the line can say "has stopped" above a later letter that says "advancing". Dropping it would change
-  when the clock stops.
-- Should a battle be saved as it goes? A signal can't save it while the terminal has stopped taking
-  output, as over a dead connection, and the program is ended after five seconds.
-- Should an older save get the mended rules? I take rule 6 to mean that it must load as it was, so it
-  keeps its edition's faults to the end (see Saving). It could instead change over where it was saved.
+None.
 
 ## Rules that must always hold
 1. During a battle, the screen shows me nothing of the troops that I didn't see from my hill or hear
@@ -26,6 +16,11 @@
 7. The News line never contradicts my own later news on whether a brigade is on the run (routed or
    shattered), and tells me nothing that I haven't seen or been told.
 8. An order that has read "received" never reads anything else.
+9. No officer begins a step before its hour, before finishing the one before it, or after he has fallen
+   back, broken or given that order up.
+10. Nothing on my screen shows how far a brigade has got with its steps, beyond what I've seen or been
+    told.
+11. A battle in which no order has an hour or a second step goes just as it did before orders had them.
 
 ## Other rules
 News
@@ -38,10 +33,12 @@ News
   square.
 - The villages in the heading are judged from your chart, and so may be wrong.
 - An officer reports each hour, and at once if his men break. From 15 minutes after a report, he also
-  writes if he then sees an enemy that it didn't name, or has changed his plan. A shattered brigade sends
-  one last report. Riders also tell what they passed.
+  writes if he then sees an enemy that it didn't name, or has changed his plan. An enemy who's gone
+  again by then waits for the next letter. A shattered brigade sends one last report. Riders also tell
+  what they passed.
 - The clock stops for a first sighting, an undelivered order, or a report of a fight, a halt, a retreat
   or a rout, unless `p` turns that off. It waits while you write, read the book or answer a box.
+- Of two letters that come from one brigade in the same minute, the older can still raise news.
 - A News line stays until the next key or the next news, and keeps the time at which it came.
 - For as long as it's up, news of your brigade is set beside your newest sighting of it.
   If that's later than the letter, and they disagree on whether it's on the run, the line says "was
@@ -68,10 +65,37 @@ Orders
 - An officer remembers his own steps since he last stood or had an order, but not where he saw others.
   He avoids a square that he has already come back to, or stays on it if it's beside a goal that a friend
   has. Once he has come back to one three times, he won't set out from it after an enemy.
-- An order reads "received" once its rider has brought an answer, or any letter has come that the
-  officer wrote while he had it. Any other letter that shows only a later order says nothing of it.
+- An order reads "received" once its rider has brought an answer, even that it was set aside, or any
+  letter has come that the officer wrote while he had it. Any other letter that shows only a later order
+  says nothing of it.
 - Losses for a fallback count from when the order arrived. A brigade that has fallen back or rallied
   waits for new orders, and an order that reaches it in a rout has no effect.
+
+Steps and hours
+- A march or an attack has up to three steps, each a march or an attack, and each may have an hour. Hold
+  takes neither. An hour is a multiple of five minutes, later than now, up to 17:55, and needn't be later
+  than the step before's.
+- An officer comes to the first step when the order reaches him, and to each later one in the minute that
+  he would otherwise start to hold the goal before it. He carries it out as he would a single order, so
+  he forgets the squares that he has trodden as it begins.
+- If he's early, he waits as under Hold, and begins on the hour. If he's later than his temper allows, he
+  drops the remaining steps, stays as under Hold and wants orders. His post is the goal before, or for a
+  first step, where the order found him.
+- For letters and the News line, a wait is a rest and a missed hour is a halt. Going straight on from
+  one step to the next isn't a change of plan.
+- The one fallback covers every step and wait, and still stands after a missed hour. Falling back, bidden
+  or not, or a rout ends all remaining steps for good.
+- A later order replaces the whole of the old one as it arrives, even if its own hour is still to come.
+- "Expected there about" counts the ride, the marches and the waits up to the last step's goal, from your
+  chart and the ground alone. It supposes that nobody gets in his way and that he gives nothing up. It
+  stays up while you aim a fallback, and gives no time past midnight.
+- `t` starts at the first hour by which he's expected to be ready, or at 17:55 if that's too late, and
+  the arrows stop at the first and last hours. From 17:55 it does nothing. On a step that has an hour it
+  starts afresh, so Esc then leaves the step with none.
+- A new step and a fallback are each aimed from the last goal. The map traces every step from where the
+  brigade was last reported, however far it has got.
+- The replay has an event when a wait or a step begins or an hour is missed, even if the officer's
+  reason doesn't show it, as in a fight.
 
 Fighting and winning
 - Brigades fight when they're next to each other, diagonals included, and one that's marching away
@@ -92,8 +116,9 @@ Saving
   free name again.
 - A loaded battle starts with the clock stopped. An unsent order, the News line, the speed and `p` aren't
   kept. A link in the current folder that leads out of it is refused, so name the file itself.
-- Quitting asks about unsaved play. Ctrl-C and signals save it without asking.
+- Quitting asks about unsaved play. Ctrl-C and signals save it without asking. There's no autosave, so a
+  signal loses unsaved play if the terminal has stopped taking output.
 - A save holds the seed and your orders, so a battle keeps the edition of the rules that it began
   under. In the first edition, a rider who turns aside keeps the time that he has spent on the square
   ahead, and so can outrun a horse for a few squares. In the first two, an officer doesn't remember his
-  steps, and so can pace between two squares for hours.
+  steps, and so can pace between two squares for hours. Every edition takes orders with steps and hours.
