@@ -2,7 +2,8 @@
 import bytes { Bytes }
 import fnv
 import io
-import ./command/units { Side }
+import ./command/orders { Fallback, Instruction, Task }
+import ./command/units { BrigadeId, Minute, Side }
 import ./field/battle { Battle }
 import ./field/editions { Edition }
 import ./field/record { Record }
@@ -98,8 +99,27 @@ fn decode(contents: [u8]) -> Battle {
   fail Unreadable.plays_differently
 }
 
+// The hash covers a record in the layout of the first saves, field names and all. Any change to
+// these types would make every existing save look damaged.
+data HashedBattle { record: HashedRecord, check: u64 = 0 }
+data HashedRecord { seed: u32, sent: List<HashedSent>, until: Minute, was_conceded: Bool }
+data HashedSent { minute: Minute, instruction: HashedInstruction }
+data HashedInstruction { brigade: BrigadeId, task: Task, fallback: Fallback? }
+
+HashedBattle is Bytes
+
+fn bytes_to_hash(record: Record) -> List<u8> {
+  sent = record.sent.map(each => {
+    Instruction { brigade, task, fallback, .. } = each.instruction
+    HashedSent { minute: each.minute, instruction: HashedInstruction { brigade, task, fallback } }
+  })
+
+  Record { seed, until, was_conceded, .. } = record
+  bytes.encode(HashedBattle { record: HashedRecord { seed, sent, until, was_conceded } })
+}
+
 fn fingerprint(game: Battle) -> u64 {
-  var state = bytes.encode(SavedBattle { record: Record.of(game), check: 0 })
+  var state = bytes_to_hash(Record.of(game))
   for ground in game.land.squares { state.push(u8(Int(ground))) }
   for troops in game.armies {
     state.extend("{troops.at.index()} {troops.men} {troops.morale};")

@@ -158,3 +158,14 @@ test "a save keeps its edition even if the battle has so far gone the same under
   game = Battle.new(7, each(Edition.all))
   expect decode(encode(game)) == game
 }
+
+// These were written just before orders had steps. The first has no orders, and the second has
+// every task and every kind of fallback.
+const unbegun_save: [u8] = embed "golden/battle-42.save"
+const save_with_fallbacks: [u8] = embed "golden/battle-43.save"
+
+test "saves from before orders had steps still load" {
+  expect decode(unbegun_save) == Battle.new(42)
+  game = decode(save_with_fallbacks)
+  expect game.now == 400 and game.general(:blue).errands.size == 7
+}
