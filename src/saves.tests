@@ -1,6 +1,6 @@
 import system { FakeDisk }
 import tasks
-import ./command/orders { Fallback, Instruction }
+import ./command/orders { Fallback, Instruction, Step }
 import ./command/samples { at, blue }
 import ./replay/history { History }
 
@@ -102,7 +102,7 @@ test "a power cut during a save leaves the old battle or the new" {
 }
 
 test "a file with any one bit changed is refused" {
-  whole = encode(battle_at(20))
+  whole = encode(each(battle_at(20), planned_battle_at(0)))
   for index in 0..whole.size {
     for bit in 0..8 {
       var damaged = copy whole
@@ -168,4 +168,17 @@ test "saves from before orders had steps still load" {
   expect decode(unbegun_save) == Battle.new(42)
   game = decode(save_with_fallbacks)
   expect game.now == 400 and game.general(:blue).errands.size == 7
+}
+
+fn planned_battle_at(minute: Int) -> Battle {
+  var game = Battle.new(7)
+  later: List<Step> = [Step { task: :attack(at(19, 8)) }, Step { task: :march(at(19, 2)) }]
+  game.send(Instruction { brigade: blue(2), task: :march(at(9, 9)), later })
+  for _ in 0..minute { game.advance() }
+  game
+}
+
+test "a save keeps an order's steps" {
+  game = planned_battle_at(each(0, 20, 200))
+  expect decode(encode(game)) == game
 }

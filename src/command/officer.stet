@@ -4,7 +4,7 @@ pub module
 import /src/land/spots { Spot }
 import /src/land/terrain { Terrain }
 import ./chart { Sighting }
-import ./orders { Order, Trigger }
+import ./orders { Order, Step, Trigger }
 import ./outlook { Outlook }
 import ./temper { Odds, Peril, Temper }
 import ./units { BrigadeId, Men }
@@ -59,16 +59,23 @@ spec fn named_enemy(reason: Reason) -> BrigadeId? {
   }
 }
 
-// How far he has got with his order.
-type Stage = under_way | posted(Spot) | retiring(Spot, Cause) | retired(Spot) | scattered
+// How far he has got with his order. One who's `under_way` is on the last step that he began.
+type Stage =
+  | unsettled
+  | under_way
+  | posted(Spot)
+  | retiring(Spot, Cause)
+  | retired(Spot)
+  | scattered
 
 pub type Officer {
   pub readonly temper: Temper,
   pub readonly order: Order? = none,
-  stage: Stage = :under_way,
+  pub readonly steps_begun: Size = 0,
+  stage: Stage = :unsettled,
   men_when_ordered: Men = 0,
-  // The squares that he has come to since he last stood or had an order. What he sees changes with
-  // each, so without these he could go to and fro for ever.
+  // The squares that he has come to since he last stood, had an order or began a step. What he sees
+  // changes with each, so without these he could go to and fro for ever.
   tracks: List<Spot> = [],
   // This is false in a battle from before officers did.
   keeps_tracks: Bool,
@@ -104,7 +111,8 @@ pub fn Officer.receive(edit self, order: Order, men: Men) -> Bool {
 
   if @order is some(standing) and standing.serial >= order.serial { return false }
   @order = order
-  @stage = :under_way
+  @steps_begun = 0
+  @stage = :unsettled
   @men_when_ordered = men
   @tracks.clear()
   true
@@ -120,9 +128,9 @@ pub fn Officer.decide(edit self, land: Terrain, outlook: Outlook) -> Decision {
   // He says "as ordered" only of the order that he has, and that none has come only if none has.
   claim match result.reason {
     :awaiting_orders => @order is none
-    :marching(goal) => @order?.instruction.task == :march(goal)
-    :advancing(goal) => @order?.instruction.task == :attack(goal)
-    :assaulting(_) => @order?.instruction.task is some(:attack(_))
+    :marching(goal) => @current_step()?.task == :march(goal)
+    :advancing(goal) => @current_step()?.task == :attack(goal)
+    :assaulting(_) => @current_step()?.task is some(:attack(_))
     else => true
   }
 
@@ -131,9 +139,10 @@ pub fn Officer.decide(edit self, land: Terrain, outlook: Outlook) -> Decision {
 
   here = outlook.own.at
   if @keeps_tracks and @tracks.last() != here { @tracks.push(here) }
-  @stage = @next_stage(land, outlook)
+  @update_stage(land, outlook)
   decision = match @stage {
-    :under_way => match @order?.instruction.task {
+    :unsettled => panic("he has just read his order")
+    :under_way => match @current_step()?.task {
       some(:march(goal)) => @march(land, outlook, goal)
       some(:attack(goal)) => @attack(land, outlook, goal)
       some(:hold) | none => panic("an officer with nowhere to go is posted")
@@ -172,21 +181,45 @@ fn Officer.berth(self, land: Terrain, outlook: Outlook, goal: Spot) -> Spot {
   outlook.berth(land, goal, will_stay: @times_back_at(outlook.own.at) > 0)
 }
 
-fn Officer.next_stage(self, land: Terrain, outlook: Outlook) -> Stage {
-  here = outlook.own.at
-  if not outlook.own.condition.can_fight { return :scattered }
-  if @stage is :under_way | :posted(_) and @retreat(outlook) is some(retiring) { return retiring }
+// Returns a step of the order that he has, counting from 0.
+fn Officer.step(self, index: Int) -> Step? { (try @order).instruction.steps().get(index) }
 
+fn Officer.current_step(self) -> Step? {
+  if @stage is :under_way { @step(@steps_begun - 1) } else { none }
+}
+
+fn Officer.update_stage(edit self, land: Terrain, outlook: Outlook) {
+  here = outlook.own.at
+  if not outlook.own.condition.can_fight { @stage = :scattered }
   match @stage {
-    :under_way => {
-      task = @order?.instruction.task else return :posted(here)
-      goal = task.goal() else return :posted(here)
-      is_contested = task is :attack(_) and @quarry(outlook, goal) is not none
-      if @berth(land, outlook, goal) == here and not is_contested { :posted(goal) } else { @stage }
-    }
-    :retiring(refuge, _) if @berth(land, outlook, refuge) == here => :retired(refuge)
-    else => @stage
+    :scattered | :retired(_) => {}
+    :retiring(refuge, _) => if @berth(land, outlook, refuge) == here { @stage = :retired(refuge) }
+    _ if @retreat(outlook) is some(retiring) => @stage = retiring
+    :unsettled => @come_to_step(outlook, here)
+    :under_way | :posted(_) => {}
   }
+
+  // A step may be finished as soon as it's begun.
+  while @current_step() is some(step) and @has_finished(land, outlook, step) {
+    @come_to_step(outlook, step.goal())
+  }
+}
+
+fn Officer.has_finished(self, land: Terrain, outlook: Outlook, step: Step) -> Bool {
+  is_contested = step.task is :attack(goal) and @quarry(outlook, goal) is not none
+  @berth(land, outlook, step.goal()) == outlook.own.at and not is_contested
+}
+
+// He turns to the next step of his order, or holds `post` if there's none.
+fn Officer.come_to_step(edit self, outlook: Outlook, post: Spot) {
+  if @step(@steps_begun) is none { @stage = :posted(post) } else { @begin_step(outlook) }
+}
+
+// He sets out as he would on a new order, except that his losses still count from the old one.
+fn Officer.begin_step(edit self, outlook: Outlook) {
+  @steps_begun += 1
+  @stage = :under_way
+  if @keeps_tracks { @tracks = [outlook.own.at] }
 }
 
 // Returns where he'll retire to and why, if it's time to.

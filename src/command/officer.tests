@@ -124,3 +124,60 @@ test "he sallies any number of times if he rests between them" {
     expect officer.sees([]).reason == :holding(start)
   }
 }
+
+const beyond = Spot { x: 18, y: 8 }
+
+fn planned(temper: Temper, steps: [Step], fallback: Fallback? = none) -> Officer {
+  [first, ..] = steps else panic("a plan has a step")
+  instruction = Instruction { brigade: blue(1), task: first.task, later: steps[1..], fallback }
+  var officer = Officer.new(temper)
+  _ = officer.receive(Order { serial: 0, written: 0, instruction }, men: 2000)
+  officer
+}
+
+fn march(goal: Spot) -> Step { Step { task: :march(goal) } }
+
+fn attack(goal: Spot) -> Step { Step { task: :attack(goal) } }
+
+test "he goes straight on from each goal to the next, and holds the last" {
+  var officer = planned(each(Temper.all), [march(ahead), attack(beyond), march(start)])
+  expect officer.sees([]).reason == :marching(ahead)
+  expect officer.sees([], spot: beyond).reason == :marching(ahead)
+  expect officer.sees([], spot: ahead).reason == :advancing(beyond)
+  expect officer.sees([], spot: beyond).reason == :marching(start)
+  expect officer.sees([]).reason == :holding(start)
+}
+
+test "steps that leave him where he is take no time" {
+  var officer = planned(:steady, [march(start), attack(start), march(ahead)])
+  expect officer.sees([]).reason == :marching(ahead)
+}
+
+test "an attack isn't finished while an enemy is near its goal" {
+  var officer = planned(:steady, [attack(ahead), march(rear)])
+  expect officer.sees([foot(red(1), at(16, 8))], spot: ahead).reason is :assaulting(_)
+  expect officer.sees([], spot: ahead).reason == :marching(rear)
+}
+
+test "a step is finished beside a friend who has its goal" {
+  var officer = planned(:steady, [march(ahead), march(beyond)])
+  expect officer.sees([foot(blue(2), ahead)], spot: at(13, 8)).reason == :marching(beyond)
+}
+
+test "losses count from when the order came, and falling back ends its steps" {
+  fallback = Fallback { trigger: :heavy_losses, to: rear }
+  var officer = planned(:steady, [march(ahead), march(rear), attack(beyond)], fallback)
+  expect officer.sees([], spot: ahead, men: 1800).reason == :marching(rear)
+  expect officer.sees([], men: 1760).reason is :withdrawing(_, _)
+  for _ in 0..2 {
+    expect officer.sees([], spot: rear, men: 1760).reason == :withdrawn(rear)
+  }
+}
+
+test "a new order starts from its own first step" {
+  var officer = planned(:steady, [march(start), march(ahead), attack(beyond)])
+  _ = officer.sees([])
+  _ = officer.receive(order(1, :march(rear)), men: 2000)
+  expect officer.sees([]).reason == :marching(rear)
+  expect officer.sees([], spot: rear).reason == :holding(rear)
+}

@@ -22,8 +22,28 @@ pub table Trigger | phrase: Str {
 
 pub data Fallback { trigger: Trigger, to: Spot }
 
-// An order before it's sent.
-pub data Instruction { brigade: BrigadeId, task: Task, fallback: Fallback? = none }
+// One part of a march or an attack.
+pub data Step { task: Task } where task is not :hold
+
+pub fn Step.goal(self) -> Spot { @task.goal() else panic("a step is never to hold") }
+
+pub const most_steps = 3
+
+// An order before it's sent. `task` is Hold or the first step, and `later` has any others.
+pub data Instruction {
+  brigade: BrigadeId,
+  task: Task,
+  later: List<Step> = [],
+  fallback: Fallback? = none,
+} where later.size < most_steps and (task is not :hold or later.is_empty())
+
+// Hold has no steps.
+pub fn Instruction.steps(self) -> List<Step> {
+  if @task is :hold { [] } else { [Step { task: @task }] + @later }
+}
+
+// Whether it's a single task, to be begun at once.
+pub fn Instruction.is_plain(self) -> Bool { @later.is_empty() }
 
 // A general numbers his orders as he writes them, so two in one minute can still be told apart.
 pub data Order { serial: Size, written: Minute, instruction: Instruction }

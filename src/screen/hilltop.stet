@@ -108,8 +108,11 @@ fn map(land: Terrain, hq: Headquarters, desk: Desk, columns: Int, rows: Int) -> 
     Board.new(land, max(columns, 2 * spots.width), rows, spot => land.can_see(hq.eye(), spot))
   brigades = hq.chart.latest.values()
   selected = hq.chart.of(desk.selected) else panic("only a brigade on the chart can be picked")
-  order = desk.draft?.instruction else hq.last_errand(desk.selected)?.order.instruction
-  if order is some(instruction) { trace_order(edit board, land, selected.at, instruction) }
+  if desk.draft is some(draft) {
+    trace_order(edit board, land, selected.at, draft.instruction)
+  } else if hq.last_errand(desk.selected) is some(errand) {
+    trace_order(edit board, land, selected.at, errand.order.instruction)
+  }
 
   board.name_villages(land, brigades)
   for rider in hq.riders_in_view { board.mark(rider, "•", palette.white) }

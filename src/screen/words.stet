@@ -5,7 +5,7 @@ import /src/command/chart { Sighting }
 import /src/command/headquarters { Arrival, Errand, Headquarters }
 import /src/command/letters { Report }
 import /src/command/officer { Cause, Reason }
-import /src/command/orders { Instruction }
+import /src/command/orders { Instruction, Task }
 import /src/command/temper { Odds, Temper }
 import /src/command/units { BrigadeId, clock_time }
 import /src/land/spots { Spot }
@@ -55,15 +55,19 @@ pub fn ground(kind: Ground) -> Text {
   "{kind.title}{going}{cover}"
 }
 
-pub fn instruction(land: Terrain, given: Instruction) -> Text {
-  task = match given.task {
+pub fn task(land: Terrain, given: Task) -> Text {
+  match given {
     :march(goal) => "march to {land.place_name(goal)}"
     :hold => "hold your ground"
     :attack(goal) => "attack {land.place_name(goal)}"
   }
+}
 
-  fallback = given.fallback else return task
-  "{task}; {fallback.trigger.phrase}, fall back to {land.place_name(fallback.to)}"
+pub fn instruction(land: Terrain, given: Instruction) -> Text {
+  var written = task(land, given.task)
+  for step in given.later { written += "; then {task(land, step.task)}" }
+  fallback = given.fallback else return written
+  "{written}; {fallback.trigger.phrase}, fall back to {land.place_name(fallback.to)}"
 }
 
 pub fn sighting(land: Terrain, seen: Sighting) -> Text {

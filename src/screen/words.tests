@@ -1,5 +1,5 @@
 import /src/command/chart { Chart }
-import /src/command/orders { Fallback }
+import /src/command/orders { Fallback, Step }
 import /src/command/samples { at, blue, general, hear, red }
 import /src/command/temper { Peril }
 import /src/land/terrain { Village }
@@ -12,6 +12,12 @@ test "an order reads as a sentence" {
   fallback = Fallback { trigger: :outnumbered, to: at(15, 8) }
   expect instruction(land(), Instruction { brigade: blue(1), task: :attack(at(20, 8)), fallback })
     == "attack Holm; if outnumbered, fall back to 5 W of Holm"
+}
+
+test "an order's steps read in turn" {
+  later: List<Step> = [Step { task: :attack(at(20, 8)) }, Step { task: :march(at(20, 6)) }]
+  expect instruction(land(), Instruction { brigade: blue(1), task: :march(at(16, 8)), later })
+    == "march to 4 W of Holm; then attack Holm; then march to 2 N of Holm"
 }
 
 test "a reason gives the officer's own figures" {
