@@ -118,11 +118,11 @@ fn bytes_to_hash(record: Record) -> List<u8> {
   var hashed =
     bytes.encode(HashedBattle { record: HashedRecord { seed, sent, until, was_conceded } })
 
-  // That layout has no room for steps, so they follow it.
+  // That layout has no room for steps and hours, so they follow it.
   for serial, each in record.sent {
     if each.instruction.is_plain() { continue }
     for step in each.instruction.steps() {
-      hashed.extend("{serial} {step.task is :attack(_)} {step.goal().index()};")
+      hashed.extend("{serial} {step.task is :attack(_)} {step.goal().index()} {step.hour else 0};")
     }
   }
 

@@ -172,13 +172,17 @@ test "saves from before orders had steps still load" {
 
 fn planned_battle_at(minute: Int) -> Battle {
   var game = Battle.new(7)
-  later: List<Step> = [Step { task: :attack(at(19, 8)) }, Step { task: :march(at(19, 2)) }]
-  game.send(Instruction { brigade: blue(2), task: :march(at(9, 9)), later })
+  later: List<Step> = [
+    Step { task: :attack(at(19, 8)), hour: 120 },
+    Step { task: :march(at(19, 2)) },
+  ]
+  game.send(Instruction { brigade: blue(2), task: :march(at(9, 9)), hour: 30, later })
+  game.send(Instruction { brigade: blue(3), task: :march(at(9, 5)), hour: 5 })
   for _ in 0..minute { game.advance() }
   game
 }
 
-test "a save keeps an order's steps" {
+test "a save keeps an order's steps and hours" {
   game = planned_battle_at(each(0, 20, 200))
   expect decode(encode(game)) == game
 }

@@ -64,9 +64,10 @@ pub type Topic = at_rest | on_the_move | in_action | stalled | in_retreat | brok
 
 pub table topic(reason: Reason) -> Topic {
   :awaiting_orders or :holding(_) or :returning(_) or :withdrawn(_) or :rallied => :at_rest
-  :marching(_) or :advancing(_) or :pursuing(_)  => :on_the_move
+  :waiting(_, _)                                => :at_rest
+  :marching(_) or :advancing(_) or :pursuing(_) => :on_the_move
   :assaulting(_) or :seizing_chance(_) or :defending(_) => :in_action
-  :balking(_) or :halted_by(_) or :baffled_by(_) => :stalled
-  :withdrawing(_, _)                             => :in_retreat
-  :fleeing                                       => :broken
+  :balking(_) or :halted_by(_) or :baffled_by(_) or :missed(_) => :stalled
+  :withdrawing(_, _)                            => :in_retreat
+  :fleeing                                      => :broken
 }

@@ -4,7 +4,7 @@ pub module
 import /src/land/spots { Spot }
 import /src/land/terrain { Terrain }
 import ./chart { Sighting }
-import ./orders { Order, Step, Trigger }
+import ./orders { Hour, Order, Step, Task, Trigger }
 import ./outlook { Outlook }
 import ./temper { Odds, Peril, Temper }
 import ./units { BrigadeId, Men }
@@ -20,6 +20,8 @@ pub type Cause = fallback(Trigger, Peril) | lost_heart(Odds)
 pub type Reason =
   | awaiting_orders
   | holding(Spot)
+  | waiting(Hour, Task)
+  | missed(Hour)
   | returning(Spot)
   | marching(Spot)
   | advancing(Spot)
@@ -41,6 +43,7 @@ pub data Decision { action: Action, reason: Reason }
 spec fn is_explained(decision: Decision) -> Bool {
   match decision.reason {
     :awaiting_orders | :holding(_) | :withdrawn(_) | :rallied => decision.action is :stand
+    :waiting(_, _) | :missed(_) => decision.action is :stand
     :balking(_) | :halted_by(_) | :defending(_) | :baffled_by(_) => decision.action is :stand
     :returning(goal) | :marching(goal) | :advancing(goal) | :withdrawing(goal, _) =>
       decision.action is :move(to) and to.steps_to(goal) <= 1
@@ -59,9 +62,12 @@ spec fn named_enemy(reason: Reason) -> BrigadeId? {
   }
 }
 
-// How far he has got with his order. One who's `under_way` is on the last step that he began.
+// How far he has got with his order. One who's `under_way` is on the last step that he began,
+// and one who's `early` or `too_late` keeps a post for the hour of the next.
 type Stage =
   | unsettled
+  | early(post: Spot, Hour, Task)
+  | too_late(post: Spot, Hour)
   | under_way
   | posted(Spot)
   | retiring(Spot, Cause)
@@ -147,7 +153,7 @@ pub fn Officer.decide(edit self, land: Terrain, outlook: Outlook) -> Decision {
       some(:attack(goal)) => @attack(land, outlook, goal)
       some(:hold) | none => panic("an officer with nowhere to go is posted")
     }
-    :posted(post) => @guard(land, outlook, post)
+    :early(post, _, _) | :too_late(post, _) | :posted(post) => @guard(land, outlook, post)
     :retiring(refuge, cause) => move_to(@berth(land, outlook, refuge), :withdrawing(refuge, cause))
     :retired(refuge) => stand(outlook, :withdrawn(refuge))
     :scattered if outlook.own.condition.can_fight => stand(outlook, :rallied)
@@ -196,7 +202,8 @@ fn Officer.update_stage(edit self, land: Terrain, outlook: Outlook) {
     :retiring(refuge, _) => if @berth(land, outlook, refuge) == here { @stage = :retired(refuge) }
     _ if @retreat(outlook) is some(retiring) => @stage = retiring
     :unsettled => @come_to_step(outlook, here)
-    :under_way | :posted(_) => {}
+    :early(_, hour, _) => if outlook.own.seen >= hour { @begin_step(outlook) }
+    :under_way | :too_late(_, _) | :posted(_) => {}
   }
 
   // A step may be finished as soon as it's begun.
@@ -210,9 +217,16 @@ fn Officer.has_finished(self, land: Terrain, outlook: Outlook, step: Step) -> Bo
   @berth(land, outlook, step.goal()) == outlook.own.at and not is_contested
 }
 
-// He turns to the next step of his order, or holds `post` if there's none.
+// He turns to the next step of his order, and keeps `post` unless it's time to begin one.
 fn Officer.come_to_step(edit self, outlook: Outlook, post: Spot) {
-  if @step(@steps_begun) is none { @stage = :posted(post) } else { @begin_step(outlook) }
+  now = outlook.own.seen
+  match @step(@steps_begun) {
+    none => @stage = :posted(post)
+    some(Step { task, hour: some(hour) }) if now < hour => @stage = :early(post, hour, task)
+    some(Step { hour: some(hour), .. }) if not @temper.goes_on(now - hour) =>
+      @stage = :too_late(post, hour)
+    some(_) => @begin_step(outlook)
+  }
 }
 
 // He sets out as he would on a new order, except that his losses still count from the old one.
@@ -290,7 +304,17 @@ fn Officer.guard(self, land: Terrain, outlook: Outlook, post: Spot) -> Decision 
   }
 
   if outlook.own.at != berth { return move_to(berth, :returning(post)) }
-  stand(outlook, if @order is none { :awaiting_orders } else { :holding(post) })
+  if @order is none { return stand(outlook, :awaiting_orders) }
+  stand(outlook, @delay() else :holding(post))
+}
+
+// Returns how an hour is keeping him from his next step, if one is.
+pub fn Officer.delay(self) -> Reason? {
+  match @stage {
+    :early(_, hour, task) => :waiting(hour, task)
+    :too_late(_, hour) => :missed(hour)
+    else => none
+  }
 }
 
 // A brigade that stands next to an enemy has to fight him, whatever it stopped for.

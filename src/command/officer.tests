@@ -20,8 +20,9 @@ fn Officer.sees(
   others: List<Sighting>,
   spot: Spot = start,
   men: Int = 2000,
+  now: Int = 0,
 ) -> Decision {
-  @decide(Terrain.flat(), Outlook { own: foot(blue(1), spot, men), others })
+  @decide(Terrain.flat(), Outlook { own: foot(blue(1), spot, men, now), others })
 }
 
 // Returns what a bold, a steady and a cautious officer each do with one order.
@@ -129,15 +130,22 @@ const beyond = Spot { x: 18, y: 8 }
 
 fn planned(temper: Temper, steps: [Step], fallback: Fallback? = none) -> Officer {
   [first, ..] = steps else panic("a plan has a step")
-  instruction = Instruction { brigade: blue(1), task: first.task, later: steps[1..], fallback }
+  instruction = Instruction {
+    brigade: blue(1),
+    task: first.task,
+    hour: first.hour,
+    later: steps[1..],
+    fallback,
+  }
+
   var officer = Officer.new(temper)
   _ = officer.receive(Order { serial: 0, written: 0, instruction }, men: 2000)
   officer
 }
 
-fn march(goal: Spot) -> Step { Step { task: :march(goal) } }
+fn march(goal: Spot, hour: Hour? = none) -> Step { Step { task: :march(goal), hour } }
 
-fn attack(goal: Spot) -> Step { Step { task: :attack(goal) } }
+fn attack(goal: Spot, hour: Hour? = none) -> Step { Step { task: :attack(goal), hour } }
 
 test "he goes straight on from each goal to the next, and holds the last" {
   var officer = planned(each(Temper.all), [march(ahead), attack(beyond), march(start)])
@@ -180,4 +188,56 @@ test "a new order starts from its own first step" {
   _ = officer.receive(order(1, :march(rear)), men: 2000)
   expect officer.sees([]).reason == :marching(rear)
   expect officer.sees([], spot: rear).reason == :holding(rear)
+}
+
+test "if he's early he waits, and begins on the hour" {
+  var officer = planned(each(Temper.all), [march(ahead, 30), attack(beyond, 90)])
+  expect officer.sees([], now: 29)
+    == Decision { action: :stand, reason: :waiting(30, :march(ahead)) }
+  expect officer.sees([], now: 30).reason == :marching(ahead)
+  expect officer.sees([], spot: ahead, now: 89).reason == :waiting(90, :attack(beyond))
+  expect officer.sees([], spot: ahead, now: 90).reason == :advancing(beyond)
+}
+
+test "if he's late, the bold go on, the steady within 45 minutes and the cautious within 15" {
+  (late, going_on) = each((0, 3), (15, 3), (16, 2), (45, 2), (46, 1), (500, 1))
+  var steps: List<Step> = [attack(ahead, 30)]
+  if each(false, true) { steps.insert(0, march(start)) }
+  for rank, temper in Temper.all {
+    var officer = planned(temper, steps)
+    expect officer.sees([], now: 30 + late).reason
+      == if rank < going_on { Reason.advancing(ahead) } else { Reason.missed(30) }
+  }
+}
+
+test "once he has missed an hour he drops every step, but keeps his fallback" {
+  fallback = Fallback { trigger: :heavy_losses, to: rear }
+  var officer = planned(:cautious, [march(start, 5), attack(ahead, 60)], fallback)
+  for now in 21..90 { expect officer.sees([], now: now).reason == :missed(5) }
+  expect officer.sees([], men: 1800, now: 90).reason is :withdrawing(_, _)
+}
+
+test "he waits as he would hold, and a sally doesn't make him late" {
+  (temper, men) = (each(Temper.all), each(1000, 4500))
+  enemy = foot(red(1), at(each(11, 12), 8), men)
+  var waiter = planned(temper, [march(rear, 30)]), holder = ordered(temper, :hold)
+  expect waiter.sees([enemy]).action == holder.sees([enemy]).action
+
+  has_lost_heart = temper is :cautious and men == 4500
+  expect (waiter.sees([], spot: at(9, 8), now: 30).reason == :marching(rear)) != has_lost_heart
+}
+
+test "a rout ends his steps for good" {
+  var officer = planned(:bold, [march(ahead, 30)])
+  own = Sighting { ..foot(blue(1), start), condition: :routed }
+  _ = officer.decide(Terrain.flat(), Outlook { own, others: [] })
+  expect officer.sees([], now: 30).reason == :rallied
+}
+
+test "a later order stops him at once, though its own hour is still to come" {
+  var officer = ordered(:steady, :march(ahead))
+  _ = officer.sees([])
+  instruction = Instruction { brigade: blue(1), task: :march(rear), hour: 60 }
+  _ = officer.receive(Order { serial: 1, written: 0, instruction }, men: 2000)
+  expect officer.sees([], spot: at(12, 8), now: 20).reason == :waiting(60, :march(rear))
 }

@@ -2,7 +2,7 @@
 pub module
 
 import /src/land/spots { Spot }
-import ./units { BrigadeId, Minute }
+import ./units { BrigadeId, Minute, nightfall }
 
 // To hold is to stay wherever the order finds you.
 pub type Task = march(Spot) | hold | attack(Spot)
@@ -22,28 +22,36 @@ pub table Trigger | phrase: Str {
 
 pub data Fallback { trigger: Trigger, to: Spot }
 
-// One part of a march or an attack.
-pub data Step { task: Task } where task is not :hold
+pub const minutes_between_hours = 5
+pub const last_hour = nightfall - minutes_between_hours
+
+// A time that an order can name.
+pub type Hour = Minute where 0 < it <= last_hour and it % minutes_between_hours == 0
+
+// One part of a march or an attack, which isn't to be begun before its hour.
+pub data Step { task: Task, hour: Hour? = none } where task is not :hold
 
 pub fn Step.goal(self) -> Spot { @task.goal() else panic("a step is never to hold") }
 
 pub const most_steps = 3
 
-// An order before it's sent. `task` is Hold or the first step, and `later` has any others.
+// An order before it's sent. `task` and `hour` are Hold or the first step, and `later` has any
+// others.
 pub data Instruction {
   brigade: BrigadeId,
   task: Task,
+  hour: Hour? = none,
   later: List<Step> = [],
   fallback: Fallback? = none,
-} where later.size < most_steps and (task is not :hold or later.is_empty())
+} where later.size < most_steps and (task is not :hold or (hour is none and later.is_empty()))
 
 // Hold has no steps.
 pub fn Instruction.steps(self) -> List<Step> {
-  if @task is :hold { [] } else { [Step { task: @task }] + @later }
+  if @task is :hold { [] } else { [Step { task: @task, hour: @hour }] + @later }
 }
 
 // Whether it's a single task, to be begun at once.
-pub fn Instruction.is_plain(self) -> Bool { @later.is_empty() }
+pub fn Instruction.is_plain(self) -> Bool { @hour is none and @later.is_empty() }
 
 // A general numbers his orders as he writes them, so two in one minute can still be told apart.
 pub data Order { serial: Size, written: Minute, instruction: Instruction }

@@ -7,11 +7,13 @@ import ./units { Men }
 // `nerve` is the largest enemy that he'll attack when he's told to, and `overmatch` the largest
 // that he won't call being outnumbered, each as a percentage of his own side. `heavy` is the
 // percentage of his men that he calls heavy losses. `near` and `wariness` are in squares: he calls
-// an enemy near within the first, and won't march on toward one within the second.
-pub table Temper | nerve: Int? | overmatch: Int | heavy: Int | near: Int | wariness: Int {
-  bold           | none        | 200            | 18         | 1         | 1
-  steady         | 150         | 130            | 12         | 2         | 1
-  cautious       | 100         | 100            | 6          | 4         | 3
+// an enemy near within the first, and won't march on toward one within the second. `leeway` is the
+// most minutes after a step's hour that he'll still begin it.
+pub table Temper | nerve: Int? | overmatch: Int | heavy: Int | near: Int | wariness: Int
+    | leeway: Int? {
+  bold     | none | 200 | 18 | 1 | 1 | none
+  steady   | 150  | 130 | 12 | 2 | 1 | 45
+  cautious | 100  | 100 | 6  | 4 | 3 | 15
 }
 
 // The men that an officer can count on each side of a fight.
@@ -43,6 +45,10 @@ pub fn Temper.is_triggered(self, trigger: Trigger, peril: Peril) -> Bool {
 // Whether he'd retreat without a fallback that lets him.
 pub fn Temper.loses_heart(self, odds: Odds) -> Bool {
   self is :cautious and odds.are_worse_than(200)
+}
+
+pub fn Temper.goes_on(self, minutes_late: Int) -> Bool {
+  not (@leeway is some(most) and minutes_late > most)
 }
 
 pub proof fn bolder_attacks_sooner(odds: Odds) {

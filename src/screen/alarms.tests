@@ -21,6 +21,14 @@ test "trouble is announced once, and routine or old news never" {
   expect alarms.check(hq).is_empty()
 }
 
+test "a missed hour is a halt, and a wait isn't news" {
+  var hq = general(:blue), alarms = Alarms.new()
+  hear(edit hq, Report { ..report(10), reason: :waiting(60, :attack(at(20, 8))) })
+  expect alarms.check(hq).is_empty()
+  hear(edit hq, Report { ..report(90), reason: :missed(70) })
+  expect alarms.read_out(hq) == ["1 Abel has stopped."]
+}
+
 const met = Contact { foe: red(1), odds: Odds { friends: 2000, foes: 2000 } }
 
 // What a letter can tell of, and its news when a later sighting agrees with it and when one

@@ -5,7 +5,7 @@ import /src/command/chart { Sighting }
 import /src/command/headquarters { Arrival, Errand, Headquarters }
 import /src/command/letters { Report }
 import /src/command/officer { Cause, Reason }
-import /src/command/orders { Instruction, Task }
+import /src/command/orders { Instruction, Step, Task }
 import /src/command/temper { Odds, Temper }
 import /src/command/units { BrigadeId, clock_time }
 import /src/land/spots { Spot }
@@ -63,9 +63,14 @@ pub fn task(land: Terrain, given: Task) -> Text {
   }
 }
 
+fn step(land: Terrain, given: Step) -> Text {
+  hour = given.hour else return task(land, given.task)
+  "at {clock_time(hour)}, {task(land, given.task)}"
+}
+
 pub fn instruction(land: Terrain, given: Instruction) -> Text {
-  var written = task(land, given.task)
-  for step in given.later { written += "; then {task(land, step.task)}" }
+  steps = given.steps().map(each => step(land, each))
+  written = if steps.is_empty() { task(land, given.task) } else { steps.join("; then ") }
   fallback = given.fallback else return written
   "{written}; {fallback.trigger.phrase}, fall back to {land.place_name(fallback.to)}"
 }
@@ -82,6 +87,8 @@ pub fn reason(land: Terrain, why: Reason) -> Text {
   match why {
     :awaiting_orders => "waiting, since no order has come"
     :holding(post) => "holding {land.place_name(post)}"
+    :waiting(hour, next) => "waiting until {clock_time(hour)} to {task(land, next)}"
+    :missed(hour) => "missed the hour of {clock_time(hour)}, and wants orders"
     :returning(post) => "going back to the post {whereabouts(land, post)}"
     :marching(goal) => "marching to {land.place_name(goal)} as ordered"
     :advancing(goal) => "advancing on {land.place_name(goal)} as ordered"

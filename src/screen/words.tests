@@ -20,6 +20,20 @@ test "an order's steps read in turn" {
     == "march to 4 W of Holm; then attack Holm; then march to 2 N of Holm"
 }
 
+test "an hour comes before its step" {
+  later: List<Step> = [Step { task: :attack(at(20, 8)), hour: 120 }]
+  fallback = Fallback { trigger: :outnumbered, to: at(20, 10) }
+  given = Instruction { brigade: blue(1), task: :march(at(16, 8)), hour: 5, later, fallback }
+  expect instruction(land(), given)
+    == "at 09:05, march to 4 W of Holm; then at 11:00, attack Holm; if outnumbered, fall back to 2 S of Holm"
+}
+
+test "a reason gives the hour that he's waiting for, or has missed" {
+  expect reason(land(), :waiting(120, :attack(at(20, 8)))) == "waiting until 11:00 to attack Holm"
+  expect reason(land(), :waiting(60, :march(at(20, 8)))) == "waiting until 10:00 to march to Holm"
+  expect reason(land(), :missed(120)) == "missed the hour of 11:00, and wants orders"
+}
+
 test "a reason gives the officer's own figures" {
   peril = Peril { nearest_foe: 1, odds: Odds { friends: 2000, foes: 2500 }, percent_lost: 6 }
   expect reason(land(), :withdrawing(at(20, 8), :fallback(:outnumbered, peril)))
