@@ -11,7 +11,8 @@ import /src/land/terrain { Terrain }
 import /src/screen/words
 
 // A brigade as it really was, with the order that its officer had and the reason that he acted on.
-pub data Fact { state: Sighting, order: Order?, reason: Reason }
+// The last two are how far he had got with that order's steps.
+pub data Fact { state: Sighting, order: Order?, reason: Reason, steps_begun: Size, delay: Reason? }
 
 // `facts` has each brigade at its `place`, and `charts` has blue's and then red's.
 pub data Scene { facts: List<Fact>, riders: List<(Side, Spot)>, charts: List<Chart> }
@@ -40,7 +41,13 @@ fn scene_of(game: Battle) -> Scene {
   Scene {
     facts: game.truth().map(state => {
       staff = game.staffs[place(state.brigade)]
-      Fact { state, order: staff.officer.order, reason: staff.decision.reason }
+      Fact {
+        state,
+        order: staff.officer.order,
+        reason: staff.decision.reason,
+        steps_begun: staff.officer.steps_begun,
+        delay: staff.officer.delay(),
+      }
     }),
     riders: game.riders.map(rider => (rider.brigade.side, rider.at)),
     charts: Side.all.map(side => game.general(side).chart),
@@ -76,18 +83,46 @@ fn mishap(land: Terrain, incident: Incident) -> Event {
   Event { minute: incident.minute, brigade: incident.brigade, text }
 }
 
-// Each time that an officer changed his mind.
+// Each time that an officer changed his mind, or moved on through his order.
 fn decisions(land: Terrain, scenes: [Scene]) -> List<Event> {
   var events = List<Event>()
   for minute in 1..scenes.size {
     for index, fact in scenes[minute].facts {
-      if gist(fact.reason) == gist(scenes[minute - 1].facts[index].reason) { continue }
-      text = words.sentence(words.reason(land, fact.reason))
-      events.push(Event { minute, brigade: fact.state.brigade, text, is_decision: true })
+      (earlier, brigade) = (scenes[minute - 1].facts[index], fact.state.brigade)
+      new_reason = if gist(fact.reason) == gist(earlier.reason) { none } else { some(fact.reason) }
+      for text in progress(land, earlier, fact, told: new_reason) {
+        events.push(Event { minute, brigade, text })
+      }
+
+      reason = new_reason else continue
+      text = words.sentence(words.reason(land, reason))
+      events.push(Event { minute, brigade, text, is_decision: true })
     }
   }
 
   events
+}
+
+// Tells of each step or wait that began in a minute, and of a missed hour, unless `told` does. An
+// officer's reason doesn't show these if he's in a fight, say, or is already at the step's goal.
+fn progress(land: Terrain, earlier: Fact, fact: Fact, told: Reason?) -> List<Text> {
+  var lines = List<Text>()
+  order = fact.order else return lines
+  if order.instruction.is_plain() { return lines }
+
+  is_new = fact.order != earlier.order
+  first = if is_new { 0 } else { earlier.steps_begun }
+  for index in first..fact.steps_begun {
+    if index == fact.steps_begun - 1 and told is some(:marching(_) | :advancing(_)) { continue }
+    task = order.instruction.steps()[index].task
+    lines.push("He begins step {index + 1}: {words.task(land, task)}.")
+  }
+
+  if fact.delay is some(delay) and (is_new or earlier.delay != delay) and told != delay {
+    lines.push(words.sentence(words.reason(land, delay)))
+  }
+
+  lines
 }
 
 // The odds shift in every minute of a fight, which isn't a change of mind.

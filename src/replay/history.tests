@@ -1,4 +1,8 @@
 import /src/command/letters { topic }
+import /src/command/officer { Officer }
+import /src/command/orders { Instruction, Step }
+import /src/command/outlook { Outlook }
+import /src/command/samples { at, blue, foot, red }
 import /src/field/fairness { Move }
 import /src/field/umpire
 
@@ -8,6 +12,8 @@ fn as_it_stood(game: Battle) -> Scene {
       state: umpire.counted(game.armies[index], to_nearest: 1, seen: game.now),
       order: game.staffs[index].officer.order,
       reason: game.staffs[index].decision.reason,
+      steps_begun: game.staffs[index].officer.steps_begun,
+      delay: game.staffs[index].officer.delay(),
     }),
     riders: game.riders.map(rider => (rider.brigade.side, rider.at)),
     charts: [game.general(:blue).chart, game.general(:red).chart],
@@ -60,4 +66,48 @@ test "a brigade's story runs from the order to the rider to the officer" {
     "Advancing on Ashby as ordered.",
   ]
   expect events.any(event => event.text.contains("is captured"))
+}
+
+// Returns the events of a steady officer who stays at (10, 8) among these others, and gets an order
+// at 09:20.
+fn story_of(instruction: Instruction, others: List<Sighting>) -> List<Text> {
+  var officer = Officer.new(:steady), scenes = List<Scene>()
+  for now in 0..90 {
+    if now == 20 {
+      _ = officer.receive(Order { serial: 0, written: 0, instruction }, men: 2000)
+    }
+
+    state = foot(blue(1), at(10, 8), seen: now)
+    reason = officer.decide(Terrain.flat(), Outlook { own: state, others }).reason
+    (steps_begun, delay) = (officer.steps_begun, officer.delay())
+    fact = Fact { state, order: officer.order, reason, steps_begun, delay }
+    scenes.push(Scene { facts: [fact], riders: [], charts: [] })
+  }
+
+  decisions(Terrain.flat(), scenes).map(event => "{clock_time(event.minute)} {event.text}")
+}
+
+test "a wait or a step that the officer's reason shows is told once" {
+  expect story_of(Instruction { brigade: blue(1), task: :march(at(14, 8)), hour: 30 }, [])
+    == ["09:20 Waiting until 09:30 to march to (14, 8).", "09:30 Marching to (14, 8) as ordered."]
+}
+
+test "a wait, a step and a missed hour are told even in a fight, where his reason never changes" {
+  later: List<Step> = [
+    Step { task: :march(at(10, 8)), hour: 60 },
+    Step { task: :attack(at(14, 8)), hour: 10 },
+  ]
+  instruction = Instruction { brigade: blue(1), task: :march(at(10, 8)), hour: 30, later }
+  expect story_of(instruction, [foot(red(1), at(11, 8))]) == [
+    "09:20 Waiting until 09:30 to march to (10, 8).",
+    "09:30 He begins step 1: march to (10, 8).",
+    "09:30 Waiting until 10:00 to march to (10, 8).",
+    "10:00 He begins step 2: march to (10, 8).",
+    "10:00 Missed the hour of 09:10, and wants orders.",
+  ]
+}
+
+test "an order with one step and no hour has no events but the officer's reasons" {
+  expect story_of(Instruction { brigade: blue(1), task: :march(at(10, 8)) }, [])
+    == ["09:20 Holding (10, 8)."]
 }
