@@ -302,3 +302,14 @@ test "at 80 by 24, a long order hides neither a reason nor an event in the repla
   expect falling_back.contains("falling back to 4 W of Ashby, calling an enemy at 4 squares near")
   expect handed_over.contains("09:08 A rider hands over the order of 09:00.")
 }
+
+test "an estimate follows the cursor, and stays for the review, but Hold has none" {
+  var game = Game.new(42)
+  aiming = game.press("3mL")  // The ride takes 8 minutes, and the march 33.
+  expect aiming.contains("Expected there about 09:41. There: ")
+    and aiming.contains("Hale does as he's told")
+  expect not game.press("l").contains("09:41")
+  review = game.press("h\r")
+  expect review.contains("Expected there about 09:41.") and review.contains("A rider needs about")
+  expect not game.press("{escape}h").contains("Expected")
+}

@@ -6,7 +6,7 @@ import /src/land/spots { Spot }
 import /src/land/terrain { Eye, Terrain }
 import ./chart { Chart, Sighting, is_as_fresh }
 import ./letters { Letter, Report }
-import ./orders { Instruction, Order }
+import ./orders { Instruction, Order, Step }
 import ./temper { Temper }
 import ./units { BrigadeId, Minute, Number, Side }
 
@@ -141,13 +141,26 @@ pub fn Headquarters.riders_at_hand(self) -> Int {
 
 // Estimates the ride to where a brigade was last reported.
 pub fn Headquarters.minutes_to_reach(self, land: Terrain, brigade: BrigadeId) -> Int {
-  var effort = 0, here = @hill
-  for next in land.route(@hill, @last_seen(brigade).at, _ => 0) {
-    effort += land.effort(here, next)
-    here = next
+  land.least_effort(@hill, @last_seen(brigade).at).ceil_div(rider_pace)
+}
+
+// Estimates when a brigade would be through these steps of an order that's sent now, if nobody gets
+// in its way and its officer gives nothing up. With no steps, that's when the order reaches him.
+pub fn Headquarters.expected_through(
+  self,
+  land: Terrain,
+  brigade: BrigadeId,
+  steps: [Step],
+) -> Minute {
+  seen = @last_seen(brigade)
+  var minute = @now + @minutes_to_reach(land, brigade), here = seen.at
+  for step in steps {
+    if step.hour is some(hour) { minute = max(minute, hour) }
+    minute += land.least_effort(here, step.goal()).ceil_div(seen.arm.pace)
+    here = step.goal()
   }
 
-  effort.ceil_div(rider_pace)
+  minute
 }
 
 // Writes an order for a rider to take.

@@ -48,3 +48,23 @@ test "a report can confirm an order whose rider never came back" {
   hear(edit hq, Report { ..report(20), obeying: 0 })
   expect hq.is_confirmed(hq.errands[0]) and hq.riders_at_hand() == 7
 }
+
+fn march(x: Int, hour: Int? = none) -> Step { Step { task: :march(at(x, 8)), hour } }
+
+test "an estimate adds up the ride, the marches and the waits, however late he is" {
+  var hq = general(:blue)
+  hq.wait_until(20)
+
+  // The ride takes 10 minutes, and foot cross three open squares in 25.
+  expect hq.expected_through(Terrain.flat(), blue(1), []) == 30
+  expect hq.expected_through(Terrain.flat(), blue(1), [march(10), march(7)]) == 80
+  expect hq.expected_through(Terrain.flat(), blue(1), [march(10, 60), march(13, 200)]) == 225
+  expect hq.expected_through(Terrain.flat(), blue(1), [march(19), march(22, 25)]) == 155
+}
+
+test "an estimate goes by the ground, and by where and what the brigade was last reported" {
+  var hq = general(:blue), land = Terrain.flat()
+  hear(edit hq, Report { ..report(1), own: Sighting { ..report(1, at(11, 8)).own, arm: :horse } })
+  land.set_ground(at(14, 8), :wood)
+  expect hq.expected_through(land, blue(1), [march(14)]) == 20 + 20
+}

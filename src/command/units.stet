@@ -7,6 +7,8 @@ pub type Minute = Int
 // Night falls at six.
 pub const nightfall = 540
 
+pub const midnight = 900
+
 pub fn clock_time(minute: Minute) -> Text {
   "{(9 + minute / 60).zero_pad(2)}:{(minute % 60).zero_pad(2)}"
 }

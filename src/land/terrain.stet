@@ -88,6 +88,17 @@ pub fn Terrain.route(self, from: Spot, to: Spot, dread: fn(Spot) -> Int) -> List
   path.nodes[1..].map(index => spots.from_index(index))
 }
 
+// The effort of the quickest way, with nobody in it.
+pub fn Terrain.least_effort(self, from: Spot, to: Spot) -> Int {
+  var effort = 0, here = from
+  for next in @route(from, to, _ => 0) {
+    effort += @effort(here, next)
+    here = next
+  }
+
+  effort
+}
+
 // Names a square by the nearest village, as in "3 NW of Ashby".
 pub fn Terrain.place_name(self, at: Spot) -> Text {
   village = @villages.min_by(each => each.at.tenths_to(at)) else return "({at.x}, {at.y})"

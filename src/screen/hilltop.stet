@@ -36,8 +36,7 @@ pub fn draw(edit frame: Frame, land: Terrain, hq: Headquarters, desk: Desk) {
 fn passage(land: Terrain, hq: Headquarters, desk: Desk) -> Passage {
   brigade = about_brigade(land, hq, desk.selected)
   if desk.draft is some(draft) {
-    writing = [strong("Write: "), strong(words.instruction(land, draft.instruction), palette.white)]
-    return Passage { above: [brigade[0]], vital: [writing], below: about_draft(land, hq, draft) }
+    return Passage { ..about_draft(land, hq, draft), above: [brigade[0]] }
   }
 
   var vital = List<List<Run>>()
@@ -170,8 +169,10 @@ fn about_brigade(land: Terrain, hq: Headquarters, brigade: BrigadeId) -> List<Li
   ]
 }
 
-fn about_draft(land: Terrain, hq: Headquarters, draft: Draft) -> List<List<Run>> {
-  brigade = draft.instruction.brigade
+// The longest order takes three of the four rows that 80 by 24 has, so the estimate shares its row
+// with anything else that has to be seen.
+fn about_draft(land: Terrain, hq: Headquarters, draft: Draft) -> Passage {
+  (brigade, steps) = (draft.instruction.brigade, draft.instruction.steps())
   commander = hq.commander(brigade.number)
   ride = words.duration(hq.minutes_to_reach(land, brigade))
   advice = match draft.cursor() {
@@ -180,7 +181,18 @@ fn about_draft(land: Terrain, hq: Headquarters, draft: Draft) -> List<List<Run>>
     none => "A rider needs about {ride} to reach where the brigade was last reported."
   }
 
-  [[text(advice)], [text("{commander.name} {words.character(commander.temper)}.", palette.gray)]]
+  writing = [strong("Write: "), strong(words.instruction(land, draft.instruction), palette.white)]
+  character = text("{commander.name} {words.character(commander.temper)}.", palette.gray)
+  if steps.is_empty() or draft.step is :choosing_trigger {
+    return Passage { vital: [writing], below: [[text(advice)], [character]] }
+  }
+
+  estimate = text(words.estimate(hq.expected_through(land, brigade, steps)), palette.gold)
+  if draft.step is :reviewing {
+    return Passage { vital: [writing, [estimate]], below: [[text(advice)], [character]] }
+  }
+
+  Passage { vital: [writing, [estimate, text(" {advice}")]], below: [[character]] }
 }
 
 fn about_square(land: Terrain, hq: Headquarters, spot: Spot) -> Text {

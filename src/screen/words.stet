@@ -7,7 +7,7 @@ import /src/command/letters { Report }
 import /src/command/officer { Cause, Reason }
 import /src/command/orders { Instruction, Step, Task }
 import /src/command/temper { Odds, Temper }
-import /src/command/units { BrigadeId, clock_time }
+import /src/command/units { BrigadeId, Minute, clock_time }
 import /src/land/spots { Spot }
 import /src/land/terrain { Ground, Terrain }
 
@@ -73,6 +73,11 @@ pub fn instruction(land: Terrain, given: Instruction) -> Text {
   written = if steps.is_empty() { task(land, given.task) } else { steps.join("; then ") }
   fallback = given.fallback else return written
   "{written}; {fallback.trigger.phrase}, fall back to {land.place_name(fallback.to)}"
+}
+
+pub fn estimate(arrival_time: Minute) -> Text {
+  if arrival_time >= units.midnight { return "Expected there after midnight." }
+  "Expected there about {clock_time(arrival_time)}."
 }
 
 pub fn sighting(land: Terrain, seen: Sighting) -> Text {

@@ -28,6 +28,11 @@ test "an hour comes before its step" {
     == "at 09:05, march to 4 W of Holm; then at 11:00, attack Holm; if outnumbered, fall back to 2 S of Holm"
 }
 
+test "an estimate gives no time past midnight" {
+  expect estimate(899) == "Expected there about 23:59."
+  expect estimate(900) == "Expected there after midnight."
+}
+
 test "a reason gives the hour that he's waiting for, or has missed" {
   expect reason(land(), :waiting(120, :attack(at(20, 8)))) == "waiting until 11:00 to attack Holm"
   expect reason(land(), :waiting(60, :march(at(20, 8)))) == "waiting until 10:00 to march to Holm"
