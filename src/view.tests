@@ -1,6 +1,6 @@
 // A Session runs the view with no terminal.
 import system { FakeDisk }
-import ./command/orders { Fallback, Instruction }
+import ./command/orders { Fallback, Instruction, Step }
 import ./command/samples { at, blue }
 import ./command/units
 
@@ -312,4 +312,36 @@ test "an estimate follows the cursor, and stays for the review, but Hold has non
   review = game.press("h\r")
   expect review.contains("Expected there about 09:41.") and review.contains("A rider needs about")
   expect not game.press("{escape}h").contains("Expected")
+}
+
+test "n adds a step that's aimed from the last goal, as the fallback is, and there's no fourth" {
+  var game = Game.new(42)
+  start = game.app.battle.armies[2].at
+  _ = game.press("3mLnaK\rnmL{each("", "\r")}nmfe\r\r")
+  later: List<Step> = [
+    Step { task: :attack(at(start.x + 4, start.y - 4)) },
+    Step { task: :march(at(start.x + 8, start.y - 4)) },
+  ]
+  fallback = Fallback { trigger: :enemy_near, to: at(start.x + 4, start.y - 4) }
+  expect game.orders_sent()
+    == [Instruction { brigade: blue(3), task: :march(at(start.x + 4, start.y)), later, fallback }]
+}
+
+test "Esc drops only the step that's being chosen, and then the order" {
+  var game = Game.new(42)
+  review = game.press("3mLnaKfe\r")
+  _ = game.press(each("n", "nh", "nm", "naLL"))
+  expect game.press(escape) == review
+  expect not game.press(escape).contains("Write:") and game.orders_sent().is_empty()
+}
+
+test "the map traces every step, before and after it's sent, and no way hides a goal" {
+  var game = Game.new(42)
+  rows = game.press("6mJnmLnaHH\r{each("", "\r")}").lines()[1..].map(line => line.char_list())
+  stops = [game.app.battle.armies[5].at, at(5, 15), at(9, 15), at(1, 15)]
+  ways = [0, 1, 2].map(leg => game.app.battle.land.route(stops[leg], stops[leg + 1], _ => 0))
+  expect ways[2].has(stops[1])
+  for spot in ways.join([]) {
+    expect rows[spot.y][spot.x * 80 / 39] == if stops.has(spot) { '◎' } else { '∘' }
+  }
 }

@@ -1,17 +1,17 @@
-// Writing an order, one key at a time: a task, a place and, if you like, a fallback.
+// Writing an order, one key at a time: a task, a place and, if you like, more steps and a fallback.
 pub module
 
 import extra/tui { Key }
 import /src/command/headquarters { Headquarters }
-import /src/command/orders { Fallback, Instruction, Task, Trigger }
+import /src/command/orders { Fallback, Instruction, Step, Task, Trigger }
 import /src/command/units { BrigadeId }
 import /src/land/spots { Spot }
 import /src/land/terrain { Terrain }
 
-pub type Step = placing_goal | reviewing | choosing_trigger | placing_fallback
+pub type Phase = placing_goal | reviewing | choosing_task | choosing_trigger | placing_fallback
 
-// The cursor is the goal or the fallback itself, so the order is whole at every step.
-pub data Draft { instruction: Instruction, step: Step }
+// The cursor is the last goal or the fallback itself, so the order is whole in every phase.
+pub data Draft { instruction: Instruction, phase: Phase }
 
 pub type Outcome = editing | canceled | finished
 
@@ -31,17 +31,19 @@ pub fn Draft.begin(key: Key, hq: Headquarters, brigade: BrigadeId) -> Draft? {
     else => return none
   }
 
-  step: Step = if task is :hold { :reviewing } else { :placing_goal }
-  Draft { instruction: Instruction { brigade, task }, step }
+  phase: Phase = if task is :hold { :reviewing } else { :placing_goal }
+  Draft { instruction: Instruction { brigade, task }, phase }
 }
 
 pub fn Draft.cursor(self) -> Spot? {
-  match @step {
-    :placing_goal => @instruction.task.goal()
+  match @phase {
+    :placing_goal => @last_step().goal()
     :placing_fallback => @instruction.fallback?.to
-    :reviewing | :choosing_trigger => none
+    :reviewing | :choosing_task | :choosing_trigger => none
   }
 }
+
+pub fn Draft.can_add_step(self) -> Bool { 0 < @instruction.steps().size < orders.most_steps }
 
 pub fn Draft.press(
   edit self,
@@ -50,14 +52,21 @@ pub fn Draft.press(
   land: Terrain,
   hq: Headquarters,
 ) -> Outcome {
-  match (@step, key) {
+  match (@phase, key) {
+    (:placing_goal, :escape) if not @instruction.later.is_empty() => {
+      _ = @instruction.later.pop()
+      @phase = :reviewing
+    }
     (:placing_goal | :reviewing, :escape) => return :canceled
     (:reviewing, :enter) => return :finished
-    (:placing_goal | :reviewing, :char('f')) => @step = :choosing_trigger
-    (:placing_goal | :placing_fallback, :enter) => @step = :reviewing
+    (:placing_goal | :reviewing, :char('f')) => @phase = :choosing_trigger
+    (:placing_goal | :reviewing, :char('n')) if @can_add_step() => @phase = :choosing_task
+    (:placing_goal | :placing_fallback, :enter) | (:choosing_task, :escape) => @phase = :reviewing
+    (:choosing_task, :char('m')) => @add_step(:march(@last_step().goal()))
+    (:choosing_task, :char('a')) => @add_step(:attack(@last_step().goal()))
     (:choosing_trigger | :placing_fallback, :escape) => {
       @instruction.fallback = none
-      @step = :reviewing
+      @phase = :reviewing
     }
     (:choosing_trigger, :char('e')) => @start_fallback(:enemy_near, hq)
     (:choosing_trigger, :char('o')) => @start_fallback(:outnumbered, hq)
@@ -72,16 +81,38 @@ pub fn Draft.press(
   :editing
 }
 
+fn Draft.last_step(self) -> Step {
+  @instruction.steps().last() else panic("Hold is neither aimed nor given more")
+}
+
+fn Draft.set_last_step(edit self, step: Step) {
+  if @instruction.later.pop() is none {
+    @instruction = Instruction { ..@instruction, task: step.task, hour: step.hour }
+  } else {
+    @instruction.later.push(step)
+  }
+}
+
+fn Draft.add_step(edit self, task: Task) {
+  @instruction.later.push(Step { task })
+  @phase = :placing_goal
+}
+
 fn Draft.start_fallback(edit self, trigger: Trigger, hq: Headquarters) {
-  front = @instruction.task.goal() else hq.last_seen(@instruction.brigade).at
+  front =
+    @instruction.steps().last().map(step => step.goal()) else hq.last_seen(@instruction.brigade).at
   to = spots.nearest(front.x + usual_retreat * hq.side.rearward(), front.y)
   @instruction.fallback = Fallback { trigger, to }
-  @step = :placing_fallback
+  @phase = :placing_fallback
 }
 
 fn Draft.put_cursor(edit self, spot: Spot) {
-  if @step is :placing_goal {
-    @instruction.task = if @instruction.task is :attack(_) { :attack(spot) } else { :march(spot) }
+  if @phase is :placing_goal {
+    step = @last_step()
+    @set_last_step(Step {
+      ..step,
+      task: if step.task is :attack(_) { :attack(spot) } else { :march(spot) },
+    })
   } else if edit @instruction.fallback is some(fallback) {
     fallback.to = spot
   }

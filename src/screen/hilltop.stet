@@ -45,36 +45,37 @@ fn passage(land: Terrain, hq: Headquarters, desk: Desk) -> Passage {
 }
 
 fn keys(desk: Desk) -> List<(Str, Str)> {
-  match desk.draft?.step {
-    none => [
-      ("1-6", "pick"),
-      ("m", "march"),
-      ("h", "hold"),
-      ("a", "attack"),
-      ("Space", if desk.is_running { "stop" } else { "run" }),
-      ("d", "letters"),
-      ("?", "help"),
-      ("q", "quit"),
-    ]
-    some(:placing_goal) => [
-      ("Arrows", "move"),
-      ("Tab", "next landmark"),
-      ("Enter", "there"),
+  if desk.draft is some(draft) { return draft_keys(draft) }
+  [
+    ("1-6", "pick"),
+    ("m", "march"),
+    ("h", "hold"),
+    ("a", "attack"),
+    ("Space", if desk.is_running { "stop" } else { "run" }),
+    ("d", "letters"),
+    ("?", "help"),
+    ("q", "quit"),
+  ]
+}
+
+fn draft_keys(draft: Draft) -> List<(Str, Str)> {
+  var extras = List<(Str, Str)>()
+  if draft.can_add_step() { extras.push(("n", "step")) }
+  match draft.phase {
+    :placing_goal => [("Arrows", "move"), ("Tab", "landmark"), ("Enter", "there")] + extras + [
       ("f", "fallback"),
-      ("Esc", "cancel"),
+      ("Esc", if draft.instruction.later.is_empty() { "cancel" } else { "no step" }),
     ]
-    some(:reviewing) => [
-      ("Enter", "send the rider"),
-      ("f", "add a fallback"),
-      ("Esc", "tear it up"),
-    ]
-    some(:choosing_trigger) => [
+    :reviewing =>
+      [("Enter", "send the rider")] + extras + [("f", "add a fallback"), ("Esc", "tear it up")]
+    :choosing_task => [("m", "then march"), ("a", "then attack"), ("Esc", "no step")]
+    :choosing_trigger => [
       ("e", "if the enemy nears"),
       ("o", "if outnumbered"),
       ("l", "if losses mount"),
       ("Esc", "no fallback"),
     ]
-    some(:placing_fallback) => [
+    :placing_fallback => [
       ("Arrows", "move"),
       ("Tab", "next landmark"),
       ("Enter", "fall back there"),
@@ -127,12 +128,15 @@ fn map(land: Terrain, hq: Headquarters, desk: Desk, columns: Int, rows: Int) -> 
 }
 
 // Shows the way that the general expects a brigade to go, which needn't be the way that it goes.
+// Every step is shown, since he can't tell from here which are done.
 fn trace_order(edit board: Board, land: Terrain, from: Spot, instruction: Instruction) {
-  if instruction.task.goal() is some(goal) {
-    for spot in land.route(from, goal, _ => 0) { board.mark(spot, "∘", palette.gold) }
-    board.mark(goal, "◎", palette.gold)
+  goals = instruction.steps().map(step => step.goal())
+  for index, goal in goals {
+    start = if index == 0 { from } else { goals[index - 1] }
+    for spot in land.route(start, goal, _ => 0) { board.mark(spot, "∘", palette.gold) }
   }
 
+  for goal in goals { board.mark(goal, "◎", palette.gold) }
   if instruction.fallback is some(fallback) { board.mark(fallback.to, "◇", palette.white) }
 }
 
@@ -177,18 +181,18 @@ fn about_draft(land: Terrain, hq: Headquarters, draft: Draft) -> Passage {
   ride = words.duration(hq.minutes_to_reach(land, brigade))
   advice = match draft.cursor() {
     some(spot) => about_square(land, hq, spot)
-    none if draft.step is :choosing_trigger => words.limits(commander.temper)
+    none if draft.phase is :choosing_trigger => words.limits(commander.temper)
     none => "A rider needs about {ride} to reach where the brigade was last reported."
   }
 
   writing = [strong("Write: "), strong(words.instruction(land, draft.instruction), palette.white)]
   character = text("{commander.name} {words.character(commander.temper)}.", palette.gray)
-  if steps.is_empty() or draft.step is :choosing_trigger {
+  if steps.is_empty() or draft.phase is :choosing_trigger {
     return Passage { vital: [writing], below: [[text(advice)], [character]] }
   }
 
   estimate = text(words.estimate(hq.expected_through(land, brigade, steps)), palette.gold)
-  if draft.step is :reviewing {
+  if draft.phase is :reviewing {
     return Passage { vital: [writing, [estimate]], below: [[text(advice)], [character]] }
   }
 
