@@ -18,9 +18,10 @@ pub const briefing: Text = """
   m, a, h    march, attack or hold    .      wait five minutes
   Arrows     aim (Shift goes faster)  + -    change the clock's speed
   Tab        aim at a landmark        p      stop for urgent news, or don't
-  f          add a fallback           d      read the dispatch book
-  Enter      confirm, and send        x      concede
-  Esc        cancel                   s, q   save, quit
+  n          add a step, by m or a    d      read the dispatch book
+  t          give the step an hour    x      concede
+  f          add a fallback           s, q   save, quit
+  Enter      confirm, and send        Esc    cancel
 
   Know your officers: the bold and the cautious read one order differently.
   """

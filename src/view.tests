@@ -5,6 +5,9 @@ import ./command/samples { at, blue }
 import ./command/units
 
 const right = "\x1b[C"
+const left = "\x1b[D"
+const up = "\x1b[A"
+const down = "\x1b[B"
 const shift_up = "\x1b[1;2A"
 const escape = "\x1b"
 
@@ -190,8 +193,8 @@ test "through a whole battle, every cell and color comes from your headquarters 
 // These are whole moves as well as single keys, so that random play gets somewhere.
 const inputs: List<Text> = [
   "1", "4", "\t", "\x1b[Z", "m", "a", "h", "f", "e", "o", "l", "\r", "\x1b", " ", ".", "+", "-",
-  "d", "p", "?", "x", "y", "v", "j", "K", "\x1b[D", "\x1b[F", "\x1b[6~", "é", "a\t\r\r", "h\r",
-  "..........",
+  "d", "p", "?", "x", "y", "v", "j", "K", "\x1b[D", "\x1b[F", "\x1b[6~", "é", "n", "t", "mLt",
+  "naKt\r", "a\t\r\r", "h\r", "..........",
 ]
 
 test "no keys make it panic, on a terminal of any size" (choices: List<u8>, columns: u8, rows: u8) {
@@ -344,4 +347,52 @@ test "the map traces every step, before and after it's sent, and no way hides a 
   for spot in ways.join([]) {
     expect rows[spot.y][spot.x * 80 / 39] == if stops.has(spot) { '◎' } else { '∘' }
   }
+}
+
+test "t starts at the first hour by which he's expected to be ready, and the arrows move it" {
+  var game = Game.new(42)
+  expect game.press("3mLt").contains("Write: at 09:10, march to 7 W of Ketter")
+  expect game.press("{up}{up}{right}").contains("Write: at 11:15, march")
+  screen = game.press("{down}{left}{left}{left}")
+  expect screen.contains("Write: at 10:00, march")
+    and screen.contains("Expected there about 10:33.")
+  expect game.press("\rnmKt").contains("7 W of Ketter; then at 10:35, march to 7 NW of Ketter")
+}
+
+test "an hour is later than now, and no later than 17:55" {
+  var game = Game.new(42)
+  expect game.press("p.3mLt{down}{left}").contains("Write: at 09:10, march")
+  expect game.press("{up.repeat(10)}{right}").contains("Write: at 17:55, march")
+  expect game.press("\rnmKt").contains("then at 17:55, march")
+
+  _ = game.press("{escape}{escape}")
+  _ = game.wait_until("17:55")
+  aiming = game.press("mL")
+  expect game.press("t") == aiming and not aiming.contains("t hour")
+}
+
+test "his limit is told while the hour is set" {
+  (number, limit) =
+    each((2, "at most 15 minutes late."), (3, "at most 45 minutes late."), (4, "always goes on"))
+  var game = Game.new(42)
+  expect game.press("{number}mLt").contains(limit)
+}
+
+test "Esc drops only the hour that's being set" {
+  var game = Game.new(42)
+  review = game.press("{each("3mL", "3mLt\rnaK", "3mLfe\rnaK")}\r")
+  _ = game.press("t{up}")
+  expect game.press(escape) == review
+}
+
+test "t and n leave a Hold as it is" {
+  var game = Game.new(42)
+  review = game.press("3h")
+  expect game.press(each("t", "n", "nm")) == review
+}
+
+test "at 80 by 24, every key that's offered while you write fits its row" {
+  var game = Game.new(42)
+  screen = game.press(each("m", "m\r", "mn", "mnm", "mt"))
+  expect not screen.lines()[23].contains("…")
 }

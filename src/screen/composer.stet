@@ -1,14 +1,23 @@
-// Writing an order, one key at a time: a task, a place and, if you like, more steps and a fallback.
+// Writing an order, one key at a time: a task, a place and, if you like, an hour, more steps and a
+// fallback.
 pub module
 
 import extra/tui { Key }
 import /src/command/headquarters { Headquarters }
-import /src/command/orders { Fallback, Instruction, Step, Task, Trigger }
-import /src/command/units { BrigadeId }
+import /src/command/orders {
+  Fallback, Hour, Instruction, Step, Task, Trigger, last_hour, minutes_between_hours,
+}
+import /src/command/units { BrigadeId, Minute }
 import /src/land/spots { Spot }
 import /src/land/terrain { Terrain }
 
-pub type Phase = placing_goal | reviewing | choosing_task | choosing_trigger | placing_fallback
+pub type Phase =
+  | placing_goal
+  | reviewing
+  | choosing_task
+  | setting_hour
+  | choosing_trigger
+  | placing_fallback
 
 // The cursor is the last goal or the fallback itself, so the order is whole in every phase.
 pub data Draft { instruction: Instruction, phase: Phase }
@@ -39,11 +48,15 @@ pub fn Draft.cursor(self) -> Spot? {
   match @phase {
     :placing_goal => @last_step().goal()
     :placing_fallback => @instruction.fallback?.to
-    :reviewing | :choosing_task | :choosing_trigger => none
+    :reviewing | :choosing_task | :setting_hour | :choosing_trigger => none
   }
 }
 
 pub fn Draft.can_add_step(self) -> Bool { 0 < @instruction.steps().size < orders.most_steps }
+
+pub fn Draft.can_set_hour(self, now: Minute) -> Bool {
+  @instruction.task is not :hold and now < last_hour
+}
 
 pub fn Draft.press(
   edit self,
@@ -61,7 +74,18 @@ pub fn Draft.press(
     (:reviewing, :enter) => return :finished
     (:placing_goal | :reviewing, :char('f')) => @phase = :choosing_trigger
     (:placing_goal | :reviewing, :char('n')) if @can_add_step() => @phase = :choosing_task
-    (:placing_goal | :placing_fallback, :enter) | (:choosing_task, :escape) => @phase = :reviewing
+    (:placing_goal | :reviewing, :char('t')) if @can_set_hour(hq.now) => @start_hour(land, hq)
+    (:placing_goal | :setting_hour | :placing_fallback, :enter) => @phase = :reviewing
+    (:setting_hour, :escape) => {
+      @set_hour(none)
+      @phase = :reviewing
+    }
+    (:setting_hour, _) => {
+      hour = @last_step().hour else panic("an hour is being set")
+      (across, down) = direction(key)
+      @set_hour(hour_from(hour + across * minutes_between_hours - down * 60, hq.now))
+    }
+    (:choosing_task, :escape) => @phase = :reviewing
     (:choosing_task, :char('m')) => @add_step(:march(@last_step().goal()))
     (:choosing_task, :char('a')) => @add_step(:attack(@last_step().goal()))
     (:choosing_trigger | :placing_fallback, :escape) => {
@@ -96,6 +120,26 @@ fn Draft.set_last_step(edit self, step: Step) {
 fn Draft.add_step(edit self, task: Task) {
   @instruction.later.push(Step { task })
   @phase = :placing_goal
+}
+
+fn Draft.set_hour(edit self, hour: Hour?) { @set_last_step(Step { ..@last_step(), hour }) }
+
+fn Draft.start_hour(edit self, land: Terrain, hq: Headquarters) {
+  steps = @instruction.steps()
+  ready = hq.expected_through(land, @instruction.brigade, steps[..steps.size - 1])
+  @set_hour(hour_from(ready, hq.now))
+  @phase = :setting_hour
+}
+
+// Returns the first hour from `wanted` on that's later than now, or else the last of the day.
+fn hour_from(wanted: Minute, now: Minute) -> Hour {
+  require 0 <= now < last_hour
+
+  claim now < result
+  claim result >= min(wanted, last_hour)
+  claim result - minutes_between_hours < wanted or result - minutes_between_hours <= now
+
+  wanted.clamp(now + 1, last_hour).round_up(minutes_between_hours)
 }
 
 fn Draft.start_fallback(edit self, trigger: Trigger, hq: Headquarters) {

@@ -4,7 +4,7 @@ pub module
 import extra/tui { Frame, Run }
 import /src/command/headquarters { Headquarters }
 import /src/command/orders { Instruction }
-import /src/command/units { BrigadeId, clock_time }
+import /src/command/units { BrigadeId, Minute, clock_time }
 import /src/command/victory
 import /src/land/spots { Spot }
 import /src/land/terrain { Terrain }
@@ -30,7 +30,7 @@ pub fn draw(edit frame: Frame, land: Terrain, hq: Headquarters, desk: Desk) {
   panel.put_line(edit frame, roster_row, roster(hq, desk.selected, frame.columns))
 
   panel.put_passage(edit frame, roster_row + 1, frame.rows - 1, passage(land, hq, desk))
-  panel.put_keys(edit frame, keys(desk))
+  panel.put_keys(edit frame, keys(desk, hq.now))
 }
 
 fn passage(land: Terrain, hq: Headquarters, desk: Desk) -> Passage {
@@ -44,8 +44,8 @@ fn passage(land: Terrain, hq: Headquarters, desk: Desk) -> Passage {
   Passage { above: brigade, vital, below: letters(land, hq) }
 }
 
-fn keys(desk: Desk) -> List<(Str, Str)> {
-  if desk.draft is some(draft) { return draft_keys(draft) }
+fn keys(desk: Desk, now: Minute) -> List<(Str, Str)> {
+  if desk.draft is some(draft) { return draft_keys(draft, now) }
   [
     ("1-6", "pick"),
     ("m", "march"),
@@ -58,9 +58,10 @@ fn keys(desk: Desk) -> List<(Str, Str)> {
   ]
 }
 
-fn draft_keys(draft: Draft) -> List<(Str, Str)> {
+fn draft_keys(draft: Draft, now: Minute) -> List<(Str, Str)> {
   var extras = List<(Str, Str)>()
   if draft.can_add_step() { extras.push(("n", "step")) }
+  if draft.can_set_hour(now) { extras.push(("t", "hour")) }
   match draft.phase {
     :placing_goal => [("Arrows", "move"), ("Tab", "landmark"), ("Enter", "there")] + extras + [
       ("f", "fallback"),
@@ -69,6 +70,12 @@ fn draft_keys(draft: Draft) -> List<(Str, Str)> {
     :reviewing =>
       [("Enter", "send the rider")] + extras + [("f", "add a fallback"), ("Esc", "tear it up")]
     :choosing_task => [("m", "then march"), ("a", "then attack"), ("Esc", "no step")]
+    :setting_hour => [
+      ("Left Right", "five minutes"),
+      ("Down Up", "an hour"),
+      ("Enter", "confirm"),
+      ("Esc", "no hour"),
+    ]
     :choosing_trigger => [
       ("e", "if the enemy nears"),
       ("o", "if outnumbered"),
@@ -182,6 +189,7 @@ fn about_draft(land: Terrain, hq: Headquarters, draft: Draft) -> Passage {
   advice = match draft.cursor() {
     some(spot) => about_square(land, hq, spot)
     none if draft.phase is :choosing_trigger => words.limits(commander.temper)
+    none if draft.phase is :setting_hour => words.leeway(commander.temper)
     none => "A rider needs about {ride} to reach where the brigade was last reported."
   }
 
@@ -192,7 +200,7 @@ fn about_draft(land: Terrain, hq: Headquarters, draft: Draft) -> Passage {
   }
 
   estimate = text(words.estimate(hq.expected_through(land, brigade, steps)), palette.gold)
-  if draft.phase is :reviewing {
+  if draft.phase is :reviewing | :choosing_task {
     return Passage { vital: [writing, [estimate]], below: [[text(advice)], [character]] }
   }
 

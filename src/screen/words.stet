@@ -35,6 +35,12 @@ pub fn limits(temper: Temper) -> Text {
   "To him, near is {near}, outnumbered is over {temper.overmatch} to 100, and losses are {temper.heavy}%."
 }
 
+// How late an officer may come to a step and still begin it.
+pub fn leeway(temper: Temper) -> Text {
+  most = temper.leeway else return "He always goes on, however late he is."
+  "He goes on if he's at most {most} minutes late."
+}
+
 pub fn ground(kind: Ground) -> Text {
   going = if kind.effort > 100 {
     ", slow going"
