@@ -1,7 +1,10 @@
 # Notes
 
 ## Open questions about the spec
-None.
+- Is 10:21 a slip in case 4 of "Orders in steps"? It has Hale and Innes at 11 SW of Ketter then, but that's
+  when they next write. They get there at 10:16 and 10:11, as they did before orders had steps. So with
+  09:35 as the hour Hale is 41 minutes late and goes on, where the case has him miss it. He misses 09:30.
+  I kept to the ticket's rules and rule 11, which the case's times would break.
 
 ## Rules that must always hold
 1. During a battle, the screen shows me nothing of the troops that I didn't see from my hill or hear
