@@ -227,6 +227,12 @@ test "he waits as he would hold, and a sally doesn't make him late" {
   expect (waiter.sees([], spot: at(9, 8), now: 30).reason == :marching(rear)) != has_lost_heart
 }
 
+test "his post while he waits is the goal before, which he takes over if a friend leaves it" {
+  var officer = planned(:steady, [march(ahead), attack(beyond, 90)])
+  expect officer.sees([foot(blue(2), ahead)], spot: at(13, 8)).reason is :waiting(_, _)
+  expect officer.sees([], spot: at(13, 8)).reason == :returning(ahead)
+}
+
 test "a rout ends his steps for good" {
   var officer = planned(:bold, [march(ahead, 30)])
   own = Sighting { ..foot(blue(1), start), condition: :routed }
@@ -240,4 +246,90 @@ test "a later order stops him at once, though its own hour is still to come" {
   instruction = Instruction { brigade: blue(1), task: :march(rear), hour: 60 }
   _ = officer.receive(Order { serial: 1, written: 0, instruction }, men: 2000)
   expect officer.sees([], spot: at(12, 8), now: 20).reason == :waiting(60, :march(rear))
+}
+
+// A slow model of an order in steps: an aide who hands the officer one plain order at a time.
+type Aide {
+  officer: Officer,
+  steps_left: List<Step>,
+  fallback: Fallback?,
+  // What the officer is to say in place of "holding".
+  excuse: Reason? = none,
+}
+
+fn Aide.new(temper: Temper, steps: List<Step>, fallback: Fallback?) -> Aide {
+  Aide { officer: ordered(temper, :hold, fallback), steps_left: steps, fallback }
+}
+
+fn Aide.decide(edit self, outlook: Outlook) -> Decision {
+  now = outlook.own.seen
+  var decision = @officer.decide(Terrain.flat(), outlook)
+  while @officer.stage is :posted(_) and @steps_left.first() is some(step) {
+    hour = step.hour else now
+    most_late = match @officer.temper {
+      :bold => 10_000
+      :steady => 45
+      :cautious => 15
+    }
+
+    if now < hour {
+      @excuse = :waiting(hour, step.task)
+      break
+    }
+
+    if now - hour > most_late and @excuse is none {
+      @excuse = :missed(hour)
+      @steps_left.clear()
+      break
+    }
+
+    @excuse = none
+    _ = @officer.receive(order(9 - @steps_left.size, step.task, @fallback), men: 2000)
+    _ = @steps_left.remove(0)
+    decision = @officer.decide(Terrain.flat(), outlook)
+  }
+
+  if decision.reason is :holding(_) and @excuse is some(excuse) { decision.reason = excuse }
+  decision
+}
+
+// All happens on one short stretch of a row, so that goals are often reached and contested.
+type Place = Int where 0 <= it < 4
+type Fives = Int where 1 <= it <= 30
+data Leg { is_attack: Bool, to: Place, fives: Fives? }
+type Legs = List<Leg> where 1 <= it.size <= 3
+type Sight = friend(Place) | enemy(Place, is_strong: Bool) | far_enemy | losses | rout
+type Pause = Int where 1 <= it <= 20
+
+fn square(place: Place) -> Spot { at(10 + place, 8) }
+
+test "he does with an order in steps what he'd do with each as a single order" (
+  temper: Temper,
+  legs: Legs,
+  trigger: Trigger?,
+  minutes: List<(Pause, Place, Sight?)>,
+) {
+  steps = legs.map(leg => {
+    hour = leg.fives.map(fives => 5 * fives)
+    if leg.is_attack { attack(square(leg.to), hour) } else { march(square(leg.to), hour) }
+  })
+
+  fallback = trigger.map(chosen => Fallback { trigger: chosen, to: square(0) })
+  var officer = planned(temper, steps, fallback), aide = Aide.new(temper, steps, fallback)
+  var now = 0, men = 2000
+  for (pause, place, sight) in minutes {
+    now += pause
+    if sight is some(:losses) { men -= men / 20 }
+    var outlook = Outlook { own: foot(blue(2), square(place), men, now), others: [] }
+    match sight {
+      some(:friend(there)) => outlook.others.push(foot(blue(1), square(there)))
+      some(:enemy(there, is_strong)) =>
+        outlook.others.push(foot(red(1), at(11 + there, 9), if is_strong { 4500 } else { 1000 }))
+      some(:far_enemy) => outlook.others.push(foot(red(1), at(16, 8)))
+      some(:rout) => outlook.own.condition = :routed
+      some(:losses) | none => {}
+    }
+
+    expect officer.decide(Terrain.flat(), outlook) == aide.decide(outlook)
+  }
 }

@@ -1,7 +1,7 @@
-import /src/command/orders { Order, Task }
+import /src/command/orders { Hour, Order, Task }
 import /src/command/samples { at, blue }
 import /src/land/spots
-import ./fairness
+import ./fairness { LaterSteps }
 import ./umpire
 
 fn Battle.run_until(edit self, minute: Minute) {
@@ -225,4 +225,34 @@ test "if nobody else moves, an officer comes to a stop, and it's at his goal unl
 
 test "he comes to a stop though he loses sight of an enemy whenever he goes for him" {
   expect_to_stop(each(4294964024, 4294965317, 4294965368, 4294967295))
+}
+
+test "a brigade that has the field to itself gets there when it's expected to" (
+  seed: u32,
+  goal: Spot,
+  hour: Hour?,
+  later: LaterSteps,
+) {
+  set_time_limit(120s)
+  var stage = Battle.new(seed)
+  hq = copy stage.general(:blue)
+  index = hq.commanders.find_where(each => each.temper is :bold) else panic("two are bold")
+  (stage.armies, stage.staffs) = ([stage.armies[index]], [stage.staffs[index]])
+  instruction = Instruction { brigade: blue(index + 1), task: :march(goal), hour, later }
+  stage.now = hq.minutes_to_reach(stage.land, instruction.brigade)
+  _ = stage.staffs[0].officer.receive(
+    Order { serial: 0, written: 0, instruction },
+    stage.armies[0].men,
+  )
+
+  // Each step's march is rounded up to a minute.
+  expected = hq.expected_through(stage.land, instruction.brigade, instruction.steps())
+  while stage.staffs[0].take_stock(stage.land, stage.armies[0], stage.armies, stage.now).reason
+      is not :holding(_) {
+    expect stage.now < expected
+    stage.now += 1
+    stage.move_troops()
+  }
+
+  expect stage.now >= expected - later.size
 }

@@ -1,5 +1,5 @@
 // Whole battles, watched by an umpire who knows everything, to see that nobody else does.
-import /src/command/orders { Fallback, Instruction, Task, Trigger }
+import /src/command/orders { Fallback, Hour, Instruction, Step, Task, Trigger }
 import /src/command/units { BrigadeId, Number, Side }
 import /src/land/spots { Spot }
 import /src/land/terrain { Eye }
@@ -8,7 +8,22 @@ import ./troops { Troops }
 import ./umpire
 
 // The player waits, and then gives an order.
-pub data Move { wait: u8, number: Number, task: Task, fallback: Fallback? }
+pub data Move {
+  wait: u8,
+  number: Number,
+  task: Task,
+  hour: Hour? = none,
+  later: LaterSteps = [],
+  fallback: Fallback?,
+}
+
+pub type LaterSteps = List<Step> where it.size <= 2
+
+fn Move.instruction(self) -> Instruction {
+  brigade = BrigadeId { side: :blue, number: @number }
+  plain = Instruction { brigade, task: @task, fallback: @fallback }
+  if @task is :hold { plain } else { Instruction { ..plain, hour: @hour, later: @later } }
+}
 
 // Plays a battle to its end, and calls `watch` with how it stood before and after each minute. The
 // player opens by attacking the villages, so that there's always a fight.
@@ -21,11 +36,7 @@ pub fn play(seed: u32, moves: [Move], watch: fn(Battle, Battle)) -> Battle {
 
   while game.verdict is none {
     while moves.get(next) is some(move) and move.wait / 4 <= waited {
-      brigade = BrigadeId { side: :blue, number: move.number }
-      if game.general(:blue).riders_at_hand() > 0 {
-        game.send(Instruction { brigade, task: move.task, fallback: move.fallback })
-      }
-
+      if game.general(:blue).riders_at_hand() > 0 { game.send(move.instruction()) }
       (next, waited) = (next + 1, 0)
     }
 
@@ -111,6 +122,21 @@ pub fn long_orders(seed: Int) -> List<Move> {
     wait: 40,
     number: 1 + turn,
     task: :march(Spot { x: 25, y: 5 + 6 * (turn / 3) }),
+    fallback: Fallback { trigger: Trigger.all[(seed + turn) % 3], to: Spot { x: 10, y: 5 } },
+  })
+}
+
+// A plan for each brigade: to gather short of the villages, attack on an hour, and then move on.
+pub fn plans(seed: Int) -> List<Move> {
+  List.filled_by(6, turn => Move {
+    wait: 20,
+    number: 1 + turn,
+    task: :march(Spot { x: 11 + seed % 3, y: 4 + 8 * (turn / 3) }),
+    hour: 5 + 10 * ((seed + turn) % 6),
+    later: [
+      Step { task: :attack(Spot { x: 19, y: 3 + 5 * (turn / 2) }), hour: 70 + 5 * (seed % 20) },
+      Step { task: :march(Spot { x: 25, y: 5 }), hour: 150 + 30 * ((seed + turn) % 7) },
+    ],
     fallback: Fallback { trigger: Trigger.all[(seed + turn) % 3], to: Spot { x: 10, y: 5 } },
   })
 }

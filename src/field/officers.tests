@@ -1,4 +1,5 @@
 // In whole battles, each officer has an understudy, who's told only what the umpire allows.
+import /src/command/orders { Step }
 import ./battle { Battle }
 import ./fairness { Move }
 import ./umpire
@@ -55,5 +56,48 @@ test "an officer decides and marches by the orders that reached him and what he 
   _ = fairness.play(seed, moves, (before, game) => {
     umpire_the_decisions(before, game)
     umpire_the_marches(before, game)
+  })
+}
+
+// What an onlooker has seen of a brigade since its order came. `reached` counts the goals that it
+// has been at or beside, in turn and each no sooner than its hour.
+data Watch { reached: Size = 0, has_given_up: Bool = false }
+
+fn is_due(step: Step, now: Int) -> Bool { (step.hour else 0) <= now }
+
+test "nobody acts on a step before its hour, before the last goal, or after giving the order up" (
+  seed: u32,
+  moves: List<Move>,
+) {
+  set_time_limit(120s)
+  var watches = List.filled(12, Watch {})
+  _ = fairness.play(seed, fairness.plans(seed) + moves, (before, game) => {
+    for index, staff in game.staffs {
+      order = staff.officer.order else continue
+      if before.staffs[index].officer.order != order { watches[index] = Watch {} }
+      edit watch = watches[index]
+      steps = order.instruction.steps()
+      while steps.get(watch.reached) is some(step)
+          and is_due(step, game.now)
+          and game.armies[index].at.steps_to(step.goal()) <= 1 {
+        watch.reached += 1
+      }
+
+      allowed = steps.first_items(watch.reached + 1)
+        .filter(step => is_due(step, game.now) and not watch.has_given_up)
+        .map(step => step.task)
+      match staff.decision.reason {
+        :marching(goal) => expect allowed.has(:march(goal))
+        :advancing(goal) => expect allowed.has(:attack(goal))
+        :assaulting(_) | :balking(_) | :pursuing(_) =>
+          expect allowed.any(task => task is :attack(_))
+        :waiting(hour, task) => {
+          expect game.now < hour and not watch.has_given_up
+          expect steps.first_items(watch.reached + 1).has(Step { task, hour })
+        }
+        :withdrawing(_, _) | :fleeing | :missed(_) => watch.has_given_up = true
+        else => {}
+      }
+    }
   })
 }
