@@ -62,6 +62,12 @@ spec fn named_enemy(reason: Reason) -> BrigadeId? {
   }
 }
 
+spec fn names_only_the_seen(reason: Reason, outlook: Outlook) -> Bool {
+  if named_enemy(reason) is some(named) {
+    any other in outlook.others { other.brigade == named }
+  }
+}
+
 // How far he has got with his order. One who's `under_way` is on the last step that he began,
 // and one who's `early` or `too_late` keeps a post for the hour of the next.
 type Stage =
@@ -88,6 +94,72 @@ pub type Officer {
 }
   // Nothing but receiving an order changes the one that he's acting on.
   claim every method except [receive] { @order == old @order }
+  // The hour that he's waiting for, or has missed, is that of his next step.
+  claim match @stage {
+    :early(_, hour, task) =>
+      step_of(@order, @steps_begun) is some(next) and next.hour == hour and next.task == task
+    :too_late(_, hour) => step_of(@order, @steps_begun)?.hour == hour
+    else => true
+  }
+
+// An order's step, counting from 0.
+spec fn step_of(order: Order?, index: Int) -> Step? {
+  given = (try order).instruction
+  if given.task is :hold { return none }
+  if index == 0 { Step { task: given.task, hour: given.hour } } else { given.later.get(index - 1) }
+}
+
+spec fn has_run(officer: Officer) -> Bool {
+  officer.stage is :retiring(_, _) | :retired(_) | :scattered
+}
+
+spec fn has_given_up(officer: Officer) -> Bool {
+  has_run(officer) or officer.stage is :too_late(_, _)
+}
+
+spec fn steps_finished(officer: Officer) -> Int {
+  officer.steps_begun - if officer.stage is :under_way { 1 } else { 0 }
+}
+
+// He begins steps in turn, and none before its hour.
+spec fn keeps_the_hours(was: Officer, now: Officer, minute: Int) -> Bool {
+  now.steps_begun >= was.steps_begun and every index in was.steps_begun..now.steps_begun {
+    step_of(was.order, index) is some(step) and (step.hour else minute) <= minute
+  }
+}
+
+// He's at its goal and, if it's an attack, sees no enemy there who can still fight.
+spec fn is_done(step: Step, outlook: Outlook) -> Bool {
+  outlook.has_reached(step.goal())
+    and if step.task is :attack(goal) {
+      every other in outlook.others {
+        other.brigade.side == outlook.own.brigade.side
+          or not other.condition.can_fight
+          or not goal.is_within(3, other.at)
+      }
+    }
+}
+
+// Unless he runs from it, he leaves a step only when it's done.
+spec fn finishes_each_step(was: Officer, now: Officer, outlook: Outlook) -> Bool {
+  has_run(now) or every index in steps_finished(was)..steps_finished(now) {
+    step_of(was.order, index) is some(step) and is_done(step, outlook)
+  }
+}
+
+// Once he has fallen back, broken or missed an hour, he begins no more of that order.
+spec fn gives_up_for_good(was: Officer, now: Officer) -> Bool {
+  if has_given_up(was) or has_run(now) { has_given_up(now) and now.steps_begun == was.steps_begun }
+}
+
+// He waits no longer than the hour, and misses it only if he's later than his temper allows.
+spec fn delays_no_more(was: Officer, now: Officer, minute: Int) -> Bool {
+  match now.stage {
+    :early(_, hour, _) => minute < hour
+    :too_late(_, hour) => was.stage is :too_late(_, _) or not was.temper.goes_on(minute - hour)
+    else => true
+  }
+}
 
 // A bold officer leaves his road or his post for an enemy this close to it, and an order to attack
 // a square covers the enemies this close to that.
@@ -113,7 +185,7 @@ pub fn Officer.receive(edit self, order: Order, men: Men) -> Bool {
     none => true
   }
 
-  claim if result { @order == order } else { identical(self, old self) }
+  claim if result { @order == order and @steps_begun == 0 } else { identical(self, old self) }
 
   if @order is some(standing) and standing.serial >= order.serial { return false }
   @order = order
@@ -127,9 +199,7 @@ pub fn Officer.receive(edit self, order: Order, men: Men) -> Bool {
 pub fn Officer.decide(edit self, land: Terrain, outlook: Outlook) -> Decision {
   // The reason that he gives is for what he does, and names no enemy that he can't see.
   claim is_explained(result)
-  claim if named_enemy(result.reason) is some(named) {
-    any other in outlook.others { other.brigade == named }
-  }
+  claim names_only_the_seen(result.reason, outlook)
 
   // He says "as ordered" only of the order that he has, and that none has come only if none has.
   claim match result.reason {
@@ -137,6 +207,18 @@ pub fn Officer.decide(edit self, land: Terrain, outlook: Outlook) -> Decision {
     :marching(goal) => @current_step()?.task == :march(goal)
     :advancing(goal) => @current_step()?.task == :attack(goal)
     :assaulting(_) => @current_step()?.task is some(:attack(_))
+    else => true
+  }
+
+  claim keeps_the_hours(old self, self, outlook.own.seen)
+  claim finishes_each_step(old self, self, outlook)
+  claim gives_up_for_good(old self, self)
+  claim delays_no_more(old self, self, outlook.own.seen)
+
+  // What he says of an hour, a retreat or a rout is how he really stands with his order.
+  claim match result.reason {
+    :waiting(_, _) | :missed(_) => @delay() == result.reason
+    :withdrawing(_, _) | :withdrawn(_) | :fleeing | :rallied => has_run(self)
     else => true
   }
 
@@ -188,13 +270,23 @@ fn Officer.berth(self, land: Terrain, outlook: Outlook, goal: Spot) -> Spot {
 }
 
 // Returns a step of the order that he has, counting from 0.
-fn Officer.step(self, index: Int) -> Step? { (try @order).instruction.steps().get(index) }
+fn Officer.step(self, index: Int) -> Step? {
+  claim result == step_of(@order, index)
+
+  (try @order).instruction.steps().get(index)
+}
 
 fn Officer.current_step(self) -> Step? {
   if @stage is :under_way { @step(@steps_begun - 1) } else { none }
 }
 
 fn Officer.update_stage(edit self, land: Terrain, outlook: Outlook) {
+  claim keeps_the_hours(old self, self, outlook.own.seen)
+  claim finishes_each_step(old self, self, outlook)
+  claim gives_up_for_good(old self, self)
+  claim delays_no_more(old self, self, outlook.own.seen)
+  claim if not outlook.own.condition.can_fight { @stage is :scattered }
+
   here = outlook.own.at
   if not outlook.own.condition.can_fight { @stage = :scattered }
   match @stage {
@@ -208,11 +300,20 @@ fn Officer.update_stage(edit self, land: Terrain, outlook: Outlook) {
 
   // A step may be finished as soon as it's begun.
   while @current_step() is some(step) and @has_finished(land, outlook, step) {
+    invariant @order == old @order and @temper == old @temper
+    invariant keeps_the_hours(old self, self, outlook.own.seen)
+    invariant finishes_each_step(old self, self, outlook)
+    invariant gives_up_for_good(old self, self)
+    invariant delays_no_more(old self, self, outlook.own.seen)
+    invariant if not outlook.own.condition.can_fight { @stage is :scattered }
+
     @come_to_step(outlook, step.goal())
   }
 }
 
 fn Officer.has_finished(self, land: Terrain, outlook: Outlook, step: Step) -> Bool {
+  claim if result { is_done(step, outlook) }
+
   is_contested = step.task is :attack(goal) and @quarry(outlook, goal) is not none
   @berth(land, outlook, step.goal()) == outlook.own.at and not is_contested
 }
@@ -256,6 +357,8 @@ fn Officer.retreat(self, outlook: Outlook) -> Stage? {
 
 // Only an enemy ahead of him matters, so an order to march away breaks off a fight.
 fn Officer.march(self, land: Terrain, outlook: Outlook, goal: Spot) -> Decision {
+  claim names_only_the_seen(result.reason, outlook)
+
   here = outlook.own.at
   if outlook.foes().first_where(foe => foe.at.tenths_to(goal) < here.tenths_to(goal)) is some(foe) {
     met = contact(outlook, foe)
@@ -270,6 +373,8 @@ fn Officer.march(self, land: Terrain, outlook: Outlook, goal: Spot) -> Decision 
 }
 
 fn Officer.attack(self, land: Terrain, outlook: Outlook, goal: Spot) -> Decision {
+  claim names_only_the_seen(result.reason, outlook)
+
   foe = @quarry(outlook, goal) else return move_to(@berth(land, outlook, goal), :advancing(goal))
   if not foe.condition.can_fight { return close_with(foe, :pursuing(foe.brigade)) }
   met = contact(outlook, foe)
@@ -279,6 +384,8 @@ fn Officer.attack(self, land: Terrain, outlook: Outlook, goal: Spot) -> Decision
 
 // Returns the enemy that an order to attack `goal` means, as he reads it.
 fn Officer.quarry(self, outlook: Outlook, goal: Spot) -> Sighting? {
+  claim if result is some(foe) { outlook.others.has(foe) }
+
   foes = outlook.foes()
   if foes.first_where(foe => goal.is_within(reach, foe.at) or outlook.is_next_to(foe))
       is some(foe) {
@@ -292,6 +399,8 @@ fn Officer.quarry(self, outlook: Outlook, goal: Spot) -> Sighting? {
 }
 
 fn Officer.guard(self, land: Terrain, outlook: Outlook, post: Spot) -> Decision {
+  claim names_only_the_seen(result.reason, outlook)
+
   berth = @berth(land, outlook, post)
   if outlook.foes().first() is some(foe) {
     met = contact(outlook, foe)
@@ -319,6 +428,8 @@ pub fn Officer.delay(self) -> Reason? {
 
 // A brigade that stands next to an enemy has to fight him, whatever it stopped for.
 fn stand(outlook: Outlook, reason: Reason) -> Decision {
+  claim if names_only_the_seen(reason, outlook) { names_only_the_seen(result.reason, outlook) }
+
   if outlook.foes().first() is some(foe) and outlook.is_next_to(foe) {
     return Decision { action: :stand, reason: :defending(contact(outlook, foe)) }
   }

@@ -15,6 +15,8 @@ pub fn Outlook.enemies(self) -> List<Sighting> {
 
 // Returns the enemies that can still fight, nearest first.
 pub fn Outlook.foes(self) -> List<Sighting> {
+  claim every foe in result { @others.has(foe) }
+
   @enemies().filter(other => other.condition.can_fight).sorted_by(foe => foe.at.tenths_to(@own.at))
 }
 
@@ -46,11 +48,19 @@ pub fn Outlook.odds_against(self, foe: Sighting) -> Odds {
 // With `will_stay`, none beside it is better than the one that he's on.
 pub fn Outlook.berth(self, land: Terrain, goal: Spot, will_stay: Bool = false) -> Spot {
   claim result.steps_to(goal) <= 1
+  claim if result == @own.at { @has_reached(goal) }
 
   if not @is_taken(goal) { return goal }
   free = goal.neighbors().filter(spot => not @is_taken(spot))
   if will_stay and free.has(@own.at) { return @own.at }
   free.min_by(spot => (land.ground(spot).exposure, spot.tenths_to(@own.at))) else goal
+}
+
+// Whether he's on a square, or beside a friend who is.
+pub spec fn Outlook.has_reached(self, goal: Spot) -> Bool {
+  @own.at == goal
+    or (@own.at.steps_to(goal) <= 1
+      and any other in @others { other.at == goal and other.brigade.side == @own.brigade.side })
 }
 
 // Of two brigades on one square, the one with the higher number makes way.

@@ -48,6 +48,8 @@ pub fn Temper.loses_heart(self, odds: Odds) -> Bool {
 }
 
 pub fn Temper.goes_on(self, minutes_late: Int) -> Bool {
+  claim result == (self is :bold or minutes_late <= if self is :steady { 45 } else { 15 })
+
   not (@leeway is some(most) and minutes_late > most)
 }
 
