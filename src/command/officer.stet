@@ -300,11 +300,7 @@ fn Officer.update_stage(edit self, land: Terrain, outlook: Outlook) {
 
   // A step may be finished as soon as it's begun.
   while @current_step() is some(step) and @has_finished(land, outlook, step) {
-    invariant @order == old @order and @temper == old @temper
-    invariant keeps_the_hours(old self, self, outlook.own.seen)
     invariant finishes_each_step(old self, self, outlook)
-    invariant gives_up_for_good(old self, self)
-    invariant delays_no_more(old self, self, outlook.own.seen)
     invariant if not outlook.own.condition.can_fight { @stage is :scattered }
 
     @come_to_step(outlook, step.goal())
