@@ -186,3 +186,19 @@ test "a save keeps an order's steps and hours" {
   game = planned_battle_at(each(0, 20, 200))
   expect decode(encode(game)) == game
 }
+
+// By 13:00, one officer has waited twice, and another has missed an hour.
+const save_with_steps: [u8] = embed "golden/battle-42-steps.save"
+
+test "a save from the first version with steps still loads" {
+  game = decode(save_with_steps)
+  expect game.now == 240 and game.staffs[2].decision.reason == :missed(5)
+}
+
+test "a battle under any edition takes an order in steps, and keeps it in a save" {
+  var game = Battle.new(42, each(Edition.all))
+  later: List<Step> = [Step { task: :march(at(10, 3)) }]
+  game.send(Instruction { brigade: blue(3), task: :march(at(10, 7)), hour: 10, later })
+  for _ in 0..90 { game.advance() }
+  expect game.staffs[2].decision.reason == :holding(at(10, 3)) and decode(encode(game)) == game
+}

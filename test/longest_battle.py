@@ -1,5 +1,8 @@
 #!/usr/bin/env python3
-"""Fights a whole day on a large terminal with every rider always out, saves it, and loads it."""
+"""Fights a whole day on a large terminal with every rider always out, saves it, and loads it.
+
+Then it does the same with the longest orders, at 80 by 24, where they have least room.
+"""
 import fcntl
 import os
 import pty
@@ -12,10 +15,10 @@ import time
 ROWS, COLUMNS = 70, 240
 
 
-def play(arguments, steps):
+def play(arguments, steps, size=(ROWS, COLUMNS)):
     """For each step, waits until the program draws its text, and then types its keys."""
     terminal, its_end = pty.openpty()
-    fcntl.ioctl(its_end, termios.TIOCSWINSZ, struct.pack("HHHH", ROWS, COLUMNS, 0, 0))
+    fcntl.ioctl(its_end, termios.TIOCSWINSZ, struct.pack("HHHH", *size, 0, 0))
     program = subprocess.Popen(
         [os.environ["PROGRAM"], *arguments],
         stdin=its_end,
@@ -57,3 +60,10 @@ assert os.path.getsize("battle-5.save") > 5000
 
 # End goes to the replay's last minute.
 play(["battle-5.save"], [(nightfall, b"\r3\x1b[F"), (b"18:00 What you believed", b"q")])
+
+# Each of these has three steps with an hour for each, and a fallback.
+five_minutes = b"mt\rnat\rnmt\rfe\r\r" * 8 + b"."
+steps = [(b"take command", opening + five_minutes * 108), (nightfall, b"\rqs")]
+play(["--seed", "5"], steps, size=(24, 80))
+assert os.path.getsize("battle-5-2.save") > 15000
+play(["battle-5-2.save"], [(nightfall, b"\r3\x1b[F"), (b"18:00 What you believed", b"q")])
