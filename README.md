@@ -23,8 +23,10 @@ at once. Yours are 1 to 6, and his are A to F. `?` explains the map and all of t
 | `1`-`6`, Tab | Picks a brigade. Tab also visits the enemies that you know of |
 | `m`, `a`, `h` | Begins an order to march, attack or hold |
 | Arrows or `hjkl`, Tab | Aims it. Shift goes faster, and Tab jumps to a village or a reported enemy |
+| `n`, then `m` or `a` | Adds a step to a march or an attack, which can have three |
+| `t` | Gives the last step an hour. Left and Right move it five minutes, and Down and Up an hour |
 | `f`, then `e`, `o` or `l` | Adds a fallback, for when the enemy nears, he's outnumbered or his losses mount |
-| Enter, Esc | Confirms and then sends, or cancels |
+| Enter, Esc | Confirms and then sends, or cancels. Esc drops only the hour, later step or fallback that you're choosing |
 | Space, `.`, `+`, `-` | Runs or stops the clock, waits five minutes, or changes the speed |
 | `d` | Opens the dispatch book, with every order and letter |
 | `s`, `x`, `q` | Saves, concedes or quits |
@@ -33,13 +35,21 @@ For example, `2` `a` Tab Enter Enter sends your second brigade against the north
 Space lets the rider go. In the replay, Space plays, Down jumps to a brigade's next event, and `e`
 shows what the enemy general believed.
 
+To make brigades act together, send each its whole plan by one rider, as in "march to 4 W of Rusk; then
+at 11:00, attack Rusk; if outnumbered, fall back to Ketter". As you write, the game estimates from your
+chart when he'll reach the last goal. An officer who's early waits as under Hold, and begins on the hour.
+One who's too late drops the remaining steps, and wants orders. Falling back or a rout ends them too, and
+a later order replaces them all.
+
 Each army has two officers of each temper, and they read the same words differently:
 
 | | Bold | Steady | Cautious |
 |-|-|-|-|
 | March, with an enemy ahead | attacks him if the odds are fair | marches on until they meet | halts three squares short |
-| Hold | sallies out if the odds are fair | holds | with no fallback, retreats from over 2 to 1 |
+| Hold | sallies out if the odds are fair | holds | holds |
 | Attack | at any odds, and pursues | at up to 3 to 2 against | at even odds or better |
+| Any order with no fallback | doesn't retreat | doesn't retreat | retreats unbidden from over 2 to 1 |
+| Late for a step's hour | always goes on | goes on if at most 45 minutes late | goes on if at most 15 minutes late |
 | "The enemy nears" | 1 square | 2 squares | 4 squares |
 | "Outnumbered" | over 2 to 1 | over 13 to 10 | at all |
 | "Losses mount" | 18% | 12% | 6% |
@@ -65,10 +75,16 @@ Each of these holds for every input, unless the code panics. After each is where
   decisions never change it. Sending an order changes no officer and no troops. That he's handed only
   what a rider brings, and picks his road by what he sees, is only tested.
 - **Their reasons.** A reason fits the action, so he makes for the place that it gives or a square
-  beside it. It names no enemy that's out of sight, says "as ordered" only of the order that he has,
-  that none has come only if none has, and that his men have broken just when they have. On the same
+  beside it. It names no enemy that's out of sight, says "as ordered" only of the step that he's on,
+  that no order has come only if none has, and that his men have broken just when they have. On the same
   facts, a bolder officer never meets a fallback's condition sooner, and never wants better odds to
   attack. Which action he chooses, and the figures that he gives, are only tested.
+- **Steps and hours.** An officer begins his order's steps in turn, and none before its hour. He begins
+  no later one until he has been at the goal before it, or beside a friend who's there, and for an attack
+  has seen no enemy within 3 squares of it who can still fight. Once he has fallen back, broken or missed
+  an hour, he begins no more of that order, and a later order starts from its own first step. He waits no
+  longer than the hour, and misses it only if he's later than his temper allows. That he does miss it
+  then, that he moves on as soon as a step is done, and what he does while he waits are only tested.
 - **Riders.** One with an order, on either side, sets out from the hill with just his general's chart,
   for where that has the brigade. On the road he adds only what he sees, and unless he's caught or asks
   the way, the unseen changes nothing for him. He finds a brigade only when he's next to it. His pace,
@@ -97,6 +113,9 @@ The compiler also keeps the battle screen (src/screen), the officers and the ene
 - That the News line agrees with your newest sighting of a brigade on whether it's on the run, for as
   long as the line is up.
 - That an officer comes to a stop, without pacing to and fro, if nobody else moves.
+- That he does with an order in steps just what he'd do with each as a single order, and that a brigade
+  with the field to itself takes as long as the estimate says, once the order has reached it.
+- That battles without steps or hours go as they did before, by saves from earlier versions.
 - That the replay matches the battle minute for minute, and its screen the minute that it shows.
 - That a loaded battle equals the saved one and carries on with the same news, and that a save from
   each edition of the rules still loads.
