@@ -7,13 +7,18 @@ import ./units { Men }
 // `nerve` is the largest enemy that he'll attack when he's told to, and `overmatch` the largest
 // that he won't call being outnumbered, each as a percentage of his own side. `heavy` is the
 // percentage of his men that he calls heavy losses. `near` and `wariness` are in squares: he calls
-// an enemy near within the first, and won't march on toward one within the second. `leeway` is the
-// most minutes after a step's hour that he'll still begin it.
-pub table Temper | nerve: Int? | overmatch: Int | heavy: Int | near: Int | wariness: Int
-    | leeway: Int? {
-  bold     | none | 200 | 18 | 1 | 1 | none
-  steady   | 150  | 130 | 12 | 2 | 1 | 45
-  cautious | 100  | 100 | 6  | 4 | 3 | 15
+// an enemy near within the first, and won't march on toward one within the second.
+pub table Temper | nerve: Int? | overmatch: Int | heavy: Int | near: Int | wariness: Int {
+  bold           | none        | 200            | 18         | 1         | 1
+  steady         | 150         | 130            | 12         | 2         | 1
+  cautious       | 100         | 100            | 6          | 4         | 3
+}
+
+// The most minutes after a step's hour that he'll still begin it, if there's any limit.
+pub table leeway(temper: Temper) -> Int? {
+  :bold     => none
+  :steady   => 45
+  :cautious => 15
 }
 
 // The men that an officer can count on each side of a fight.
@@ -50,7 +55,7 @@ pub fn Temper.loses_heart(self, odds: Odds) -> Bool {
 pub fn Temper.goes_on(self, minutes_late: Int) -> Bool {
   claim result == (self is :bold or minutes_late <= if self is :steady { 45 } else { 15 })
 
-  not (@leeway is some(most) and minutes_late > most)
+  not (leeway(self) is some(most) and minutes_late > most)
 }
 
 pub proof fn bolder_attacks_sooner(odds: Odds) {

@@ -189,7 +189,7 @@ fn about_draft(land: Terrain, hq: Headquarters, draft: Draft) -> Passage {
   advice = match draft.cursor() {
     some(spot) => about_square(land, hq, spot)
     none if draft.phase is :choosing_trigger => words.limits(commander.temper)
-    none if draft.phase is :setting_hour => words.leeway(commander.temper)
+    none if draft.phase is :setting_hour => words.late_limit(commander.temper)
     none => "A rider needs about {ride} to reach where the brigade was last reported."
   }
 

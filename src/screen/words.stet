@@ -6,7 +6,7 @@ import /src/command/headquarters { Arrival, Errand, Headquarters }
 import /src/command/letters { Report }
 import /src/command/officer { Cause, Reason }
 import /src/command/orders { Instruction, Step, Task }
-import /src/command/temper { Odds, Temper }
+import /src/command/temper { Odds, Temper, leeway }
 import /src/command/units { BrigadeId, Minute, clock_time }
 import /src/land/spots { Spot }
 import /src/land/terrain { Ground, Terrain }
@@ -36,8 +36,8 @@ pub fn limits(temper: Temper) -> Text {
 }
 
 // How late an officer may come to a step and still begin it.
-pub fn leeway(temper: Temper) -> Text {
-  most = temper.leeway else return "He always goes on, however late he is."
+pub fn late_limit(temper: Temper) -> Text {
+  most = leeway(temper) else return "He always goes on, however late he is."
   "He goes on if he's at most {most} minutes late."
 }
 
