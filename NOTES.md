@@ -1,10 +1,7 @@
 # Notes
 
 ## Open questions about the spec
-- Is 10:21 a slip in case 4 of "Orders in steps"? It has Hale and Innes at 11 SW of Ketter then, but that's
-  when they next write. They get there at 10:16 and 10:11, as they did before orders had steps. So with
-  09:35 as the hour Hale is 41 minutes late and goes on, where the case has him miss it. He misses 09:30.
-  I kept to the ticket's rules and rule 11, which the case's times would break.
+None.
 
 ## Rules that must always hold
 1. During a battle, the screen shows me nothing of the troops that I didn't see from my hill or hear
@@ -24,6 +21,7 @@
 10. Nothing on my screen shows how far a brigade has got with its steps, beyond what I've seen or been
     told.
 11. A battle in which no order has an hour or a second step goes just as it did before orders had them.
+12. No brigade has a star while an answer to my last order to it is due.
 
 ## Other rules
 News
@@ -39,16 +37,28 @@ News
   writes if he then sees an enemy that it didn't name, or has changed his plan. An enemy who's gone
   again by then waits for the next letter. A shattered brigade sends one last report. Riders also tell
   what they passed.
-- The clock stops for a first sighting, an undelivered order, or a report of a fight, a halt, a retreat
-  or a rout, unless `p` turns that off. It waits while you write, read the book or answer a box.
+- The clock stops for a first sighting, an undelivered order, a new star, or a report of a fight, a halt,
+  a retreat or a rout, unless `p` turns that off. It waits while you write, read the book or answer a box.
 - Of two letters that come from one brigade in the same minute, the older can still raise news.
 - A News line stays until the next key or the next news, and keeps the time at which it came.
 - For as long as it's up, news of your brigade is set beside your newest sighting of it.
   If that's later than the letter, and they disagree on whether it's on the run, the line says "was
-  engaged", "had stopped" or "was falling back", and then "but has since broken", or else "broke, but has
-  since rallied". The letter itself reads as it was written.
-- Where the rows under the map run short, the News line gets them first, as do the officer's reason and
-  the minute's last event in the replay. A line that's cut ends in "…".
+  engaged", "had stopped", "was falling back" or "wanted orders", and then "but has since broken", or
+  else "broke, but has since rallied". The letter itself reads as it was written.
+- Where the rows under the map run short, the News line gets them first. A line that's cut ends in "…".
+- The replay always has the whole of the "Believed" line, the officer's reason and the minute's last
+  event. The maps give up just the rows that those need, and then scroll to where the brigade really is.
+
+Stars
+- A brigade is marked if the last letter that its officer wrote, of those that have come, says "wants
+  orders": he has fallen back, rallied or missed an hour. So by rule 2, a letter that's "old news" neither
+  marks it nor takes the mark off. Nor does a sighting, even of a rout.
+- A marked brigade has a star in the roster, unless your last order to it reads "answer due".
+- A star is news each time that it appears, whether a letter brought it or the order stopped reading
+  "answer due". Stars are judged once all of a minute's letters are in, and loading announces none.
+- On the News line, stars go by brigade number, after other news of your brigades and before sightings.
+- A missed hour that brings a star doesn't also say "has stopped". One that brings none still does, as
+  when an answer is due or he has the star already.
 
 Riders
 - Each general has 8 riders for orders, and can't write while all are out. One who's an hour overdue

@@ -481,7 +481,6 @@ test "cautious Ellis goes on when he's 15 minutes late, and stops the clock when
   expect game.reasons_until("10:20", 2)[1..] == [reason]
 }
 
-// The ticket has both there at 10:21, which is when they next write. See NOTES.md.
 test "steady Hale goes on at 41 minutes late but not at 46, and bold Innes at 66" {
   (number, hour, reason) = each(
     (3, "09:40", "10:16 Advancing on Lydd as ordered."),
