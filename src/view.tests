@@ -406,9 +406,15 @@ fn Game.set_hour(edit self, time: Str) -> Text {
   @press("\r")
 }
 
+// Fights on to this time, whatever news comes, and returns the screen.
+fn Game.fight_until(edit self, time: Str) -> Text {
+  while units.clock_time(@app.battle.now) < time { @app.beat() }
+  @press("")
+}
+
 // Fights on to this time and concedes. Returns what the replay tells of a brigade's reasons.
 fn Game.reasons_until(edit self, time: Str, number: Int) -> List<Text> {
-  while units.clock_time(@app.battle.now) < time { @app.beat() }
+  _ = @fight_until(time)
   _ = @press("xy")
   History.of(@app.battle).events.filter_map(event => {
     if not event.is_decision or event.brigade != blue(number) { return none }
@@ -546,4 +552,31 @@ test "at 80 by 24, the longest order can be read with its estimate, and is all i
     .contains("Expected there about 11:49. He goes on if he's at most 45 minutes late.")
   _ = game.press("{right.repeat(4)}\r\r")
   expect game.press("d").replace("\n", " ").contains("3 Hale: {written} (answer due")
+}
+
+// Abbot is to march to Ketter, and fall back to 4 W of it if the enemy nears.
+const abbot_to_ketter = "1m\t\tfe\r\r"
+
+test "at 80 by 24, the replay's maps give up a row to what was believed, only while they have to" {
+  var game = Game.new(42)
+  _ = game.press(abbot_to_ketter)
+  _ = game.wait_until("10:35")
+  for (keys, hour) in [("mKH", "12:00"), ("nmJJ", "13:00"), ("nmLL", "14:00")] {
+    _ = game.press(keys)
+    _ = game.set_hour(hour)
+  }
+
+  _ = game.press("fo\t\tH\r\r")
+  _ = game.fight_until("11:10")
+  screen = game.press("xy\r{right.repeat(19)}")
+  written = [
+    "at 12:00, march to 4 NW of Ketter",
+    "then at 13:00, march to 4 SW of Ketter",
+    "then at 14:00, march to 2 N of Lydd",
+    "if outnumbered, fall back to 4 W of Ketter",
+  ].join("; ")
+  reason = "falling back to 4 W of Ketter, calling an enemy at 4 squares near"
+  expect screen.replace("\n", " ").contains("{reason} 10:35 You write: {written}. Space play")
+  expect screen.lines()[1 + 16].starts_with("Believed: ")
+  expect game.press(".").lines()[1 + 17].starts_with("Believed: ")
 }

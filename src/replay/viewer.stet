@@ -65,8 +65,13 @@ pub fn Viewer.draw(self, edit frame: Frame, game: Battle) {
   scene = @past.scenes[@minute]
   columns = max((frame.columns - 1) / 2, 0)
 
+  // The maps give way to what was believed, the reason and the minute's event.
+  passage = @about_brigade(game, scene)
+  believed = passage.above[0]
+  panel_rows = max(panel.rows_for([believed] + passage.vital, frame.columns) + 1, least_panel_rows)
+
   // Each map has only half of the width, so any more height would stretch it out of shape.
-  rows = max(min(frame.rows - 1 - least_panel_rows, max(spots.height, columns / 3)), 0)
+  rows = max(min(frame.rows - 1 - panel_rows, max(spots.height, columns / 3)), 0)
   panel.put_lines(edit frame, 1, 1 + rows, [])
 
   whose = if @believer is :blue { "you" } else { "the enemy" }
@@ -76,7 +81,7 @@ pub fn Viewer.draw(self, edit frame: Frame, game: Battle) {
   truth = scene.facts.map(fact => fact.state)
   frame.put_frame(frame.columns - columns, 1, @map(game, truth, scene.riders, columns, rows))
 
-  panel.put_passage(edit frame, 1 + rows, frame.rows - 1, @about_brigade(game, scene))
+  panel.put_passage(edit frame, 1 + rows, frame.rows - 1, passage)
   panel.put_keys(edit frame, [
     ("Space", if @is_playing { "stop" } else { "play" }),
     ("←→", "time"),

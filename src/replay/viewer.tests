@@ -1,4 +1,3 @@
-import extra/tui
 import /src/command/units { Number }
 import /src/field/fairness { Move }
 import /src/field/umpire
@@ -89,9 +88,7 @@ test "Down goes to a brigade's next event, and shows the order and the reason" {
   }
 }
 
-fn rows_for(line: Str) -> Size { tui.wrap([text(line)], 80).size }
-
-test "at 80 by 24, Down shows the whole of the event that it goes to, and of the reason" (
+test "at 80 by 24, Down shows the whole of the event that it goes to, the reason and the belief" (
   seed: u32,
   moves: List<Move>,
   side: Side,
@@ -104,20 +101,18 @@ test "at 80 by 24, Down shows the whole of the event that it goes to, and of the
     shown = screen(viewer, game).replace("\n", " ")
     fact = viewer.past.scenes[viewer.minute].facts[place(viewer.selected)]
     expect shown.contains(words.reason(game.land, fact.reason))
-    commander = game.general(side).commander(number)
-    var rows = rows_for(
-      "{viewer.selected.label()} {commander.name} ({commander.temper}): {words.reason(game.land, fact.reason)}"
-    )
+    belief = viewer.past.scenes[viewer.minute].charts[0].of(viewer.selected).map(seen => {
+      "{words.sighting(game.land, seen)} (as of {clock_time(seen.seen)})"
+    })
+
+    expect shown.contains("Believed: {belief else "nothing at all"}")
 
     // A decision is the reason itself.
     if viewer.story().last_where(each => each.minute == viewer.minute and not each.is_decision)
         is some(event) {
       expect shown.contains(event.text)
-      rows += rows_for("{clock_time(event.minute)} {event.text}")
     }
 
-    // Those two come first, and the writing of a long order can leave none of the five rows.
-    expect shown.contains("Believed: ") == (rows < 5)
     viewer.press(:down, false)
   }
 }

@@ -58,6 +58,11 @@ pub fn put_passage(edit frame: Frame, top: Int, end: Int, passage: Passage) {
   put_lines(edit frame, top, end, above + vital + below)
 }
 
+// Returns how many rows it takes to show the whole of these paragraphs.
+pub fn rows_for(paragraphs: [List<Run>], columns: Size) -> Int {
+  paragraphs.sum(runs => tui.wrap(runs, columns).size)
+}
+
 // Where the rows run out, the rest of the paragraph stays on the last, to end in an ellipsis.
 fn wrapped(paragraphs: [List<Run>], columns: Size, rows: Size) -> List<List<Run>> {
   claim result.size <= rows
