@@ -13,6 +13,7 @@ pub const briefing: Text = """
   2×     fighting    2!  on the run    2?  no news for an hour and a half
   Counters fade as their news ages. ◎ is a goal, and ◇ a fallback.
   ♣ woods, ^ hills and ⌂ villages give cover. ~ rivers and " marsh are slow.
+  1* in the roster wants orders. The star is hidden while an answer is due.
 
   1-6, Tab   pick a brigade           Space  run or stop the clock
   m, a, h    march, attack or hold    .      wait five minutes

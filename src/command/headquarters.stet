@@ -132,6 +132,19 @@ pub fn Headquarters.is_confirmed(self, errand: Errand) -> Bool {
   @inbox.any(arrival => arrival.letter.confirms(errand.order.serial))
 }
 
+// Whether nothing has been heard of an order, and its rider isn't yet late.
+pub fn Headquarters.is_answer_due(self, errand: Errand) -> Bool {
+  @now <= errand.due and errand.outcome is not :not_found and not @is_confirmed(errand)
+}
+
+// Returns a brigade's latest report if that wants orders, unless the general has done what he can,
+// and is waiting for the answer. The roster has a star for each of these.
+pub fn Headquarters.call_for_orders(self, brigade: BrigadeId) -> Report? {
+  if @last_errand(brigade) is some(errand) and @is_answer_due(errand) { return none }
+  report = try @latest_report(brigade)
+  if report.wants_orders() { report } else { none }
+}
+
 // This goes by who has come back, and so can't give away who has been captured.
 pub fn Headquarters.riders_at_hand(self) -> Int {
   staff_riders - @errands.count(errand => {

@@ -11,6 +11,8 @@ pub data Report { own: Sighting, reason: Reason, obeying: Size?, in_sight: List<
 
 pub fn Report.written(self) -> Minute { @own.seen }
 
+pub fn Report.wants_orders(self) -> Bool { @reason is :withdrawn(_) | :rallied | :missed(_) }
+
 // A rider who carried an order comes back with a receipt, or without having found the brigade.
 pub type Letter = report(Report) | receipt(serial: Size, Report) | not_found(serial: Size)
 

@@ -147,7 +147,7 @@ fn trace_order(edit board: Board, land: Terrain, from: Spot, instruction: Instru
   if instruction.fallback is some(fallback) { board.mark(fallback.to, "◇", palette.white) }
 }
 
-// Each of the general's brigades, with the age of its news.
+// Each of the general's brigades, with the age of its news, and a star if it wants orders.
 fn roster(hq: Headquarters, selected: BrigadeId, columns: Int) -> List<Run> {
   width = max(columns / units.brigades_per_side - 1, 1)
   units.brigades_of(hq.side).flat_map(brigade => {
@@ -156,8 +156,10 @@ fn roster(hq: Headquarters, selected: BrigadeId, columns: Int) -> List<Run> {
 
     // Where there's little room, the name is cut and not the age.
     name = words.name(hq, brigade).first_bytes(max(width - 1 - when.size, 1))
+    var entry = "{name} {when}"
+    if hq.call_for_orders(brigade) is not none { entry = "{entry[..1]}*{entry[2..]}" }
     style = palette.counter(hq.side, age, brigade == selected)
-    [Run { text: "{name} {when}".pad_end(width), style }, text(" ")]
+    [Run { text: entry.pad_end(width), style }, text(" ")]
   })
 }
 

@@ -139,7 +139,7 @@ pub fn errand_status(hq: Headquarters, errand: Errand) -> Text {
 
   if hq.is_confirmed(errand) { return "received" }
   if errand.outcome is :not_found { return "UNDELIVERED" }
-  if hq.now <= errand.due { return "answer due {clock_time(errand.due)}" }
+  if hq.is_answer_due(errand) { return "answer due {clock_time(errand.due)}" }
   "OVERDUE {duration(hq.now - errand.due)}"
 }
 
