@@ -57,8 +57,8 @@ Stars
 - A star is news each time that it appears, whether a letter brought it or the order stopped reading
   "answer due". Stars are judged once all of a minute's letters are in, and loading announces none.
 - On the News line, stars go by brigade number, after other news of your brigades and before sightings.
-- A missed hour that brings a star doesn't also say "has stopped". One that brings none still does, as
-  when an answer is due or he has the star already.
+- When a missed hour brings a star, the line doesn't also say that he "has stopped". One that brings none,
+  because an answer is due or he has the star already, is a halt like any other.
 
 Riders
 - Each general has 8 riders for orders, and can't write while all are out. One who's an hour overdue

@@ -247,7 +247,7 @@ test "the News line goes by the letter if you know no better" {
 }
 
 fn Game.book_at(edit self, time: Str) -> Text {
-  _ = @wait_until(time)
+  _ = @fight_until(time)
   screen = @press("d")
   _ = @press("d")
   screen
@@ -287,7 +287,9 @@ test "a News line that stays up while the clock runs keeps up with what you lear
   expect news_left_up(4, "11:22") == "11:22 News: 1 Moore has stopped."
   expect news_left_up(4, "11:23") == "11:22 News: 1 Moore had stopped, but has since broken."
   expect news_left_up(3, "14:15") == "12:51 News: 2 Lowe has broken."
-  expect news_left_up(3, "14:16") == "12:51 News: 2 Lowe broke, but has since rallied."
+  expect news_left_up(3, "14:16") == "14:16 News: 2 Lowe wants orders."
+  expect news_left_up(19, "13:40") == "12:58 News: 2 Abbot has broken."
+  expect news_left_up(19, "13:41") == "12:58 News: 2 Abbot broke, but has since rallied."
 }
 
 test "at 80 by 24, a long order doesn't cut off the News line" {
@@ -481,7 +483,9 @@ test "cautious Ellis goes on when he's 15 minutes late, and stops the clock when
   expect game.set_hour(hour).contains("Write: march to 17 W of Rusk; then at {hour}, attack Rusk")
   _ = game.press("\r")
   if hour == "09:40" {
-    expect game.wait_until("10:19").contains("10:19 News: 2 Ellis has stopped.")
+    screen = game.wait_until("10:19")
+    expect screen.lines().has("10:19 News: 2 Ellis wants orders.")
+      and screen.contains("2*Ellis now")
   }
 
   expect game.reasons_until("10:20", 2)[1..] == [reason]

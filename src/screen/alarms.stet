@@ -3,7 +3,7 @@ pub module
 
 import /src/command/chart { Sighting }
 import /src/command/headquarters { Headquarters }
-import /src/command/letters { Topic, topic }
+import /src/command/letters { Report, Topic, topic }
 import /src/command/units { BrigadeId }
 import ./words
 
@@ -16,6 +16,7 @@ pub table Trouble | plain: Str        | outdated: Str {
   halt            | "has stopped"     | "had stopped, but has since broken"
   retreat         | "is falling back" | "was falling back, but has since broken"
   rout            | "has broken"      | "broke, but has since rallied"
+  idle            | "wants orders"    | "wanted orders, but has since broken"
 }
 
 // How far the general's news has been looked through.
@@ -23,6 +24,7 @@ pub type Alarms {
   letters_read: Size = 0,
   enemies_known: Size = 0,
   topics: Map<BrigadeId, Topic> = Map(),
+  starred: Set<BrigadeId> = Set(),
 }
 
 pub fn Alarms.new() -> Alarms { Alarms {} }
@@ -42,12 +44,40 @@ pub fn Alarms.check(edit self, hq: Headquarters) -> List<Alarm> {
     if trouble_in(latest) is some(trouble) { urgent.push(:in_trouble(report.own, trouble)) }
   }
 
+  for report in @new_stars(hq) {
+    if report.reason is :missed(_) {
+      urgent.retain(alarm => not alarm.is_halt_of(report.own.brigade))
+    }
+
+    urgent.push(:in_trouble(report.own, :idle))
+  }
+
   // A chart keeps its brigades in the order that they were first heard of.
   enemies = hq.chart.latest.keys().filter(brigade => brigade.side != hq.side)
   for enemy in enemies[@enemies_known..] { urgent.push(:sighted(enemy)) }
 
   (@letters_read, @enemies_known) = (hq.inbox.size, enemies.size)
   urgent
+}
+
+// Returns the report behind each star that has appeared since the last call, by brigade number.
+fn Alarms.new_stars(edit self, hq: Headquarters) -> List<Report> {
+  earlier = replace(edit @starred, Set())
+  var calls = List<Report>()
+  for brigade in units.brigades_of(hq.side) {
+    report = hq.call_for_orders(brigade) else continue
+    @starred.add(brigade)
+    if not earlier.has(brigade) { calls.push(report) }
+  }
+
+  calls
+}
+
+// An order hides its brigade's star at once, and not at the next minute's check.
+pub fn Alarms.note_order_to(edit self, brigade: BrigadeId) { _ = @starred.swap_remove(brigade) }
+
+fn Alarm.is_halt_of(self, brigade: BrigadeId) -> Bool {
+  self is :in_trouble(writer, :halt) and writer.brigade == brigade
 }
 
 table trouble_in(subject: Topic) -> Trouble? {

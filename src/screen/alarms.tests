@@ -1,8 +1,10 @@
-import /src/command/chart { Condition, Sighting }
+import /src/command/chart { Chart, Condition, Sighting }
 import /src/command/letters { Report }
 import /src/command/officer { Contact, Reason }
+import /src/command/orders { Instruction }
 import /src/command/samples { at, blue, foot, general, hear, red, report }
 import /src/command/temper { Odds }
+import /src/land/terrain { Terrain }
 
 fn Alarms.read_out(edit self, hq: Headquarters) -> List<Text> {
   @check(hq).map(alarm => alarm.sentence(hq))
@@ -21,12 +23,12 @@ test "trouble is announced once, and routine or old news never" {
   expect alarms.check(hq).is_empty()
 }
 
-test "a missed hour is a halt, and a wait isn't news" {
+test "a missed hour wants orders, and a wait isn't news" {
   var hq = general(:blue), alarms = Alarms.new()
   hear(edit hq, Report { ..report(10), reason: :waiting(60, :attack(at(20, 8))) })
   expect alarms.check(hq).is_empty()
   hear(edit hq, Report { ..report(90), reason: :missed(70) })
-  expect alarms.read_out(hq) == ["1 Abel has stopped."]
+  expect alarms.read_out(hq) == ["1 Abel wants orders."]
 }
 
 const met = Contact { foe: red(1), odds: Odds { friends: 2000, foes: 2000 } }
@@ -38,6 +40,7 @@ table Tale | reason: Reason                                | plain: Str        |
   halt     | :halted_by(met)                               | "has stopped"     | "had stopped, but has since broken"
   retreat  | :withdrawing(at(5, 8), :lost_heart(met.odds)) | "is falling back" | "was falling back, but has since broken"
   rout     | :fleeing                                      | "has broken"      | "broke, but has since rallied"
+  rally    | :rallied                                      | "wants orders"    | "wanted orders, but has since broken"
 }
 
 // How a sighting reaches the general, by the end of the minute in which a letter does.
@@ -58,4 +61,70 @@ test "every kind of letter is set beside every kind of sighting, however that ca
 
   is_outdated = sighting.seen > 40 and (tale is :rout) == (condition is :firm | :shaken)
   expect alarms.read_out(hq) == ["1 Abel {if is_outdated { tale.outdated } else { tale.plain }}."]
+}
+
+fn letter_from(number: Int, written: Int, reason: Reason) -> Report {
+  Report { ..report(written), own: foot(blue(number), at(10, 8), seen: written), reason }
+}
+
+const hold = Instruction { brigade: BrigadeId { side: :blue, number: 1 }, task: :hold }
+
+test "a star is news once, and again only if it has gone in between" {
+  var hq = general(:blue), alarms = Alarms.new()
+  for (letter, is_news) in [
+    (letter_from(1, 10, :withdrawn(at(5, 8))), true),
+    (letter_from(1, 20, :withdrawn(at(5, 8))), false),
+    (letter_from(1, 30, :rallied), false),
+    (report(50), false),
+    (letter_from(1, 40, :rallied), false),
+    (letter_from(1, 60, :rallied), true),
+  ] {
+    hear(edit hq, letter)
+    expect alarms.read_out(hq).join(" ") == if is_news { "1 Abel wants orders." } else { "" }
+  }
+}
+
+test "stars go by number, after other news of your brigades and before sightings" {
+  var hq = general(:blue), alarms = Alarms.new()
+  hear(edit hq, letter_from(5, 10, :missed(5)), [foot(red(2), at(20, 8))])
+  hear(edit hq, letter_from(2, 10, :rallied))
+  hear(edit hq, letter_from(6, 10, :halted_by(met)))
+  expect alarms.read_out(hq).join(" ")
+    == "6 Ford has stopped. 2 Bell wants orders. 5 Egan wants orders. Enemy B is sighted."
+}
+
+test "of two letters in one minute, the later decides the star" {
+  (first, second, line) = each(
+    (Reason.rallied, Reason.holding(at(5, 8)), ""),
+    (Reason.missed(5), Reason.holding(at(5, 8)), "1 Abel has stopped."),
+    (Reason.missed(5), Reason.missed(5), "1 Abel wants orders."),
+    (Reason.defending(met), Reason.missed(5), "1 Abel is engaged. 1 Abel wants orders."),
+  )
+  var hq = general(:blue), alarms = Alarms.new()
+  hear(edit hq, letter_from(1, 60, first))
+  hear(edit hq, letter_from(1, 75, second))
+  expect alarms.read_out(hq).join(" ") == line
+}
+
+test "a missed hour that brings no star is still a halt" {
+  var hq = general(:blue), alarms = Alarms.new()
+  if each(false, true) {
+    _ = hq.write(Terrain.flat(), hold)
+  } else {
+    hear(edit hq, letter_from(1, 5, :rallied))
+  }
+
+  _ = alarms.check(hq)
+  hear(edit hq, letter_from(1, 10, :missed(5)))
+  expect alarms.read_out(hq) == ["1 Abel has stopped."]
+}
+
+test "an undelivered order brings the star back, as news" {
+  var hq = general(:blue), alarms = Alarms.new()
+  hear(edit hq, letter_from(1, 5, :rallied))
+  _ = alarms.check(hq)
+  _ = hq.write(Terrain.flat(), hold)
+  alarms.note_order_to(blue(1))
+  hq.receive(:not_found(0), Chart.new())
+  expect alarms.read_out(hq) == ["1 Abel couldn't be found.", "1 Abel wants orders."]
 }

@@ -72,7 +72,9 @@ pub fn Desk.press(
     outcome = draft.press(key, is_shifted, land, hq)
     instruction = draft.instruction
     if outcome is not :editing { @draft = none }
-    return if outcome is :finished { :send(instruction) } else { none }
+    if outcome is not :finished { return none }
+    @alarms.note_order_to(instruction.brigade)
+    return :send(instruction)
   }
 
   if edit @book is some(open) {
