@@ -72,6 +72,14 @@ fn Pair.save_and_load(edit self) {
   @expect_alike()
 }
 
+test "a battle that's saved just as an order hides a star loads with the same news read" {
+  var pair = Pair.new(42)
+  pair.type_keys("1m\t\tfe\r\rp{".".repeat(28)}")
+  expect pair.battle.general(:blue).call_for_orders(pair.desk.selected) is not none
+  pair.type_keys("h\r")
+  pair.save_and_load()
+}
+
 type Village = Int where 1 <= it <= 3
 type Turn = wait | run | attack(Number, Village) | toggle_stops | read_book | reload
 type Turns = List<Turn> where it.size <= 12

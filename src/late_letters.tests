@@ -3,6 +3,7 @@ import extra/tui { Frame }
 import ./command/headquarters { Headquarters }
 import ./command/units { BrigadeId }
 import ./field/fairness { Move }
+import ./land/terrain { Terrain }
 import ./screen/desk { Desk }
 import ./screen/hilltop
 import ./screen/words
@@ -52,5 +53,42 @@ test "at 80 by 24, all of the news is on the screen, whichever brigade is picked
     var frame = Frame.new((80, 24))
     hilltop.draw(edit frame, game.land, hq, reader)
     expect frame.text().replace("\n", " ").contains(news.line(hq))
+  })
+}
+
+// The brigades that should have a star, going by the words of the dispatch book alone.
+fn stars_by_the_book(land: Terrain, hq: Headquarters) -> List<BrigadeId> {
+  book = hq.inbox.map(arrival => words.arrival(land, hq, arrival))
+  units.brigades_of(:blue).filter(brigade => {
+    // An overtaken letter says "old news" in place of "wrote".
+    letter = book.last_where(line => line.starts_with("{words.name(hq, brigade)} (wrote")) else ""
+    status = hq.last_errand(brigade).map(errand => words.errand_status(hq, errand)) else ""
+    letter.contains("wants orders") and not status.starts_with("answer due")
+  })
+}
+
+test "the roster's stars agree with the dispatch book, and each is news just as it appears" (
+  seed: u32,
+  has_plans: Bool,
+  moves: List<Move>,
+) {
+  set_time_limit(120s)
+  var reader = Desk {}, earlier = List<BrigadeId>()
+  first_moves = if has_plans { fairness.plans(seed) } else { [] }
+  _ = fairness.play(seed, first_moves + moves + fairness.busy_day(seed), (before, game) => {
+    hq = game.general(:blue)
+    stars = stars_by_the_book(game.land, hq)
+    news = if reader.read_news(hq) and reader.notice is some(notice) { notice.line(hq) } else { "" }
+    for brigade in units.brigades_of(:blue) {
+      is_new = stars.has(brigade) and not earlier.has(brigade)
+      expect news.count("{words.name(hq, brigade)} want") == if is_new { 1 } else { 0 }
+    }
+
+    if stars == earlier and hq.inbox.size == before.general(:blue).inbox.size { return }
+    var frame = Frame.new((80, 24))
+    hilltop.draw(edit frame, game.land, hq, reader)
+    shown = frame.text()
+    expect units.brigades_of(:blue).filter(each => shown.contains("{each.label()}*")) == stars
+    earlier = stars
   })
 }
