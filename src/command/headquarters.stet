@@ -140,6 +140,18 @@ pub fn Headquarters.is_answer_due(self, errand: Errand) -> Bool {
 // Returns a brigade's latest report if that wants orders, unless the general has done what he can,
 // and is waiting for the answer. The roster has a star for each of these.
 pub fn Headquarters.call_for_orders(self, brigade: BrigadeId) -> Report? {
+  // It's from a letter of his that has come, and that no other has overtaken.
+  claim if result is some(call) {
+    call.own.brigade == brigade
+      and call.reason is :withdrawn(_) | :rallied | :missed(_)
+      and @inbox.any(arrival => arrival.letter.enclosed() == call)
+      and every arrival in @inbox {
+        if arrival.letter.enclosed() is some(other) and other.own.brigade == brigade {
+          other.own.seen <= call.own.seen
+        }
+      }
+  }
+
   if @last_errand(brigade) is some(errand) and @is_answer_due(errand) { return none }
   report = try @latest_report(brigade)
   if report.wants_orders() { report } else { none }

@@ -62,15 +62,16 @@ pub fn Alarms.check(edit self, hq: Headquarters) -> List<Alarm> {
 
 // Returns the report behind each star that has appeared since the last call, by brigade number.
 fn Alarms.new_stars(edit self, hq: Headquarters) -> List<Report> {
-  earlier = replace(edit @starred, Set())
-  var calls = List<Report>()
-  for brigade in units.brigades_of(hq.side) {
-    report = hq.call_for_orders(brigade) else continue
-    @starred.add(brigade)
-    if not earlier.has(brigade) { calls.push(report) }
+  // Every new star is told of, and no other.
+  claim every brigade in units.brigades_of(hq.side) {
+    @starred.has(brigade) == (hq.call_for_orders(brigade) is not none)
+      and result.any(call => call.own.brigade == brigade)
+        == (@starred.has(brigade) and not (old @starred).has(brigade))
   }
 
-  calls
+  calls = units.brigades_of(hq.side).filter_map(brigade => hq.call_for_orders(brigade))
+  earlier = replace(edit @starred, Set.of(calls.map(call => call.own.brigade)))
+  calls.filter(call => not earlier.has(call.own.brigade))
 }
 
 // An order hides its brigade's star at once, and not at the next minute's check.

@@ -157,10 +157,22 @@ fn roster(hq: Headquarters, selected: BrigadeId, columns: Int) -> List<Run> {
     // Where there's little room, the name is cut and not the age.
     name = words.name(hq, brigade).first_bytes(max(width - 1 - when.size, 1))
     var entry = "{name} {when}"
-    if hq.call_for_orders(brigade) is not none { entry = "{entry[..1]}*{entry[2..]}" }
+    if has_star(hq, brigade) { entry = "{entry[..1]}*{entry[2..]}" }
     style = palette.counter(hq.side, age, brigade == selected)
     [Run { text: entry.pad_end(width), style }, text(" ")]
   })
+}
+
+fn has_star(hq: Headquarters, brigade: BrigadeId) -> Bool {
+  // There's never a star beside an order that reads "answer due", and nothing else hides one.
+  claim if hq.last_errand(brigade) is some(errand)
+      and words.errand_status(hq, errand).starts_with("answer due") {
+    not result
+  } else {
+    result == (hq.latest_report(brigade)?.reason is some(:withdrawn(_) | :rallied | :missed(_)))
+  }
+
+  hq.call_for_orders(brigade) is not none
 }
 
 fn about_brigade(land: Terrain, hq: Headquarters, brigade: BrigadeId) -> List<List<Run>> {

@@ -7,7 +7,7 @@ fn first_entry(hq: Headquarters, columns: Int = 80) -> Text {
   roster(hq, blue(1), columns)[0].text.trim()
 }
 
-fn has_star(hq: Headquarters) -> Bool { first_entry(hq).starts_with("1*") }
+fn is_first_starred(hq: Headquarters) -> Bool { first_entry(hq).starts_with("1*") }
 
 // It's 11:00, and Abel wrote at 10:40 that he has rallied.
 fn after_rally() -> Headquarters {
@@ -31,10 +31,10 @@ test "a letter leaves a star just when its words say that he wants orders" (reas
 test "an overtaken letter neither brings a star nor takes one off" {
   var hq = after_rally()
   hear(edit hq, Report { ..report(90), reason: :fleeing })
-  expect has_star(hq)
+  expect is_first_starred(hq)
   hear(edit hq, report(110))
   hear(edit hq, Report { ..report(105), reason: :withdrawn(at(5, 8)) })
-  expect not has_star(hq)
+  expect not is_first_starred(hq)
 }
 
 test "a sighting doesn't take a star off" {
@@ -50,9 +50,9 @@ fn tell_to_hold(edit hq: Headquarters, number: Int) {
 test "a star is hidden while an answer is due, and is back when the order reads anything else" {
   var hq = after_rally()
   tell_to_hold(edit hq, 1)
-  expect not has_star(hq)
+  expect not is_first_starred(hq)
   hq.watch(hq.errands[0].due, [], [])
-  expect not has_star(hq)
+  expect not is_first_starred(hq)
 
   status = each("received", "UNDELIVERED", "OVERDUE 1m")
   match status {
@@ -61,7 +61,7 @@ test "a star is hidden while an answer is due, and is back when the order reads 
     else => hq.watch(hq.now + 1, [], [])
   }
 
-  expect words.errand_status(hq, hq.errands[0]) == status and has_star(hq)
+  expect words.errand_status(hq, hq.errands[0]) == status and is_first_starred(hq)
 }
 
 test "only the last order to that brigade hides its star" {
@@ -71,7 +71,7 @@ test "only the last order to that brigade hides its star" {
   tell_to_hold(edit hq, 2)
   brought_back = each(0, 1)
   hq.receive(:not_found(brought_back), Chart.new())
-  expect has_star(hq) == (brought_back == 1)
+  expect is_first_starred(hq) == (brought_back == 1)
 }
 
 test "a narrow roster keeps the star" {

@@ -136,6 +136,7 @@ fn cause(why: Cause) -> Text {
 // What the general can tell of an order. A captured rider is just one who's late.
 pub fn errand_status(hq: Headquarters, errand: Errand) -> Text {
   claim (result == "received") == hq.is_confirmed(errand)
+  claim result.starts_with("answer due") == hq.is_answer_due(errand)
 
   if hq.is_confirmed(errand) { return "received" }
   if errand.outcome is :not_found { return "UNDELIVERED" }
