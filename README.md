@@ -41,6 +41,11 @@ chart when he'll reach the last goal. An officer who's early waits as under Hold
 One who's too late drops the remaining steps, and wants orders. Falling back or a rout ends them too, and
 a later order replaces them all.
 
+A star in the roster, as in `1*Abbot 20m`, means that his latest letter wants orders: he has fallen back,
+rallied or missed an hour, and stands idle until you write. A new star is news, and stops the clock unless
+`p` has turned that off. It's hidden while your last order to him reads "answer due", and then comes back
+unless a later letter has given another reason.
+
 Each army has two officers of each temper, and they read the same words differently:
 
 | | Bold | Steady | Cautious |
@@ -95,6 +100,10 @@ Each of these holds for every input, unless the code panics. After each is where
   should is only tested.
 - **"Received".** Once an order reads so, it always does, whatever arrives and whatever else happens in
   the battle. Which letters make it read so is only tested.
+- **Stars.** A brigade has no star while your last order to it reads "answer due". At any other time it
+  has one just when the last letter that he wrote, of those that have come, says that he has fallen back,
+  rallied or missed an hour. The stars picked out as new are just those that hadn't been noted. Drawing
+  them, putting them on the News line, and how long an order reads "answer due" are only tested.
 - **The end.** A minute that reaches nightfall ends the battle, and there's no replay until it's over.
 - **Saves.** The program changes files only to save a battle, and replaces none but the one that the
   battle was loaded from or saved in. A save fails only if a new file can't be made either. That it
@@ -112,11 +121,13 @@ The compiler also keeps the battle screen (src/screen), the officers and the ene
   and orders the same until he could tell them apart.
 - That the News line agrees with your newest sighting of a brigade on whether it's on the run, for as
   long as the line is up.
+- That the roster's stars agree with the dispatch book, and each is announced in the minute that it appears.
 - That an officer comes to a stop, without pacing to and fro, if nobody else moves.
 - That he does with an order in steps just what he'd do with each as a single order, and that a brigade
   with the field to itself takes as long as the estimate says, once the order has reached it.
 - That battles without steps or hours go as they did before, by saves from earlier versions.
-- That the replay matches the battle minute for minute, and its screen the minute that it shows.
+- That the replay matches the battle minute for minute, and its screen the minute that it shows. At 80
+  by 24, that has the whole of the "Believed" line, the reason and the minute's last event.
 - That a loaded battle equals the saved one and carries on with the same news, and that a save from
   each edition of the rules still loads.
 - Terrain, marching, combat, morale, searches, captures, who wins, the enemy's plans, the screens and
