@@ -119,8 +119,13 @@ pub fn Headquarters.latest_report(self, brigade: BrigadeId) -> Report? {
     latest.own.brigade == brigade and @inbox.any(arrival => arrival.letter.enclosed() == latest)
   }
 
-  reports = @inbox.filter_map(arrival => arrival.letter.enclosed())
-  reports.filter(report => report.own.brigade == brigade).max_by(report => report.written())
+  // The roster asks at every frame, so this copies no other brigade's letters.
+  reports = @inbox.filter_map(arrival => match arrival.letter {
+    :report(report) | :receipt(_, report) if report.own.brigade == brigade => some(report)
+    else => none
+  })
+
+  reports.max_by(report => report.written())
 }
 
 pub fn Headquarters.last_errand(self, brigade: BrigadeId) -> Errand? {
