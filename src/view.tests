@@ -404,13 +404,18 @@ test "at 80 by 24, every key that's offered while you write fits its row" {
 // Gives the last step this hour, by the arrows, and returns the screen for review.
 fn Game.set_hour(edit self, time: Str) -> Text {
   _ = @press("t{down.repeat(9)}")
-  while not @press("").contains("at {time}, ") { _ = @press(right) }
+  while not @press("").contains("at {time}, ") {
+    earlier = @press("")
+    expect @press(right) != earlier
+  }
+
   @press("\r")
 }
 
 // Fights on to this time, whatever news comes, and returns the screen.
 fn Game.fight_until(edit self, time: Str) -> Text {
-  while units.clock_time(@app.battle.now) < time { @app.beat() }
+  while units.clock_time(@app.battle.now) < time and @app.replay is none { @app.beat() }
+  expect units.clock_time(@app.battle.now) == time
   @press("")
 }
 
@@ -591,6 +596,7 @@ fn Game.roster(edit self) -> Text { @press("").lines()[1 + 17] }
 fn Game.news_until(edit self, time: Str) -> List<Text> {
   var lines = List<Text>()
   while units.clock_time(@app.battle.now) < time {
+    expect @app.replay is none
     @app.beat()
     start = "{units.clock_time(@app.battle.now)} News: "
     screen = @press("")
