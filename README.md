@@ -62,52 +62,57 @@ Each army has two officers of each temper, and they read the same words differen
 NOTES.md has the smaller rules.
 
 ## What's proved
-Each of these holds for every input, unless the code panics. After each is where its proof stops.
+Each of these holds for every input, unless the code panics. After each is where its proof stops. Several
+say that someone goes only by what he's given. That the battle gives him just what he could see or be told,
+and that his troops do what he decides, are only tested.
 
-- **Your screen.** Two battles with the same ground, the same news and the same desk draw the same
-  picture. A minute that ends neither, and brings the same news to both, leaves the same News line and
-  stops the clock alike. A wait is cut short for nothing else. What the keys do, the boxes over the map,
-  and that the picture reaches the terminal unchanged are only tested.
+- **Your screen.** Two battles on the same ground draw the same picture, if you have the same news and are
+  doing the same thing in both. A minute that ends neither, and brings the same news to both, leaves the
+  same News line and stops the clock alike. A wait is cut short for nothing else. What the keys do, the
+  boxes over the map, and that the picture reaches the terminal unchanged are only tested.
 - **Sight.** A look at the field gives just the brigades in the onlooker's line of sight, and is the
   same whatever those out of it are doing. Nobody sees beyond his range. Which ground blocks a view is
   only tested.
-- **Old news.** Nothing that a general, a rider or an officer's clerk is told takes his chart back to
-  older news, whatever arrives in whatever order. A general's never misses newer news that a rider hands
-  him, nor a rider's what he's given at the brigade. No step of a battle takes either general back. That
-  he's handed just what his riders bring and his hill shows is only tested.
+- **Old news.** Generals, riders and brigades each keep a chart of where everyone was last seen. No chart
+  goes back to older news, whatever arrives in whatever order, and nothing in a battle takes a general's
+  back. A general never misses newer news that a rider hands him, nor a rider what he's given at the
+  brigade.
 - **Officers.** What one decides, notes and writes is the same whatever the brigades out of his sight
   do, friend or foe. He takes up an order just when it's later than the one that he has, and his
-  decisions never change it. Sending an order changes no officer and no troops. That he's handed only
-  what a rider brings, and picks his road by what he sees, is only tested.
-- **Their reasons.** A reason fits the action, so he makes for the place that it gives or a square
-  beside it. It names no enemy that's out of sight, says "as ordered" only of the step that he's on,
-  that no order has come only if none has, and that his men have broken just when they have. On the same
-  facts, a bolder officer never meets a fallback's condition sooner, and never wants better odds to
-  attack. Which action he chooses, and the figures that he gives, are only tested.
+  decisions never change it. Sending an order changes no officer and no troops. When he writes, and that
+  he picks his road by what he sees, are only tested.
+- **Their reasons.** An officer who says that he's on his way somewhere makes for that place or a square
+  beside it, and one who says that he has stopped decides to stand. He names no enemy that's out of sight.
+  He says "as ordered" only of the step that he's on, that no order has come only if none has, and that
+  his men have broken just when they have. On the same facts, a bolder officer never meets a fallback's
+  condition sooner, and never wants better odds to attack. Which action he chooses, his figures, that he's
+  at the place that he says he holds, and that he falls back to where you told him are only tested.
 - **Steps and hours.** An officer begins his order's steps in turn, and none before its hour. He begins
   no later one until he has been at the goal before it, or beside a friend who's there, and for an attack
   has seen no enemy within 3 squares of it who can still fight. Once he has fallen back, broken or missed
-  an hour, he begins no more of that order, and a later order starts from its own first step. He waits no
-  longer than the hour, and misses it only if he's later than his temper allows. That he does miss it
-  then, that he moves on as soon as a step is done, and what he does while he waits are only tested.
+  an hour, he begins no more of that order, and a later order starts from its own first step. He misses an
+  hour only if he's later than his temper allows, and never says that he's waiting for one that has come.
+  That he does begin each step when it's due, that he does miss an hour when he's too late, and what he
+  does while he waits are only tested.
 - **Riders.** One with an order, on either side, sets out from the hill with just his general's chart,
-  for where that has the brigade. On the road he adds only what he sees, and unless he's caught or asks
-  the way, the unseen changes nothing for him. He finds a brigade only when he's next to it. His pace,
-  and what he's given at the brigade, are only tested.
-- **The enemy general.** In two battles on the same ground, with the same leaning and the same news, he
-  writes the same orders and sends the same riders, whatever you've ordered and wherever anyone is.
-  Sending an order tells the other general nothing. That the rest of a minute tells him no more than it
-  should is only tested.
+  and makes for where that shows the brigade. On the road he adds only what he sees, and unless he's caught
+  or asks the way, the unseen changes nothing for him. He finds a brigade only when he's next to it. His
+  pace is only tested.
+- **The enemy general.** In two battles on the same ground, if he favors the same villages and has the
+  same news, he writes the same orders and sends the same riders, whatever you've ordered and wherever
+  anyone is. Sending an order tells the other general nothing.
 - **"Received".** Once an order reads so, it always does, whatever arrives and whatever else happens in
   the battle. Which letters make it read so is only tested.
 - **Stars.** A brigade has no star while your last order to it reads "answer due". At any other time it
   has one just when the last letter that he wrote, of those that have come, says that he has fallen back,
-  rallied or missed an hour. The stars picked out as new are just those that hadn't been noted. Drawing
-  them, putting them on the News line, and how long an order reads "answer due" are only tested.
+  rallied or missed an hour. Each look for news picks out just the stars that are new. Finding which order
+  was your last, how long it reads "answer due", drawing a star and putting it on the News line are only
+  tested.
 - **The end.** A minute that reaches nightfall ends the battle, and there's no replay until it's over.
-- **Saves.** The program changes files only to save a battle, and replaces none but the one that the
-  battle was loaded from or saved in. A save fails only if a new file can't be made either. That it
-  leaves even its own file alone if another battle has been put there is only tested.
+- **Saves.** The program changes files only to save a battle, and replaces none but the one that it has
+  noted as that battle's. A save fails only if a new file can't be made either. That it notes the right
+  file, so that a new battle isn't saved over the last, and that it leaves that file alone if another
+  battle has been put there, are only tested.
 
 The compiler also keeps the battle screen (src/screen), the officers and the enemy general
 (src/command) from importing the real battle (src/field).
