@@ -45,3 +45,59 @@ These look deliberate, and NOTES.md allows each.
 - A brigade that you've seen rout or shatter keeps its star until a letter takes it off, though an order
   would have no effect. With the opening, battle 239 has a star on shattered Grey at 13:59. That happened
   in 3 of 400 battles.
+
+## 2027-01-07, a second look, at 45cd6e0
+The code hasn't changed since the review above, so its two bugs still stand.
+
+### What I tried
+- Terminals with 16, 256 and no colors, Ctrl-Z and `fg`, bad arguments, and paging the dispatch book.
+- Saves in another folder or read from a pipe, a save's name taken by a folder or a link, and a write that
+  fails. None was lost. I couldn't try a file that the player may not write, since I ran as root.
+- About 10,000 generated battles, watching the field itself: brigades that stick, pace or never stop
+  fighting, reasons that don't fit what the troops do, and riders who never arrive. The orders sent several
+  brigades to one village, fell back to a village, or attacked the enemy's hill. None panicked, and no ride
+  was endless. I then saw each bug below in the built program.
+
+### Bugs, worst first
+**1. On a terminal with 16 colors, the map shows no hills, roads or bridges, nor what you can see.**
+- Input: `TERM=xterm`, with COLORTERM unset, then `--seed 42` at 80 by 24, and Enter. `TERM=screen` and
+  `TERM=linux` do the same.
+- Right answer: the ground can be read. README.md asks only for UTF-8 and 80 by 24, NOTES.md says that
+  everyone has a true map, and the help points to "^ hills" and "the bright ground".
+- What it did: all 81 `^`, 109 `·` and 4 `=` were drawn in color 3 on color 3, which is also the color of
+  open ground. So two thirds of the map is one blank yellow field, in sight of the hill or not. With 256
+  colors, or with NO_COLOR, those marks can be read.
+
+**2. A bold officer "chases" one man who stands still until nightfall, and never begins his next step.**
+- Input: `--seed 10`. At 09:00, for each brigade in turn, press its number, `a` Tab Tab `L` `L` `L` `L` `L`
+  `k` `k` `n` `a`, then Tab once for 1 and 2, twice for 3 and 4 or three times for 5 and 6, and Enter Enter.
+  Lowe (2) is told "attack 12 E of Belmar; then attack Belmar". The first is the enemy's hill. Run to 18:00.
+- Right answer: a pursuit ends when there's nothing left to pursue. By 15:07 the replay has D as "1 foot,
+  shattered, halted" at the edge of the map. By then at the latest, Lowe should finish at the hill, and set
+  out for Belmar.
+- What it did: his 2,600 men stayed "fighting" beside that one man until 18:00, and so did Grey's brigade.
+  His letters read "chasing D, who is on the run", with no news and no star, and D was reported as "500 foot".
+- With such orders, 186 of 1,000 battles ended with a brigade that had done this for an hour or more.
+
+**3. An officer who is fighting in a village writes that he's marching to it, so the news of his fight is late.**
+- Input: `--seed 77`. At 09:00, `1` `m` Tab Enter Enter and `2` `m` Tab Enter Enter send Drake and Ellis to
+  Marden. Run to 11:35, read the book, concede, and look at Ellis in the replay from 10:30 to 10:55.
+- Right answer: Ellis is in Marden from 10:27, and fights there from 10:28 without moving. His letter of
+  10:37 should say that he's fighting, and bring "11:11 News: 2 Ellis is engaged." The replay should give a
+  reason for the fight.
+- What it did: that letter reads "marching to Marden as ordered", and raises nothing. The news comes at 11:31,
+  from a later letter. For half an hour the replay has "In truth: 2,000 foot, firm, fighting in Marden"
+  above "2 Ellis (bold): marching to Marden as ordered".
+- With all six told to march to the middle village, a letter came from such a fight of 15 minutes or more
+  in 10 of 1,000 battles. In battle 121, Ellis and Blake fight so for 40 minutes.
+
+### For the owner to decide
+- An officer who falls back to a square that the enemy holds goes up to it, and fights there for as long as
+  it's held, while his letters say "falling back". In battle 17, with the opening and "if outnumbered, fall
+  back to Dunlow" on each order, Hale does so for half an hour, and breaks at 10:52. With the middle village
+  as the refuge, a flank brigade did so for 20 minutes or more in 200 of 1,000 battles, and over half of
+  those fights ended in a rout. README.md's own example falls back to a village. Should he stop short?
+- A village's name hides a goal's ◎ under it, as after `1` `m` Tab `k` Enter Enter in battle 42. The cursor's
+  bracket hides the number of a counter just east of it, as after `3` `m` `h`.
+- Page Down in the dispatch book, which the help doesn't name, moves ten entries. At 80 by 24 as few as
+  eight long orders fill the page, and it then passes over entries that weren't shown.
