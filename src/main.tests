@@ -2,6 +2,8 @@
 import sockets { FakeSignals }
 import system { FakeDisk, FakeEnv, FakeLog, FakeStdin, FakeStdout }
 import unix { FakeTerminal }
+import extra/tui
+import ./land/spots { Spot }
 
 with Env = FakeEnv { vars: Map(), arguments: ["--seed", "7"] },
   Fs, Disk, FileInfo, FileControl = FakeDisk.new(),
@@ -96,4 +98,48 @@ test "a file and a seed can't both be given" {
   Env.arguments = ["battle-7.save", "--seed", "7"]
   Stdin.after(1s, "\x03")
   expect main() == 2
+}
+
+// Types these keys into battle 42, on a terminal of this kind, and returns what that then shows.
+fn screen_after(keys: Str, term: Str) -> List<List<tui.Run>> {
+  Env.vars["TERM"] = term
+  Env.arguments = ["--seed", "42"]
+  Stdin.after(1s, keys)
+  Stdin.after(2s, "\x03")
+  expect main() == 130
+
+  (drawn, _) = Stdout.out.cut_bytes("\x1b[?1049l")  // This puts the shell's screen back.
+  var pane = tui.Pane.new(80, 24, 0)
+  _ = pane.push(drawn)
+  pane.frame(0).runs()
+}
+
+// Sends two brigades against each village, and waits until 12:00.
+const until_noon = "1a\t\r\r2a\t\r\r3a\t\t\r\r4a\t\t\r\r5a\t\t\t\r\r6a\t\t\t\r\rp{".".repeat(36)}"
+
+test "with 16 colors, the ground can be read at 09:00, at 12:00 and in the replay" {
+  run_as_written()
+  (keys, heading) = each(
+    ("\r", "09:00 paused"),
+    ("\r{until_noon}", "12:00 paused"),
+    ("\r{until_noon}xy\r", "09:00 What you believed"),
+  )
+  screen = screen_after(keys, each("xterm", "screen", "linux"))
+  expect screen[0][0].text.starts_with(heading)
+
+  marks = screen.join([]).filter(run => not run.text.is_blank())
+  expect ["^", "·", "=", "~", "≈"].all(mark => marks.any(run => run.text.contains(mark)))
+  for run in marks { expect run.style.color != run.style.background }
+}
+
+test "with 16 colors, open ground beside your hill doesn't look like that at the east edge" {
+  run_as_written()
+  screen = screen_after("\r", each("xterm", "screen", "linux"))
+  papers = screen.map(row => row.flat_map(run => run.text.chars.map(_ => run.style.background)))
+
+  // A square is two columns wide, and the map is under the heading.
+  land = App.new(42).battle.land
+  (near, far) = (Spot { x: 3, y: 10 }, Spot { x: 38, y: 10 })
+  expect land.ground(near) is :open and land.ground(far) is :open
+  expect papers[1 + near.y][2 * near.x] != papers[1 + far.y][2 * far.x + 1]
 }
