@@ -100,10 +100,10 @@ test "a file and a seed can't both be given" {
   expect main() == 2
 }
 
-// Types these keys into battle 42, on a terminal of this kind, and returns what that then shows.
-fn screen_after(keys: Str, term: Str) -> List<List<tui.Run>> {
+// Types these keys on a terminal of this kind, and returns what that then shows.
+fn screen_after(keys: Str, term: Str, seed: u32 = 42) -> List<List<tui.Run>> {
   Env.vars["TERM"] = term
-  Env.arguments = ["--seed", "42"]
+  Env.arguments = ["--seed", "{seed}"]
   Stdin.after(1s, keys)
   Stdin.after(2s, "\x03")
   expect main() == 130
@@ -114,8 +114,9 @@ fn screen_after(keys: Str, term: Str) -> List<List<tui.Run>> {
   pane.frame(0).runs()
 }
 
-// Sends two brigades against each village, and waits until 12:00.
-const until_noon = "1a\t\r\r2a\t\r\r3a\t\t\r\r4a\t\t\r\r5a\t\t\t\r\r6a\t\t\t\r\rp{".".repeat(36)}"
+// Sends two brigades against each village, from north to south.
+const three_attacks = "1a\t\r\r2a\t\r\r3a\t\t\r\r4a\t\t\r\r5a\t\t\t\r\r6a\t\t\t\r\r"
+const until_noon = "{three_attacks}p{".".repeat(36)}"
 
 test "with 16 colors, the ground can be read at 09:00, at 12:00 and in the replay" {
   run_as_written()
@@ -142,4 +143,24 @@ test "with 16 colors, open ground beside your hill doesn't look like that at the
   (near, far) = (Spot { x: 3, y: 10 }, Spot { x: 38, y: 10 })
   expect land.ground(near) is :open and land.ground(far) is :open
   expect papers[1 + near.y][2 * near.x] != papers[1 + far.y][2 * far.x + 1]
+}
+
+// The map, an order with its ways and cursor, the book, a box, and the replay of each general's
+// day.
+const scenes: List<Text> = ["", "\t", "a\tnmKfe", "d", "?", "xy", "xy\r\x1b[F", "xy\r\x1b[Fe"]
+
+test "no mark is the color of its background, on any screen and with any colors" (
+  seed: u32,
+  waits: u8,
+) {
+  set_time_limit(120s)
+  run_as_written()
+  term = each("xterm", "xterm-256color", "truecolor")
+  if term == "truecolor" { Env.vars["COLORTERM"] = term }
+  keys = "\r{three_attacks}p{".".repeat(waits / 4)}{scenes[seed % scenes.size]}"
+  for run in screen_after(keys, term, seed).join([]) {
+    expect run.text.is_blank()
+      or run.style.color is :usual
+      or run.style.color != run.style.background
+  }
 }

@@ -1,3 +1,5 @@
+import colors { ColorSupport }
+import extra/tui { Color, Run }
 import /src/command/samples { blue, foot, red }
 import /src/land/terrain { Village }
 
@@ -71,4 +73,63 @@ test "a village's name makes way for a brigade" {
   board.name_villages(lake(), brigades)
   board.place_brigades(brigades, 0, selected: blue(1))
   expect board.frame.text().contains("Holm") and board.frame.text().contains("A▪")
+}
+
+// Returns a style as it reaches a terminal that has these colors.
+fn as_sent(style: Style, support: ColorSupport) -> Style {
+  var pane = tui.Pane.new(2, 2, 0)
+  _ = pane.push(tui.format_runs([Run { text: "x", style }], support))
+  pane.frame(0).runs()[0][0].style
+}
+
+// The Linux console has no bright backgrounds, and gives the plain color for each.
+fn without_brightness(color: Color) -> Color {
+  plain: [Color; 8] = [:black, :red, :green, :yellow, :blue, :magenta, :cyan, :white]
+  if color is :numbered(number) and number < 16 { plain[number % 8] } else { color }
+}
+
+const in_color: [ColorSupport; 3] = [:ansi16, :ansi256, :true_color]
+
+fn plain_of(ground: Ground) -> Terrain {
+  Terrain {
+    squares: [ground; spots.width * spots.height],
+    villages: [Village { name: "Holm", at: Spot { x: 34, y: 15 } }],
+  }
+}
+
+test "all that the map can show stands out from every ground, in sight or not, with any colors" {
+  (ground, is_lit, support) = (each(Ground.all), each(true, false), each(in_color))
+  var board = Board.new(plain_of(ground), 78, 17, _ => is_lit)
+  riders = Side.all.map(side => palette.banner(side).toward(palette.white, 60))
+  for x, ink in riders + [palette.gold, palette.white] { board.mark(Spot { x, y: 0 }, "•", ink) }
+  for side in Side.all { board.mark_hill(side, Spot { x: Int(side), y: 1 }) }
+  board.point_at(Spot { x: 5, y: 1 })
+
+  // The village is held by either side, or by neither.
+  garrison = foot(each(blue(1), red(1)), Spot { x: each(34, 0), y: 15 })
+  board.name_villages(plain_of(ground), [garrison])
+  for run in board.frame.runs().join([]).filter(each => not each.text.is_blank()) {
+    sent = as_sent(run.style, support)
+    expect without_brightness(sent.color) != without_brightness(sent.background)
+  }
+}
+
+test "no ground in sight has the background of any that's out of it, with 16 colors" {
+  papers = [true, false].map(is_lit => Set.of(Ground.all.map(ground => {
+    style = Board.new(plain_of(ground), 78, 17, _ => is_lit).frame.runs()[0][0].style
+    "{without_brightness(as_sent(style, :ansi16).background)}"
+  })))
+
+  expect not papers[0].has_any(papers[1])
+}
+
+test "a counter of any age can be read, and an old one doesn't look fresh, with any colors" {
+  (side, is_selected, support) = (each(Side.all), each(true, false), each(in_color))
+  fresh = as_sent(palette.counter(side, 0, is_selected), support)
+  for age in 0..=units.nightfall {
+    sent = as_sent(palette.counter(side, age, is_selected), support)
+    expect without_brightness(sent.color) != without_brightness(sent.background)
+    if age > 15 { expect sent != fresh }
+    if age >= 60 { expect sent.color != fresh.color }
+  }
 }
