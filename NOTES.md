@@ -22,6 +22,7 @@ None.
     told.
 11. A battle in which no order has an hour or a second step goes just as it did before orders had them.
 12. No brigade has a star while an answer to my last order to it is due.
+13. No mark on the screen is drawn in the color of its background, whatever colors the terminal has.
 
 ## Other rules
 News
@@ -29,6 +30,7 @@ News
 - Hills, woods and villages block a view, though from a hill only hills more than 2 squares off do.
   Troops in a wood are seen only from 2 squares.
 - Onlookers count their own side to the nearest 100 men, and the enemy to the nearest 500.
+- With only 16 colors, the ground that you can see is green, and the rest is black, as all is in the replay.
 - A counter stays where it was last reported, even if you can see that the square is now empty.
 - Of two counters on one square, the older is drawn on the nearest free one. Its text gives the real
   square.

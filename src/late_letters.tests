@@ -26,7 +26,7 @@ test "for as long as it's up, the News line has a brigade on the run just when y
     if not has_news and on_the_run(hq) == on_the_run(before.general(:blue)) { return }
 
     var frame = Frame.new((400, 24))  // No line is wrapped at this width.
-    hilltop.draw(edit frame, game.land, hq, reader)
+    hilltop.draw(edit frame, game.land, hq, reader, :true_color)
     line = frame.text().lines().first_where(each => each.contains("News:")) else ""
     if has_news { expect line.starts_with(units.clock_time(game.now)) }
     for brigade in units.brigades_of(:blue) {
@@ -51,7 +51,7 @@ test "at 80 by 24, all of the news is on the screen, whichever brigade is picked
     news = reader.notice else panic("news leaves a notice")
     reader.selected = BrigadeId { side: :blue, number: 1 + game.now % 6 }
     var frame = Frame.new((80, 24))
-    hilltop.draw(edit frame, game.land, hq, reader)
+    hilltop.draw(edit frame, game.land, hq, reader, :true_color)
     expect frame.text().replace("\n", " ").contains(news.line(hq))
   })
 }
@@ -86,7 +86,7 @@ test "the roster's stars agree with the dispatch book, and each is news just as 
 
     if stars == earlier and hq.inbox.size == before.general(:blue).inbox.size { return }
     var frame = Frame.new((80, 24))
-    hilltop.draw(edit frame, game.land, hq, reader)
+    hilltop.draw(edit frame, game.land, hq, reader, :true_color)
     shown = frame.text()
     expect units.brigades_of(:blue).filter(each => shown.contains("{each.label()}*")) == stars
     earlier = stars

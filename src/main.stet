@@ -30,8 +30,9 @@ const screen_options = ui.Options { uses_mouse: false, uses_alt: false }
 // Takes over the terminal, runs the view until it ends, and then puts the terminal back.
 fn run_on_screen(edit game: App) -> ui.Ending {
   (ending, received) = terminal.full_screen(time_to_stop, screen => with ScreenIo = screen.io() {
+    support = ScreenIo.palette()
     ui.run(edit game, screen_options, (edit draft, edit provider) => with ui.View = edit provider {
-      view.show(edit draft)
+      view.show(edit draft, support)
     })
   })
 

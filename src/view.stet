@@ -1,4 +1,5 @@
 // Connects the app to the terminal's keys, clock and screen.
+import colors { ColorSupport }
 import extra/term_ui as ui
 import extra/tui
 import ./app { App, Prompt, look_alike }
@@ -7,7 +8,7 @@ import ./screen/hilltop
 import ./screen/palette
 
 // This runs again after every key or timer, so change the state only inside a handler.
-pub fn show(edit app: App) {
+pub fn show(edit app: App, support: ColorSupport) {
   ui.intercept_keys(event => {
     :key(key, mods) = event else return false
     if mods.has_ctrl { return false }
@@ -22,26 +23,31 @@ pub fn show(edit app: App) {
 
   if app.beat_length() is some(period) and ui.every("clock", period) { app.beat() }
 
-  ui.canvas((edit frame) => draw(edit frame, app))
+  ui.canvas((edit frame) => draw(edit frame, app, support))
   if app.prompt is some(prompt) { show_prompt(app, prompt) }
 }
 
-fn draw(edit frame: tui.Frame, app: App) {
+fn draw(edit frame: tui.Frame, app: App, support: ColorSupport) {
   match app.replay {
-    some(viewer) => viewer.draw(edit frame, app.battle)
-    none => hilltop.draw(edit frame, app.battle.land, app.battle.general(:blue), app.desk)
+    some(viewer) => viewer.draw(edit frame, app.battle, support)
+    none => hilltop.draw(edit frame, app.battle.land, app.battle.general(:blue), app.desk, support)
   }
 }
 
 // However else two battles differ, the same news and the same desk give the same picture.
-pub fn the_screen_shows_only_my_own_news(a: App, b: App, blank: tui.Frame) -> ProofOnly<Bool> {
+pub fn the_screen_shows_only_my_own_news(
+  a: App,
+  b: App,
+  blank: tui.Frame,
+  support: ColorSupport,
+) -> ProofOnly<Bool> {
   proved require look_alike(a, b)
 
   claim result
 
   var picture_a = copy blank, picture_b = copy blank
-  draw(edit picture_a, a)
-  draw(edit picture_b, b)
+  draw(edit picture_a, a, support)
+  draw(edit picture_b, b, support)
   proof_only(identical(picture_a, picture_b))
 }
 

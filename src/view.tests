@@ -26,7 +26,7 @@ fn Game.press(edit self, keys: Str) -> Text { @frame_after(keys).text() }
 
 fn Game.frame_after(edit self, keys: Str) -> tui.Frame {
   @session.send_keys(keys, uses_alt: false)
-  @session.render((edit provider) => with ui.View = edit provider { show(edit @app) })
+  @session.render((edit provider) => with ui.View = edit provider { show(edit @app, :true_color) })
 }
 
 // Lets real time pass.
@@ -186,7 +186,13 @@ test "through a whole battle, every cell and color comes from your headquarters 
   var shown = game.frame_after(opening)
   while game.app.battle.verdict is none {
     var allowed = tui.Frame.new((80, 24))
-    hilltop.draw(edit allowed, game.app.battle.land, game.app.battle.general(:blue), game.app.desk)
+    hilltop.draw(
+      edit allowed,
+      game.app.battle.land,
+      game.app.battle.general(:blue),
+      game.app.desk,
+      :true_color,
+    )
     expect shown.runs() == allowed.runs()
     shown = game.frame_after("\t.")
   }

@@ -1,4 +1,5 @@
 // Steps through a finished battle, with a general's belief beside the truth.
+import colors { ColorSupport }
 import extra/tui { Frame, Key, Run }
 import /src/command/chart { Sighting }
 import /src/command/units { BrigadeId, Minute, Side, clock_time }
@@ -61,7 +62,7 @@ pub fn Viewer.press(edit self, key: Key, is_shifted: Bool) {
   }
 }
 
-pub fn Viewer.draw(self, edit frame: Frame, game: Battle) {
+pub fn Viewer.draw(self, edit frame: Frame, game: Battle, support: ColorSupport) {
   scene = @past.scenes[@minute]
   columns = max((frame.columns - 1) / 2, 0)
 
@@ -77,9 +78,14 @@ pub fn Viewer.draw(self, edit frame: Frame, game: Battle) {
   whose = if @believer is :blue { "you" } else { "the enemy" }
   left_title = "{clock_time(@minute)} What {whose} believed".pad_end(frame.columns - columns)
   panel.put_line(edit frame, 0, [strong(left_title), strong("What happened")], palette.bar)
-  frame.put_frame(0, 1, @map(game, scene.charts[Int(@believer)].latest.values(), [], columns, rows))
+  belief = scene.charts[Int(@believer)].latest.values()
+  frame.put_frame(0, 1, @map(game, belief, [], columns, rows, support))
   truth = scene.facts.map(fact => fact.state)
-  frame.put_frame(frame.columns - columns, 1, @map(game, truth, scene.riders, columns, rows))
+  frame.put_frame(
+    frame.columns - columns,
+    1,
+    @map(game, truth, scene.riders, columns, rows, support),
+  )
 
   panel.put_passage(edit frame, 1 + rows, frame.rows - 1, passage)
   panel.put_keys(edit frame, [
@@ -99,8 +105,9 @@ fn Viewer.map(
   riders: [(Side, Spot)],
   columns: Int,
   rows: Int,
+  support: ColorSupport,
 ) -> Frame {
-  var board = Board.new(game.land, columns, rows, _ => false)
+  var board = Board.new(game.land, columns, rows, support, _ => false)
   board.name_villages(game.land, brigades)
   for (side, at) in riders {
     board.mark(at, "•", palette.banner(side).toward(palette.white, 60))

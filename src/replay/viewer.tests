@@ -4,7 +4,7 @@ import /src/field/umpire
 
 fn screen(viewer: Viewer, game: Battle) -> Text {
   var frame = Frame.new((80, 24))
-  viewer.draw(edit frame, game)
+  viewer.draw(edit frame, game, :true_color)
   frame.text()
 }
 
@@ -60,7 +60,7 @@ test "the maps and the words on the screen are those of the minute that's shown"
 
     for index, real in truth {
       var frame = Frame.new((160, 36))  // No line is wrapped at this width.
-      viewer.draw(edit frame, finished)
+      viewer.draw(edit frame, finished, :true_color)
       shown = frame.text()
       belief = chart.of(real.brigade).map(seen => {
         "{words.sighting(then.land, seen)} (as of {clock_time(seen.seen)})"

@@ -1,8 +1,9 @@
 // Draws the map, stretched to fill a frame.
 pub module
 
+import colors { ColorSupport }
 import splitmix
-import extra/tui { Frame, Style }
+import extra/tui { Color, Frame, Style }
 import /src/command/chart { Sighting }
 import /src/command/units { BrigadeId, Minute, Side }
 import /src/command/victory
@@ -11,16 +12,26 @@ import /src/land/terrain { Ground, Terrain }
 import ./palette { Rgb, ink_on, rgb }
 
 // A map that's being drawn. It's never smaller than one cell for each square.
-pub type Board { frame: Frame, papers: List<Rgb> }
+pub type Board { frame: Frame, papers: List<Color> }
 
 // Starts with the bare ground, which is brighter where `is_lit`.
-pub fn Board.new(land: Terrain, columns: Int, rows: Int, is_lit: fn(Spot) -> Bool) -> Board {
+pub fn Board.new(
+  land: Terrain,
+  columns: Int,
+  rows: Int,
+  support: ColorSupport,
+  is_lit: fn(Spot) -> Bool,
+) -> Board {
   var board = Board {
     frame: Frame.new((max(columns, spots.width), max(rows, spots.height))),
-    papers: List.filled(spots.width * spots.height, palette.black),
+    papers: List.filled(spots.width * spots.height, palette.black.color()),
   }
 
-  for spot in spots.all() { board.paint_square(spot, land.ground(spot), is_lit(spot)) }
+  for spot in spots.all() {
+    ground = land.ground(spot)
+    board.paint_square(spot, look(ground).marks, ground_style(ground, is_lit(spot), support))
+  }
+
   board
 }
 
@@ -46,7 +57,11 @@ pub fn Board.name_villages(edit self, land: Terrain, brigades: [Sighting]) {
 // Puts one character on a square, and keeps the ground's color behind it.
 pub fn Board.mark(edit self, at: Spot, glyph: Str, ink: Rgb) {
   (column, row) = @center(at)
-  @frame.put(column, row, glyph, Style { ..ink_on(ink, @papers[at.index()]), bold: true })
+  @frame.put(column, row, glyph, Style {
+    color: ink.color(),
+    background: @papers[at.index()],
+    bold: true,
+  })
 }
 
 // Brackets a square, and leaves what's on it in view.
@@ -137,11 +152,26 @@ table look(ground: Ground) -> Look {
   :village => Look { marks: "⌂", ink: rgb(0xfff0c8), paper: rgb(0x94602c) }
 }
 
-fn Board.paint_square(edit self, at: Spot, ground: Ground, is_lit: Bool) {
-  Look { marks, ink, paper } = look(ground)
+// Of 16 colors, the nearest to a ground's ink is often the nearest to its paper too, so those
+// terminals get their own. Only the first eight are safe as backgrounds.
+table in_16_colors(ground: Ground, is_lit: Bool) -> Style {
+  :marsh or :river    | true  => Style { color: :blue, background: :green }
+  _                   | true  => Style { color: :black, background: :green }
+  :open or :wood      | false => Style { color: :green, background: :black }
+  :road or :hill      | false => Style { color: :yellow, background: :black }
+  :marsh or :river    | false => Style { color: :cyan, background: :black }
+  :bridge or :village | false => Style { color: :white, background: :black }
+}
+
+fn ground_style(ground: Ground, is_lit: Bool, support: ColorSupport) -> Style {
+  if support is :ansi16 { return in_16_colors(ground, is_lit) }
+  Look { ink, paper, .. } = look(ground)
   shade = if is_lit { 0 } else { 35 }
-  @papers[at.index()] = paper.toward(palette.black, shade)
-  style = ink_on(ink.toward(palette.black, shade), @papers[at.index()])
+  ink_on(ink.toward(palette.black, shade), paper.toward(palette.black, shade))
+}
+
+fn Board.paint_square(edit self, at: Spot, marks: Str, style: Style) {
+  @papers[at.index()] = style.background
   choices = marks.char_list()
   (left, top) = @corner(at.x, at.y)
   (right, bottom) = @corner(at.x + 1, at.y + 1)

@@ -1,5 +1,4 @@
-import colors { ColorSupport }
-import extra/tui { Color, Run }
+import extra/tui { Run }
 import /src/command/samples { blue, foot, red }
 import /src/land/terrain { Village }
 
@@ -16,7 +15,7 @@ fn lake() -> Terrain {
 
 fn shown(columns: Int, rows: Int, focus: Spot) -> Text {
   var frame = Frame.new((columns, rows))
-  var board = Board.new(lake(), columns, rows, _ => true)
+  var board = Board.new(lake(), columns, rows, :true_color, _ => true)
   board.name_villages(lake(), [])
   board.show(edit frame, focus)
   frame.text()
@@ -30,7 +29,7 @@ test "the map fills a frame of any size" {
 
 test "blank ground is colored to the edge of the frame" {
   var frame = Frame.new((80, 17))
-  Board.new(Terrain.flat(), 80, 17, _ => true).show(edit frame, Spot { x: 0, y: 0 })
+  Board.new(Terrain.flat(), 80, 17, :true_color, _ => true).show(edit frame, Spot { x: 0, y: 0 })
   expect frame.runs().all(row => tui.row_width(row) == 80 and row.size == 1)
 }
 
@@ -40,7 +39,7 @@ test "a small frame shows the part around the focus" {
 }
 
 fn with_brigades(brigades: [Sighting], now: Minute) -> Frame {
-  var board = Board.new(lake(), 78, 17, _ => true)
+  var board = Board.new(lake(), 78, 17, :true_color, _ => true)
   board.place_brigades(brigades, now, selected: blue(6))
   board.frame
 }
@@ -69,7 +68,7 @@ test "no counter hides another" (at: Spot) {
 
 test "a village's name makes way for a brigade" {
   brigades = [foot(red(1), Spot { x: 34, y: 14 })]
-  var board = Board.new(lake(), 78, 17, _ => true)
+  var board = Board.new(lake(), 78, 17, :true_color, _ => true)
   board.name_villages(lake(), brigades)
   board.place_brigades(brigades, 0, selected: blue(1))
   expect board.frame.text().contains("Holm") and board.frame.text().contains("A▪")
@@ -99,7 +98,7 @@ fn plain_of(ground: Ground) -> Terrain {
 
 test "all that the map can show stands out from every ground, in sight or not, with any colors" {
   (ground, is_lit, support) = (each(Ground.all), each(true, false), each(in_color))
-  var board = Board.new(plain_of(ground), 78, 17, _ => is_lit)
+  var board = Board.new(plain_of(ground), 78, 17, support, _ => is_lit)
   riders = Side.all.map(side => palette.banner(side).toward(palette.white, 60))
   for x, ink in riders + [palette.gold, palette.white] { board.mark(Spot { x, y: 0 }, "•", ink) }
   for side in Side.all { board.mark_hill(side, Spot { x: Int(side), y: 1 }) }
@@ -116,7 +115,7 @@ test "all that the map can show stands out from every ground, in sight or not, w
 
 test "no ground in sight has the background of any that's out of it, with 16 colors" {
   papers = [true, false].map(is_lit => Set.of(Ground.all.map(ground => {
-    style = Board.new(plain_of(ground), 78, 17, _ => is_lit).frame.runs()[0][0].style
+    style = Board.new(plain_of(ground), 78, 17, :ansi16, _ => is_lit).frame.runs()[0][0].style
     "{without_brightness(as_sent(style, :ansi16).background)}"
   })))
 

@@ -1,6 +1,7 @@
 // Draws the battle as the general believes it to be.
 pub module
 
+import colors { ColorSupport }
 import extra/tui { Frame, Run }
 import /src/command/headquarters { Headquarters }
 import /src/command/orders { Instruction }
@@ -18,7 +19,7 @@ import ./words
 // The roster, two rows on one brigade, two of letters, and the keys.
 const least_panel_rows = 6
 
-pub fn draw(edit frame: Frame, land: Terrain, hq: Headquarters, desk: Desk) {
+pub fn draw(edit frame: Frame, land: Terrain, hq: Headquarters, desk: Desk, support: ColorSupport) {
   if desk.book is some(book) { return book.draw(edit frame, land, hq) }
 
   // The map gets two thirds of any rows beyond the 24 that everything needs.
@@ -26,7 +27,7 @@ pub fn draw(edit frame: Frame, land: Terrain, hq: Headquarters, desk: Desk) {
   panel_rows = least_panel_rows + spare_rows / 3
   roster_row = max(frame.rows - panel_rows, 1)
   panel.put_line(edit frame, 0, heading(land, hq, desk), palette.bar)
-  frame.put_frame(0, 1, map(land, hq, desk, frame.columns, roster_row - 1))
+  frame.put_frame(0, 1, map(land, hq, desk, frame.columns, roster_row - 1, support))
   panel.put_line(edit frame, roster_row, roster(hq, desk.selected, frame.columns))
 
   panel.put_passage(edit frame, roster_row + 1, frame.rows - 1, passage(land, hq, desk))
@@ -109,10 +110,22 @@ fn heading(land: Terrain, hq: Headquarters, desk: Desk) -> List<Run> {
   runs
 }
 
-fn map(land: Terrain, hq: Headquarters, desk: Desk, columns: Int, rows: Int) -> Frame {
+fn map(
+  land: Terrain,
+  hq: Headquarters,
+  desk: Desk,
+  columns: Int,
+  rows: Int,
+  support: ColorSupport,
+) -> Frame {
   // On a narrow terminal the map scrolls, so that each square keeps room for a whole counter.
-  var board =
-    Board.new(land, max(columns, 2 * spots.width), rows, spot => land.can_see(hq.eye(), spot))
+  var board = Board.new(
+    land,
+    max(columns, 2 * spots.width),
+    rows,
+    support,
+    spot => land.can_see(hq.eye(), spot),
+  )
   brigades = hq.chart.latest.values()
   selected = hq.chart.of(desk.selected) else panic("only a brigade on the chart can be picked")
   if desk.draft is some(draft) {
