@@ -696,3 +696,25 @@ test "a loaded battle has Abbot's star at once, and doesn't announce it again"
   expect game.roster().starts_with("1*Abbot") and not game.press("").contains("News:")
   expect game.news_until("11:47") == ["11:47 News: Enemy B is sighted."]
 }
+
+test "Grey's halt under each new order is news once, though he had missed an hour before" {
+  var game = Game.new(1)
+  _ = game.press("1m\tHna\tt{down}{down}\r\r")
+  expect game.news_until("10:29").last() == "10:29 News: 1 Grey wants orders."
+  _ = game.press("a\t\r\r ")
+  expect game.news_until("11:20").last() == "11:20 News: 1 Grey has stopped."
+  expect game.press("").starts_with("11:20 paused") and game.roster().starts_with("1 Grey")
+  refusal = "won't attack B without help, 1,100 against 2,000"
+  expect game.book_at("11:20").replace("\n", " ").contains("has your order; {refusal}")
+
+  is_told_again = each(false, true)
+  _ = game.fight_until("11:25")
+  if is_told_again { _ = game.press("a\t\r\r") }
+  expect game.news_until("13:20").filter(line => line.contains("Grey"))
+    == if is_told_again { ["12:16 News: 1 Grey has stopped."] } else { [] }
+
+  came = if is_told_again { "13:20" } else { "12:24" }
+  expect game.book_at("13:20")
+    .lines()
+    .any(line => line.starts_with("{came} ◄ 1 Grey") and line.contains("won't attack B"))
+}
