@@ -128,3 +128,47 @@ test "an undelivered order brings the star back, as news" {
   hq.receive(:not_found(0), Chart.new())
   expect alarms.read_out(hq) == ["1 Abel couldn't be found.", "1 Abel wants orders."]
 }
+
+table Saying | reason: Reason       | is_halt: Bool {
+  marching   | :marching(at(20, 8)) | false
+  holding    | :holding(at(20, 8))  | false
+  fighting   | :defending(met)      | false
+  refusing   | :balking(met)        | true
+  halted     | :halted_by(met)      | true
+  baffled    | :baffled_by(met.foe) | true
+  too_late   | :missed(5)           | true
+}
+
+// Abel writes a letter every ten minutes, and one with a slow rider is overtaken by the next two.
+data Posting { saying: Saying, has_new_order: Bool, is_slow: Bool }
+
+test "each halt is news once under each order, in whatever order the letters come" (
+  postings: List<Posting>,
+) {
+  var post = List<(Int, Saying, Report)>(), serial = 0
+  for index, posting in postings {
+    if posting.has_new_order { serial += 1 }
+    letter = Report { ..report(10 * index), reason: posting.saying.reason, obeying: serial }
+    post.push((10 * index + if posting.is_slow { 25 } else { 0 }, posting.saying, letter))
+  }
+
+  var hq = general(:blue), alarms = Alarms.new(), known: (Saying, Report)? = none
+  for (_, saying, letter) in post.sorted_by(each => each.0) {
+    hear(edit hq, letter)
+    news = alarms.read_out(hq)
+    if known is some((_, last)) and last.written() > letter.written() {
+      expect news.is_empty()
+      continue
+    }
+
+    is_same_halt = known is some((said, last)) and said.is_halt and last.obeying == letter.obeying
+    if saying is :too_late and known is not some((:too_late, _)) {
+      expect news == ["1 Abel wants orders."]
+    } else {
+      expect news.count(each => each == "1 Abel has stopped.")
+        == if saying.is_halt and not is_same_halt { 1 } else { 0 }
+    }
+
+    known = (saying, letter)
+  }
+}
