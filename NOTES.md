@@ -41,6 +41,9 @@ News
   what they passed.
 - The clock stops for a first sighting, an undelivered order, a new star, or a report of a fight, a halt,
   a retreat or a rout, unless `p` turns that off. It waits while you write, read the book or answer a box.
+- The first report of a halt under each order is news, whatever he wrote under the order before. More
+  letters of the same halt raise nothing, nor does old news, nor a fight that goes on under a new order.
+  Two halts of one brigade that come in the same minute are told once.
 - Of two letters that come from one brigade in the same minute, the older can still raise news.
 - A News line stays until the next key or the next news, and keeps the time at which it came.
 - For as long as it's up, news of your brigade is set beside your newest sighting of it.

@@ -19,11 +19,20 @@ pub table Trouble | plain: Str        | outdated: Str {
   idle            | "wants orders"    | "wanted orders, but has since broken"
 }
 
+// What a letter tells of. Another on the same subject isn't news.
+data Subject { topic: Topic, halted_under: Size? }
+
+// A halt under one order isn't the same halt as under the last.
+fn subject_of(report: Report) -> Subject {
+  about = topic(report.reason)
+  Subject { topic: about, halted_under: if about is :stalled { report.obeying } else { none } }
+}
+
 // How far the general's news has been looked through.
 pub type Alarms {
   letters_read: Size = 0,
   enemies_known: Size = 0,
-  topics: Map<BrigadeId, Topic> = Map(),
+  subjects: Map<BrigadeId, Subject> = Map(),
   starred: Set<BrigadeId> = Set(),
 }
 
@@ -38,10 +47,14 @@ pub fn Alarms.check(edit self, hq: Headquarters) -> List<Alarm> {
     }
 
     report = arrival.letter.enclosed() else continue
-    (brigade, latest) = (report.own.brigade, topic(report.reason))
-    if arrival.was_overtaken or @topics.get(brigade) == latest { continue }
-    @topics[brigade] = latest
-    if trouble_in(latest) is some(trouble) { urgent.push(:in_trouble(report.own, trouble)) }
+    (brigade, latest) = (report.own.brigade, subject_of(report))
+    if arrival.was_overtaken or @subjects.get(brigade) == latest { continue }
+    @subjects[brigade] = latest
+    trouble = trouble_in(latest.topic) else continue
+
+    // The answers to two orders can come together, and the line needn't say it twice.
+    if trouble is :halt { urgent.retain(alarm => not alarm.is_halt_of(brigade)) }
+    urgent.push(:in_trouble(report.own, trouble))
   }
 
   for report in @new_stars(hq) {
@@ -81,7 +94,7 @@ fn Alarm.is_halt_of(self, brigade: BrigadeId) -> Bool {
   self is :in_trouble(writer, :halt) and writer.brigade == brigade
 }
 
-table trouble_in(subject: Topic) -> Trouble? {
+table trouble_in(about: Topic) -> Trouble? {
   :at_rest or :on_the_move => none
   :in_action               => :fight
   :stalled                 => :halt

@@ -172,3 +172,20 @@ test "each halt is news once under each order, in whatever order the letters com
     known = (saying, letter)
   }
 }
+
+test "halts under two orders that come in one minute are told once" {
+  var hq = general(:blue), alarms = Alarms.new()
+  for serial in 0..2 {
+    hear(edit hq, Report { ..report(10 + serial), reason: :balking(met), obeying: serial })
+  }
+
+  expect alarms.read_out(hq) == ["1 Abel has stopped."]
+}
+
+test "a fight that goes on under a new order isn't news again" {
+  var hq = general(:blue), alarms = Alarms.new()
+  for serial, line in ["1 Abel is engaged.", ""] {
+    hear(edit hq, Report { ..report(10 + serial), reason: :defending(met), obeying: serial })
+    expect alarms.read_out(hq).join(" ") == line
+  }
+}
