@@ -1,7 +1,8 @@
 import system { FakeDisk }
 import tasks
 import ./command/orders { Fallback, Instruction, Step }
-import ./command/samples { at, blue }
+import ./command/samples { at, blue, red }
+import ./command/units
 import ./replay/history { History }
 
 with Fs, Disk, FileInfo, FileControl = FakeDisk.new()
@@ -201,4 +202,22 @@ test "a battle under any edition takes an order in steps, and keeps it in a save
   game.send(Instruction { brigade: blue(3), task: :march(at(10, 7)), hour: 10, later })
   for _ in 0..90 { game.advance() }
   expect game.staffs[2].decision.reason == :holding(at(10, 3)) and decode(encode(game)) == game
+}
+
+// These were written just before the fourth edition. Each battle has a fault that it cured, and has
+// to keep it.
+const save_with_pursuit: [u8] = embed "golden/battle-10.save"
+const save_with_held_up_march: [u8] = embed "golden/battle-77.save"
+
+test "in a save from the third edition, a shattered brigade is still chased and fired on" {
+  game = decode(save_with_pursuit)
+  expect game.now == 420 and game.staffs[1].decision.reason == :pursuing(red(4))
+  expect game.armies[9].condition is :shattered and game.armies[9].men == 1
+}
+
+test "in a save from the third edition, an officer who's held up writes what he did before" {
+  game = decode(save_with_held_up_march)
+  letter = game.general(:blue).inbox.first_where(each => units.clock_time(each.at) == "11:11")
+  report = letter?.letter.enclosed() else panic("Ellis wrote from Marden")
+  expect report.own.activity is :fighting and report.reason is :marching(_)
 }

@@ -718,3 +718,16 @@ test "Grey's halt under each new order is news once, though he had missed an hou
     .lines()
     .any(line => line.starts_with("{came} ◄ 1 Grey") and line.contains("won't attack B"))
 }
+
+const save_before_a_retreat: [u8] = embed "golden/battle-177.save"
+
+test "Keane's star comes as late as it did, in a save from the third edition"
+    with Fs, Disk, FileInfo, FileControl = FakeDisk.new() {
+  var game = Game.new()
+  io.save("earlier.save", save_before_a_retreat)
+  game.app = App.load("earlier.save")
+  expect game.press("").starts_with("10:20 paused")
+  expect game.news_until("11:58").filter(line => line.contains("wants orders"))
+    == ["11:58 News: 1 Keane wants orders."]
+  expect game.book_at("11:58").contains("11:58 ◄ 1 Keane (wrote 11:31): fell back to 4 W of Lydd")
+}
