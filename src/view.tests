@@ -2,8 +2,9 @@
 import io
 import system { FakeDisk }
 import ./command/orders { Fallback, Instruction, Step }
-import ./command/samples { at, blue }
+import ./command/samples { at, blue, red }
 import ./command/units
+import ./field/battle { place }
 import ./replay/history { History }
 
 const right = "\x1b[C"
@@ -730,4 +731,31 @@ test "Keane's star comes as late as it did, in a save from the third edition"
   expect game.news_until("11:58").filter(line => line.contains("wants orders"))
     == ["11:58 News: 1 Keane wants orders."]
   expect game.book_at("11:58").contains("11:58 ◄ 1 Keane (wrote 11:31): fell back to 4 W of Lydd")
+}
+
+test "Lowe chases D while it's routed, and goes on to Belmar once it's shattered" {
+  var game = Game.new(10)
+  for number in 1..=6 {
+    _ = game.press("{number}a\t\tLLLLLkkna{"\t".repeat((number + 1) / 2)}\r\r")
+  }
+
+  expect game.press("2").contains("attack 12 E of Belmar; then attack Belmar")
+  _ = game.fight_until("13:00")
+  expect game.app.battle.armies[place(red(4))].condition is :routed
+  expect game.app.battle.staffs[1].decision.reason == :pursuing(red(4))
+
+  _ = game.fight_until("13:53")
+  shattered = game.app.battle.armies[place(red(4))]
+  expect shattered.condition is :shattered
+  while game.app.replay is none {
+    expect game.app.battle.staffs.all(staff => staff.decision.reason != :pursuing(red(4)))
+    game.app.beat()
+  }
+
+  expect game.app.battle.armies[place(red(4))].men == shattered.men
+  expect History.of(game.app.battle).events.any(event => {
+    event.brigade == blue(2)
+      and event.minute > 293
+      and event.text == "Advancing on Belmar as ordered."
+  })
 }
