@@ -68,6 +68,12 @@ spec fn names_only_the_seen(reason: Reason, outlook: Outlook) -> Bool {
   }
 }
 
+spec fn goes_for_no_shattered(decision: Decision, outlook: Outlook) -> Bool {
+  if decision.action is :close_with(foe, _) {
+    any other in outlook.others { other.brigade == foe and other.condition is not :shattered }
+  }
+}
+
 // How far he has got with his order. One who's `under_way` is on the last step that he began,
 // and one who's `early` or `too_late` keeps a post for the hour of the next.
 type Stage =
@@ -200,6 +206,9 @@ pub fn Officer.decide(edit self, land: Terrain, outlook: Outlook) -> Decision {
   // The reason that he gives is for what he does, and names no enemy that he can't see.
   claim is_explained(result)
   claim names_only_the_seen(result.reason, outlook)
+
+  // He never goes for a shattered brigade.
+  claim goes_for_no_shattered(result, outlook)
 
   // He says "as ordered" only of the order that he has, and that none has come only if none has.
   claim match result.reason {

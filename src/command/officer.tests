@@ -333,3 +333,24 @@ test "he does with an order in steps what he'd do with each as a single order" (
     expect officer.decide(Terrain.flat(), outlook) == aide.decide(outlook)
   }
 }
+
+test "an officer does just what he'd do if a shattered enemy weren't there" (
+  temper: Temper,
+  legs: Legs,
+  is_holding: Bool,
+  minutes: List<(Place, Place, Place?)>,
+) {
+  steps =
+    legs.map(leg => if leg.is_attack { attack(square(leg.to)) } else { march(square(leg.to)) })
+  var officer = if is_holding { ordered(temper, :hold) } else { planned(temper, steps) }
+  var twin = copy officer
+  for (place, wreck_place, routed_place) in minutes {
+    var others = List<Sighting>()
+    if routed_place is some(there) {
+      others.push(Sighting { ..foot(red(2), at(11 + there, 10)), condition: :routed })
+    }
+
+    wreck = Sighting { ..foot(red(1), square(wreck_place)), condition: :shattered }
+    expect officer.sees([wreck] + others, square(place)) == twin.sees(others, square(place))
+  }
+}

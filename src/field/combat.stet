@@ -12,6 +12,11 @@ const minutes_to_dig_in = 20
 
 // `actions` has what each brigade's officer told it to do.
 pub fn fight(land: Terrain, edit armies: [Troops], actions: [Action], dice: Dice) {
+  // A shattered brigade loses no more men.
+  claim every index, was in old armies {
+    if was.condition is :shattered { armies[index].men == was.men }
+  }
+
   var losses = List.filled(armies.size, 0), attackers = List.filled(armies.size, 0)
   var has_fired = List.filled(armies.size, false)
   for index, shooter in armies {

@@ -1,6 +1,6 @@
 // In whole battles, each officer has an understudy, who's told only what the umpire allows.
 import /src/command/orders { Step }
-import ./battle { Battle }
+import ./battle { Battle, place }
 import ./fairness { Move }
 import ./umpire
 
@@ -97,6 +97,32 @@ test "nobody acts on a step before its hour, before the last goal, or after givi
         }
         :withdrawing(_, _) | :fleeing | :missed(_) => watch.has_given_up = true
         else => {}
+      }
+    }
+  })
+}
+
+test "on either side, nobody chases or fires on a shattered brigade" (
+  seed: u32,
+  moves: List<Move>,
+) {
+  set_time_limit(120s)
+  _ = fairness.play(seed, moves + fairness.busy_day(seed), (before, game) => {
+    for index, troops in game.armies {
+      if troops.condition is :shattered {
+        expect game.staffs.all(staff => staff.decision.reason != :pursuing(troops.id))
+      }
+
+      if before.armies[index].condition is :shattered {
+        expect troops.men == before.armies[index].men
+      }
+
+      if troops.activity is :fighting {
+        expect game.armies.any(other => {
+          other.id.side != troops.id.side
+            and other.is_next_to(troops)
+            and before.armies[place(other.id)].condition is not :shattered
+        })
       }
     }
   })
