@@ -20,7 +20,7 @@ None.
    back, broken or given that order up.
 10. Nothing on my screen shows how far a brigade has got with its steps, beyond what I've seen or been
     told.
-11. A battle in which no order has an hour or a second step goes just as it did before orders had them.
+11. Every save that has ever loaded still loads, and its troops, riders and letters go just as they did.
 12. No brigade has a star while an answer to my last order to it is due.
 13. No mark on the screen is drawn in the color of its background, whatever colors the terminal has.
 
@@ -122,6 +122,8 @@ Fighting and winning
   at double strength against troops without cover.
 - A brigade routs at about a quarter lost, or sooner if it's fought by several. It rallies when it's left
   alone, unless it has lost over a third, and then it's shattered.
+- Nobody on either side chases or fires on a shattered brigade. An officer who sees that his quarry is
+  shattered goes on with his order. A bold one still chases a brigade that's only routed.
 - A village is held by the nearest brigade within 2 squares that isn't on the run, and by nobody in a
   tie. Equal villages at nightfall, or both armies breaking at once, is a draw.
 - A battle ends the moment that an army breaks, though you may not have heard yet.
@@ -139,4 +141,5 @@ Saving
 - A save holds the seed and your orders, so a battle keeps the edition of the rules that it began
   under. In the first edition, a rider who turns aside keeps the time that he has spent on the square
   ahead, and so can outrun a horse for a few squares. In the first two, an officer doesn't remember his
-  steps, and so can pace between two squares for hours. Every edition takes orders with steps and hours.
+  steps, and so can pace between two squares for hours. In the first three, a shattered brigade is
+  chased and fired on. Every edition takes orders with steps and hours.

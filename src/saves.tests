@@ -166,7 +166,7 @@ const unbegun_save: [u8] = embed "golden/battle-42.save"
 const save_with_fallbacks: [u8] = embed "golden/battle-43.save"
 
 test "saves from before orders had steps still load" {
-  expect decode(unbegun_save) == Battle.new(42)
+  expect decode(unbegun_save) == Battle.new(42, :third)
   game = decode(save_with_fallbacks)
   expect game.now == 400 and game.general(:blue).errands.size == 7
 }

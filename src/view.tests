@@ -3,9 +3,9 @@ import io
 import system { FakeDisk }
 import ./command/orders { Fallback, Instruction, Step }
 import ./command/samples { at, blue, red }
-import ./command/units
-import ./field/battle { place }
-import ./replay/history { History }
+import ./command/units { BrigadeId }
+import ./field/battle { Battle, place }
+import ./replay/history { Fact, History }
 
 const right = "\x1b[C"
 const left = "\x1b[D"
@@ -733,29 +733,39 @@ test "Keane's star comes as late as it did, in a save from the third edition"
   expect game.book_at("11:58").contains("11:58 ◄ 1 Keane (wrote 11:31): fell back to 4 W of Lydd")
 }
 
-test "Lowe chases D while it's routed, and goes on to Belmar once it's shattered" {
-  var game = Game.new(10)
+// Sends every brigade against the square that's the enemy's hill in battle 10, and then against a
+// village, and returns the whole day.
+fn raid(seed: u32) -> History {
+  var game = Game.new(seed)
   for number in 1..=6 {
     _ = game.press("{number}a\t\tLLLLLkkna{"\t".repeat((number + 1) / 2)}\r\r")
   }
 
-  expect game.press("2").contains("attack 12 E of Belmar; then attack Belmar")
-  _ = game.fight_until("13:00")
-  expect game.app.battle.armies[place(red(4))].condition is :routed
-  expect game.app.battle.staffs[1].decision.reason == :pursuing(red(4))
+  while game.app.replay is none { game.app.beat() }
+  History.of(game.app.battle)
+}
 
-  _ = game.fight_until("13:53")
-  shattered = game.app.battle.armies[place(red(4))]
-  expect shattered.condition is :shattered
-  while game.app.replay is none {
-    expect game.app.battle.staffs.all(staff => staff.decision.reason != :pursuing(red(4)))
-    game.app.beat()
+// Returns the first minute at which a brigade's state and reason are such, if there is one.
+fn History.first_time(self, brigade: BrigadeId, is_such: fn(Fact) -> Bool) -> Text? {
+  units.clock_time(try @scenes.find_where(scene => is_such(scene.facts[place(brigade)])))
+}
+
+test "a bold officer chases a routed brigade, and goes on with his order when one is shattered" {
+  set_time_limit(120s)
+
+  // In battle 10, F is shattered, and D gets away from Lowe. In 21, the chase itself shatters A.
+  (seed, chaser, quarry, wreck, shattered_at) =
+    each((10, blue(2), red(4), red(6), "12:32"), (21, blue(2), red(1), red(1), "14:12"))
+  day = raid(u32(seed))
+  expect day.first_time(chaser, fact => fact.reason == :pursuing(quarry)) is not none
+  expect day.first_time(wreck, fact => fact.state.condition is :shattered) == shattered_at
+
+  after = day.scenes.filter(scene => scene.facts[place(wreck)].state.condition is :shattered)
+  for scene in after {
+    expect scene.facts[place(wreck)].state.men == after[0].facts[place(wreck)].state.men
+    expect scene.facts.all(fact => fact.reason != :pursuing(wreck))
   }
 
-  expect game.app.battle.armies[place(red(4))].men == shattered.men
-  expect History.of(game.app.battle).events.any(event => {
-    event.brigade == blue(2)
-      and event.minute > 293
-      and event.text == "Advancing on Belmar as ordered."
-  })
+  northern_village = Battle.new(u32(seed)).land.villages[0].at
+  expect after.any(scene => scene.facts[place(chaser)].reason == :advancing(northern_village))
 }

@@ -95,8 +95,9 @@ pub type Officer {
   // The squares that he has come to since he last stood, had an order or began a step. What he sees
   // changes with each, so without these he could go to and fro for ever.
   tracks: List<Spot> = [],
-  // This is false in a battle from before officers did.
+  // Each of these is false in a battle from before officers did.
   keeps_tracks: Bool,
+  spares_the_shattered: Bool,
 }
   // Nothing but receiving an order changes the one that he's acting on.
   claim every method except [receive] { @order == old @order }
@@ -180,8 +181,12 @@ const dread_of_pacing = 400
 // Once he has come back to a square this often, he won't set out from it after an enemy.
 const most_returns = 3
 
-pub fn Officer.new(temper: Temper, keeps_tracks: Bool = true) -> Officer {
-  Officer { temper, keeps_tracks }
+pub fn Officer.new(
+  temper: Temper,
+  keeps_tracks: Bool = true,
+  spares_the_shattered: Bool = true,
+) -> Officer {
+  Officer { temper, keeps_tracks, spares_the_shattered }
 }
 
 // Takes up an order, and returns true, unless he already has one that was written later.
@@ -208,7 +213,7 @@ pub fn Officer.decide(edit self, land: Terrain, outlook: Outlook) -> Decision {
   claim names_only_the_seen(result.reason, outlook)
 
   // He never goes for a shattered brigade.
-  claim goes_for_no_shattered(result, outlook)
+  claim if @spares_the_shattered { goes_for_no_shattered(result, outlook) }
 
   // He says "as ordered" only of the order that he has, and that none has come only if none has.
   claim match result.reason {
@@ -399,7 +404,8 @@ fn Officer.quarry(self, outlook: Outlook, goal: Spot) -> Sighting? {
 
   if @temper is not :bold { return none }
   outlook.enemies().first_where(enemy => {
-    not enemy.condition.can_fight and goal.is_within(pursuit_reach, enemy.at)
+    is_spared = enemy.condition is :shattered and @spares_the_shattered
+    not enemy.condition.can_fight and not is_spared and goal.is_within(pursuit_reach, enemy.at)
   })
 }
 

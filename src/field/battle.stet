@@ -70,7 +70,11 @@ pub fn Battle.new(seed: u32, edition: Edition = editions.latest) -> Battle {
   blue = deployment.raise(:blue, field.west_hill, edit rng)
   red = deployment.raise(:red, field.east_hill, edit rng)
   staffs = (blue.commanders + red.commanders).map(commander => Staff {
-    officer: Officer.new(commander.temper, keeps_tracks: edition is not :first | :second),
+    officer: Officer.new(
+      commander.temper,
+      keeps_tracks: not edition.is_before(:third),
+      spares_the_shattered: not edition.is_before(:fourth),
+    ),
     clerk: Clerk.new(),
     decision: Decision { action: :stand, reason: :awaiting_orders },
   })
@@ -145,7 +149,7 @@ pub fn Battle.advance(edit self) {
   @now += 1
   dice = Dice { seed: @seed, now: @now }
   @move_troops()
-  combat.fight(@land, edit @armies, @staffs.map(staff => staff.decision.action), dice)
+  combat.fight(@land, edit @armies, @staffs.map(staff => staff.decision.action), dice, @edition)
 
   (at_brigades, at_hills) = @move_riders(dice)
   for rider in at_brigades { @hand_over(rider) }

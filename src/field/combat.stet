@@ -2,6 +2,7 @@
 import /src/command/officer { Action }
 import /src/land/terrain { Terrain }
 import ./dice { Dice }
+import ./editions { Edition }
 import ./troops { Troops }
 
 // On open ground, it takes this many men to bring down one enemy in a minute.
@@ -11,16 +12,24 @@ const men_per_casualty = 220
 const minutes_to_dig_in = 20
 
 // `actions` has what each brigade's officer told it to do.
-pub fn fight(land: Terrain, edit armies: [Troops], actions: [Action], dice: Dice) {
+pub fn fight(
+  land: Terrain,
+  edit armies: [Troops],
+  actions: [Action],
+  dice: Dice,
+  edition: Edition,
+) {
   // A shattered brigade loses no more men.
   claim every index, was in old armies {
-    if was.condition is :shattered { armies[index].men == was.men }
+    if was.condition is :shattered and not edition.is_before(:fourth) {
+      armies[index].men == was.men
+    }
   }
 
   var losses = List.filled(armies.size, 0), attackers = List.filled(armies.size, 0)
   var has_fired = List.filled(armies.size, false)
   for index, shooter in armies {
-    target = choose_target(shooter, actions[index], armies) else continue
+    target = choose_target(shooter, actions[index], armies, edition) else continue
     var rng = dice.for_roll(:fire, shooter.id)
     crowd = armies.count(other => other.at == shooter.at and other.condition.can_fight)
     losses[target] += casualties(land, shooter, armies[target]) * rng.between(70, 130) / 100 / crowd
@@ -35,10 +44,14 @@ pub fn fight(land: Terrain, edit armies: [Troops], actions: [Action], dice: Dice
 }
 
 // Prefers an enemy who can fire back, and then the one that the officer named.
-fn choose_target(shooter: Troops, action: Action, armies: [Troops]) -> Int? {
+fn choose_target(shooter: Troops, action: Action, armies: [Troops], edition: Edition) -> Int? {
   if not shooter.condition.can_fight { return none }
   if action is :move(_) and shooter.activity is :marching { return none }
-  in_reach = armies.filter(other => shooter.opposes(other) and shooter.is_next_to(other))
+  in_reach = armies.filter(other => {
+    is_spared = other.condition is :shattered and not edition.is_before(:fourth)
+    shooter.opposes(other) and shooter.is_next_to(other) and not is_spared
+  })
+
   chosen = try in_reach.min_by(other => {
     is_named = action is :close_with(foe, _) and foe == other.id
     (not other.condition.can_fight, not is_named, shooter.at.tenths_to(other.at))

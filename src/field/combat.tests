@@ -1,10 +1,17 @@
 import /src/command/samples { at, blue, red }
+import ./editions
 import ./muster { foot_at }
 
 // Fights until some brigade runs, and returns which, and after how many minutes.
 fn first_to_run(land: Terrain, take armies: List<Troops>, seed: u32) -> (Text, Int) {
   for now in 0..500 {
-    fight(land, edit armies, List.filled(armies.size, Action.stand), Dice { seed, now })
+    fight(
+      land,
+      edit armies,
+      List.filled(armies.size, Action.stand),
+      Dice { seed, now },
+      editions.latest,
+    )
     if armies.first_where(troops => not troops.condition.can_fight) is some(beaten) {
       return (beaten.id.label(), now)
     }
@@ -33,6 +40,12 @@ test "nobody fires on a friend, or on an enemy who isn't next to him" {
 
 test "a brigade that's marching away takes fire and gives none" {
   var armies = [Troops { ..foot_at(blue(1), 5, 5), activity: :marching }, foot_at(red(1), 6, 5)]
-  fight(Terrain.flat(), edit armies, [:move(at(0, 5)), :stand], Dice { seed: 1, now: 0 })
+  fight(
+    Terrain.flat(),
+    edit armies,
+    [:move(at(0, 5)), :stand],
+    Dice { seed: 1, now: 0 },
+    editions.latest,
+  )
   expect armies[0].men < 2000 and armies[1].men == 2000
 }

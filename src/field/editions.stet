@@ -3,7 +3,10 @@
 
 // In the first, a rider who turned aside kept the effort that he had spent on the square ahead.
 // In the first two, an officer kept no tracks, and so could pace between two squares for hours.
-pub type Edition = first | second | third
+// In the first three, a shattered brigade was chased and fired on.
+pub type Edition = first | second | third | fourth
 
 // New battles are fought under this.
-pub const latest: Edition = :third
+pub const latest: Edition = :fourth
+
+pub fn Edition.is_before(self, other: Edition) -> Bool { Int(self) < Int(other) }
