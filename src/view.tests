@@ -769,3 +769,18 @@ test "a bold officer chases a routed brigade, and goes on with his order when on
   northern_village = Battle.new(u32(seed)).land.villages[0].at
   expect after.any(scene => scene.facts[place(chaser)].reason == :advancing(northern_village))
 }
+
+test "Keane writes that he wants orders 15 minutes after he wrote that he was holding" {
+  var game = Game.new(177)
+  expect game.press("1a\tfe\r\r")
+    .replace("\n", " ")
+    .contains("attack Lydd; if the enemy nears, fall back to 4 W of Lydd")
+  expect game.news_until("11:58").filter(line => line.contains("wants orders"))
+    == ["11:13 News: 1 Keane wants orders."]
+  expect game.roster().starts_with("1*Keane")
+
+  letters = game.press("d").lines().filter(line => line.contains("◄ 1 Keane")).reversed()
+  holding = letters.find_where(line => line.contains("(wrote 10:31): holding Lydd"))
+    else panic("he reached Lydd")
+  expect letters[holding + 1].contains("(wrote 10:46): fell back to 4 W of Lydd, and wants orders")
+}
