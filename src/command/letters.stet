@@ -51,6 +51,11 @@ pub fn Clerk.record(edit self, outlook: Outlook) {
 pub fn Clerk.mark_sent(edit self, report: Report) { @last_sent = report }
 
 pub fn Clerk.is_worth_sending(self, report: Report) -> Bool {
+  // He never goes on wanting orders for more than 15 minutes after a letter that didn't say so.
+  claim if @last_sent is some(sent) and sent.own.condition is not :shattered and is_call_due(report, sent) {
+    result
+  }
+
   last = @last_sent else return report.written() >= most_minutes_apart
   if last.own.condition.can_fight and not report.own.condition.can_fight { return true }
   if last.own.condition is :shattered { return false }
@@ -59,6 +64,12 @@ pub fn Clerk.is_worth_sending(self, report: Report) -> Bool {
   has_news = topic(report.reason) != topic(last.reason)
     or report.in_sight.any(enemy => not last.in_sight.has(enemy))
   waited >= if has_news { least_minutes_apart } else { most_minutes_apart }
+}
+
+spec fn is_call_due(report: Report, sent: Report) -> Bool {
+  report.reason is :withdrawn(_) | :rallied | :missed(_)
+    and sent.reason is not :withdrawn(_) | :rallied | :missed(_)
+    and report.own.seen - sent.own.seen >= 15
 }
 
 // A change of reason within one topic isn't news.

@@ -224,3 +224,21 @@ test "in real battles, riders are captured, lose the trail and are overtaken" {
 
   expect fates.size == battle.Fate.all.size and overtaken > 0
 }
+
+// Each brigade is to hold at or short of a village, with a refuge so near that a retreat is soon
+// over. Some refuges are the village itself, which the enemy may have.
+pub fn short_retreats(seed: u32) -> List<Move> {
+  villages = Battle.new(seed).land.villages
+  List.filled_by(6, turn => {
+    village = villages[turn / 2].at
+    Move {
+      wait: 40,
+      number: 1 + turn,
+      task: :march(Spot { ..village, x: village.x - (seed + turn / 2) % 3 }),
+      fallback: Fallback {
+        trigger: Trigger.all[(seed + turn) % 3],
+        to: Spot { ..village, x: village.x - (seed / 3 + turn) % 4 },
+      },
+    }
+  })
+}

@@ -1,5 +1,7 @@
 // In whole battles, each officer has an understudy, who's told only what the umpire allows.
+import /src/command/letters { Report }
 import /src/command/orders { Step }
+import /src/command/units { BrigadeId }
 import ./battle { Battle, place }
 import ./fairness { Move }
 import ./umpire
@@ -126,4 +128,38 @@ test "on either side, nobody chases or fires on a shattered brigade" (
       }
     }
   })
+}
+
+fn umpire_the_calls_for_orders(seed: u32, moves: [Move]) {
+  var last_letters = Map<BrigadeId, Report>()
+  _ = fairness.play(seed, moves, (_, game) => {
+    for rider in game.riders {
+      if rider.mission is :homeward(letter)
+          and letter.enclosed() is some(report)
+          and report.written() == game.now {
+        last_letters[rider.brigade] = report
+      }
+    }
+
+    for brigade, letter in last_letters {
+      if game.staffs[place(brigade)].decision.reason is :withdrawn(_) | :rallied | :missed(_) {
+        expect letter.wants_orders() or game.now - letter.written() < 15
+      }
+    }
+  })
+}
+
+test "an officer who wants orders has written so, unless he wrote in the last 15 minutes" (
+  seed: u32,
+  has_plans: Bool,
+  moves: List<Move>,
+) {
+  set_time_limit(120s)
+  first_moves = if has_plans { fairness.plans(seed) } else { fairness.short_retreats(seed) }
+  umpire_the_calls_for_orders(seed, first_moves + moves)
+}
+
+test "he has written so in the battles where a retreat was over before his next letter" {
+  seed = u32(each(36, 68, 77, 99))
+  umpire_the_calls_for_orders(seed, fairness.short_retreats(seed))
 }
