@@ -36,9 +36,9 @@ News
   square.
 - The villages in the heading are judged from your chart, and so may be wrong.
 - An officer reports each hour, and at once if his men break. From 15 minutes after a report, he also
-  writes if he then sees an enemy that it didn't name, or has changed his plan. An enemy who's gone
-  again by then waits for the next letter. A shattered brigade sends one last report. Riders also tell
-  what they passed.
+  writes if he then sees an enemy that it didn't name, has changed his plan, or wants orders and it
+  didn't say so. An enemy who's gone again by then waits for the next letter. A shattered brigade sends
+  one last report. Riders also tell what they passed.
 - The clock stops for a first sighting, an undelivered order, a new star, or a report of a fight, a halt,
   a retreat or a rout, unless `p` turns that off. It waits while you write, read the book or answer a box.
 - The first report of a halt under each order is news, whatever he wrote under the order before. More
@@ -142,4 +142,4 @@ Saving
   under. In the first edition, a rider who turns aside keeps the time that he has spent on the square
   ahead, and so can outrun a horse for a few squares. In the first two, an officer doesn't remember his
   steps, and so can pace between two squares for hours. In the first three, a shattered brigade is
-  chased and fired on. Every edition takes orders with steps and hours.
+  chased and fired on, and an officer can want orders for an hour before he writes so. Every edition takes orders with steps and hours.

@@ -33,7 +33,12 @@ pub fn Letter.confirms(self, serial: Size) -> Bool {
 }
 
 // An officer's clerk keeps the chart that goes with each report. The officer doesn't decide by it.
-pub type Clerk { pub readonly chart: Chart = Chart.new(), last_sent: Report? = none }
+pub type Clerk {
+  pub readonly chart: Chart = Chart.new(),
+  last_sent: Report? = none,
+  // This is false in a battle from before a call for orders was news in itself.
+  asks_promptly: Bool,
+}
   // He forgets no news, and never swaps it for older.
   claim every method { is_as_fresh(@chart, old @chart) }
 
@@ -41,7 +46,7 @@ pub type Clerk { pub readonly chart: Chart = Chart.new(), last_sent: Report? = n
 const least_minutes_apart = 15
 const most_minutes_apart = 60
 
-pub fn Clerk.new() -> Clerk { Clerk {} }
+pub fn Clerk.new(asks_promptly: Bool = true) -> Clerk { Clerk { asks_promptly } }
 
 pub fn Clerk.record(edit self, outlook: Outlook) {
   @chart.note(outlook.own)
@@ -52,7 +57,10 @@ pub fn Clerk.mark_sent(edit self, report: Report) { @last_sent = report }
 
 pub fn Clerk.is_worth_sending(self, report: Report) -> Bool {
   // He never goes on wanting orders for more than 15 minutes after a letter that didn't say so.
-  claim if @last_sent is some(sent) and sent.own.condition is not :shattered and is_call_due(report, sent) {
+  claim if @asks_promptly
+      and @last_sent is some(sent)
+      and sent.own.condition is not :shattered
+      and is_call_due(report, sent) {
     result
   }
 
@@ -62,6 +70,7 @@ pub fn Clerk.is_worth_sending(self, report: Report) -> Bool {
 
   waited = report.written() - last.written()
   has_news = topic(report.reason) != topic(last.reason)
+    or (@asks_promptly and report.wants_orders() and not last.wants_orders())
     or report.in_sight.any(enemy => not last.in_sight.has(enemy))
   waited >= if has_news { least_minutes_apart } else { most_minutes_apart }
 }
@@ -72,7 +81,7 @@ spec fn is_call_due(report: Report, sent: Report) -> Bool {
     and report.own.seen - sent.own.seen >= 15
 }
 
-// A change of reason within one topic isn't news.
+// A change of reason within one topic isn't news, unless he has come to want orders.
 pub type Topic = at_rest | on_the_move | in_action | stalled | in_retreat | broken
 
 pub table topic(reason: Reason) -> Topic {

@@ -75,7 +75,7 @@ pub fn Battle.new(seed: u32, edition: Edition = editions.latest) -> Battle {
       keeps_tracks: not edition.is_before(:third),
       spares_the_shattered: not edition.is_before(:fourth),
     ),
-    clerk: Clerk.new(),
+    clerk: Clerk.new(asks_promptly: not edition.is_before(:fourth)),
     decision: Decision { action: :stand, reason: :awaiting_orders },
   })
 
