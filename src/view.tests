@@ -784,3 +784,43 @@ test "Keane writes that he wants orders 15 minutes after he wrote that he was ho
     else panic("he reached Lydd")
   expect letters[holding + 1].contains("(wrote 10:46): fell back to 4 W of Lydd, and wants orders")
 }
+
+// Concedes, and returns what the replay has of a brigade in each minute from one time to another.
+fn Game.facts_between(edit self, number: Int, from: Str, to: Str) -> List<Fact> {
+  _ = @press("xy")
+  facts = History.of(@app.battle).scenes.map(scene => scene.facts[place(blue(number))])
+  facts.filter(fact => from <= units.clock_time(fact.state.seen)[..] <= to)
+}
+
+test "Ellis, who fights in Marden while Drake has it, gives the fight as his reason" {
+  var game = Game.new(77)
+  _ = game.press("1m\t\r\r2m\t\r\r")
+  expect game.news_until("11:35").filter(line => line.contains("Ellis"))
+    == ["11:11 News: 2 Ellis is engaged."]
+  expect game.book_at("11:35").contains("11:11 ◄ 2 Ellis (wrote 10:37): standing to fight")
+
+  marden = game.app.battle.land.villages[0].at
+  for fact in game.facts_between(2, "10:28", "10:55") {
+    expect fact.state.at == marden and fact.state.activity is :fighting
+    expect fact.reason is :defending(_)
+  }
+
+  expect game.press("\r2{right.repeat(18)}").contains("2 Ellis (bold): standing to fight ")
+}
+
+test "Hale falls back toward Dunlow though the enemy has it, and says so only until he's held up" {
+  var game = Game.new(17)
+  _ = game.press(three_attacks.replace("\r\r", "\rfo\t\t\r\r"))
+  expect game.press("1").replace("\n", " ").contains("if outnumbered, fall back to Dunlow")
+  _ = game.fight_until("11:00")
+
+  land = game.app.battle.land
+  for fact in game.facts_between(1, "10:03", "11:00") {
+    expect fact.steps_begun == 1
+    if units.clock_time(fact.state.seen) < "10:21" {
+      expect fact.reason is :withdrawing(refuge, _) and land.place_name(refuge) == "Dunlow"
+    } else if fact.state.condition.can_fight {
+      expect land.place_name(fact.state.at) == "1 NW of Dunlow" and fact.reason is :defending(_)
+    }
+  }
+}
