@@ -26,6 +26,11 @@ pub fn fight(
     }
   }
 
+  // Troops who are told to move fight only in the minute that they're brought to a stand.
+  claim every index, was in old armies {
+    if actions[index] is :move(_) and was.minutes_in_place > 1 { armies[index].activity == was.activity }
+  }
+
   var losses = List.filled(armies.size, 0), attackers = List.filled(armies.size, 0)
   var has_fired = List.filled(armies.size, false)
   for index, shooter in armies {

@@ -1,5 +1,6 @@
 // In whole battles, each officer has an understudy, who's told only what the umpire allows.
 import /src/command/letters { Report }
+import /src/command/officer { Reason }
 import /src/command/orders { Step }
 import /src/command/units { BrigadeId }
 import ./battle { Battle, place }
@@ -162,4 +163,30 @@ test "an officer who wants orders has written so, unless he wrote in the last 15
 test "he has written so in the battles where a retreat was over before his next letter" {
   seed = u32(each(36, 68, 77, 99))
   umpire_the_calls_for_orders(seed, fairness.short_retreats(seed))
+}
+
+fn is_on_his_way(reason: Reason) -> Bool {
+  reason is :marching(_) | :advancing(_) | :returning(_) | :withdrawing(_, _)
+}
+
+// Counts both the minutes that he fights on such a reason, and those that the replay shows so.
+fn umpire_the_fights(seed: u32, moves: [Move]) {
+  var acted = [0; 12], shown = [0; 12]
+  _ = fairness.play(seed, moves, (before, game) => {
+    for index, troops in game.armies {
+      stands_and_fights = troops.activity is :fighting and troops.minutes_in_place > 0
+      (was, now) = (before.staffs[index].decision.reason, game.staffs[index].decision.reason)
+      acted[index] = if stands_and_fights and is_on_his_way(was) { acted[index] + 1 } else { 0 }
+      shown[index] = if stands_and_fights and is_on_his_way(now) { shown[index] + 1 } else { 0 }
+      expect acted[index] <= 1 and shown[index] <= 1
+    }
+  })
+}
+
+test "nobody stands and fights for more than a minute while he says that he's on his way" (
+  seed: u32,
+  moves: List<Move>,
+) {
+  set_time_limit(120s)
+  umpire_the_fights(seed, fairness.short_retreats(seed) + moves)
 }
