@@ -23,6 +23,8 @@ None.
 11. Every save that has ever loaded still loads, and its troops, riders and letters go just as they did.
 12. No brigade has a star while an answer to my last order to it is due.
 13. No mark on the screen is drawn in the color of its background, whatever colors the terminal has.
+14. No officer stands and fights for more than a minute while he says that he's on his way somewhere,
+    except in a save from the first three editions, where rule 11 comes first.
 
 ## Other rules
 News
@@ -80,6 +82,10 @@ Orders
   or stands beside a friend who's there.
 - An order to attack a square covers enemies within 3 squares of it, and any that the brigade runs into.
 - An order to march away breaks off a fight.
+- An officer whose men are at a stand, with an enemy on the next square of his way, stands to fight, and
+  that's news like any other fight. He keeps his order or his retreat, and goes on when his way is clear.
+  If a retreat is barred from the start, he doesn't say that he's falling back until then. Chasing a routed
+  brigade is still "chasing", even while he stands and fires on it.
 - An officer remembers his own steps since he last stood or had an order, but not where he saw others.
   He avoids a square that he has already come back to, or stays on it if it's beside a goal that a friend
   has. Once he has come back to one three times, he won't set out from it after an enemy.
@@ -117,7 +123,8 @@ Steps and hours
 
 Fighting and winning
 - Brigades fight when they're next to each other, diagonals included, and one that's marching away
-  doesn't fire back. Friends may share a square, but divide their fire.
+  doesn't fire back. One that finds its way barred fires for the minute in which it's stopped, and after
+  that only once its officer stands to fight. Friends may share a square, but divide their fire.
 - Cover and 20 minutes in one place reduce losses, and bridges, marsh and rivers raise them. Horse fight
   at double strength against troops without cover.
 - A brigade routs at about a quarter lost, or sooner if it's fought by several. It rallies when it's left
@@ -142,4 +149,5 @@ Saving
   under. In the first edition, a rider who turns aside keeps the time that he has spent on the square
   ahead, and so can outrun a horse for a few squares. In the first two, an officer doesn't remember his
   steps, and so can pace between two squares for hours. In the first three, a shattered brigade is
-  chased and fired on, and an officer can want orders for an hour before he writes so. Every edition takes orders with steps and hours.
+  chased and fired on, an officer can want orders for an hour before he writes so, and one who's held up
+  fights on while he says that he's moving. Every edition takes orders with steps and hours.

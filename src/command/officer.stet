@@ -98,6 +98,7 @@ pub type Officer {
   // Each of these is false in a battle from before officers did.
   keeps_tracks: Bool,
   spares_the_shattered: Bool,
+  stands_when_held_up: Bool,
 }
   // Nothing but receiving an order changes the one that he's acting on.
   claim every method except [receive] { @order == old @order }
@@ -185,8 +186,9 @@ pub fn Officer.new(
   temper: Temper,
   keeps_tracks: Bool = true,
   spares_the_shattered: Bool = true,
+  stands_when_held_up: Bool = true,
 ) -> Officer {
-  Officer { temper, keeps_tracks, spares_the_shattered }
+  Officer { temper, keeps_tracks, spares_the_shattered, stands_when_held_up }
 }
 
 // Takes up an order, and returns true, unless he already has one that was written later.
@@ -242,7 +244,7 @@ pub fn Officer.decide(edit self, land: Terrain, outlook: Outlook) -> Decision {
   here = outlook.own.at
   if @keeps_tracks and @tracks.last() != here { @tracks.push(here) }
   @update_stage(land, outlook)
-  decision = match @stage {
+  var decision = match @stage {
     :unsettled => panic("he has just read his order")
     :under_way => match @current_step()?.task {
       some(:march(goal)) => @march(land, outlook, goal)
@@ -254,6 +256,10 @@ pub fn Officer.decide(edit self, land: Terrain, outlook: Outlook) -> Decision {
     :retired(refuge) => stand(outlook, :withdrawn(refuge))
     :scattered if outlook.own.condition.can_fight => stand(outlook, :rallied)
     :scattered => move_to(toward_rear(outlook.own, spots.width), :fleeing)
+  }
+
+  if decision.action is :move(goal) and @is_held_up(land, outlook, goal) {
+    decision = stand(outlook, decision.reason)
   }
 
   returns = @times_back_at(here)
@@ -272,6 +278,19 @@ pub fn Officer.decide(edit self, land: Terrain, outlook: Outlook) -> Decision {
 // Returns the next square on his way, or none if he's there.
 pub fn Officer.next_step(self, land: Terrain, outlook: Outlook, goal: Spot) -> Spot? {
   outlook.next_step(land, goal, spot => dread_of_pacing * @times_back_at(spot))
+}
+
+// Whether his men are at a stand next to an enemy, and can get no nearer to `goal`.
+fn Officer.is_held_up(self, land: Terrain, outlook: Outlook, goal: Spot) -> Bool {
+  own = outlook.own
+  if not @stands_when_held_up or not own.condition.can_fight or own.activity is :marching {
+    return false
+  }
+
+  foes = outlook.foes()
+  if not (foes.first() is some(nearest) and outlook.is_next_to(nearest)) { return false }
+  next = @next_step(land, outlook, goal) else return true
+  foes.any(foe => foe.at == next)
 }
 
 fn Officer.times_back_at(self, spot: Spot) -> Int {

@@ -1,3 +1,4 @@
+import ./chart { Activity }
 import ./orders { Fallback, Instruction, Task }
 import ./samples { at, blue, foot, red }
 
@@ -353,4 +354,38 @@ test "an officer does just what he'd do if a shattered enemy weren't there" (
     wreck = Sighting { ..foot(red(1), square(wreck_place)), condition: :shattered }
     expect officer.sees([wreck] + others, square(place)) == twin.sees(others, square(place))
   }
+}
+
+fn Officer.sees_while(edit self, activity: Activity, others: List<Sighting>) -> Decision {
+  @decide(Terrain.flat(), Outlook { own: Sighting { ..foot(blue(1), start), activity }, others })
+}
+
+test "once he's held up he stands to fight, and when his way is clear he goes on" {
+  goal = at(11, 8)
+  enemy = foot(red(1), goal)
+  var officer = ordered(each(Temper.all), :march(rear), Fallback { trigger: :enemy_near, to: goal })
+  expect officer.sees_while(:marching, [enemy]).reason is :withdrawing(_, _)
+  expect officer.sees_while(each(:halted, :fighting), [enemy]) == Decision {
+    action: :stand,
+    reason: :defending(Contact { foe: red(1), odds: Odds { friends: 2000, foes: 2000 } }),
+  }
+
+  cleared = each(Sighting { ..enemy, condition: :routed }, Sighting { ..enemy, at: at(11, 9) })
+  going_on = officer.sees_while(:fighting, [cleared])
+  expect going_on.action == :move(goal) and going_on.reason is :withdrawing(_, _)
+}
+
+test "one who falls back to the square that he's fighting on doesn't say that he's moving" {
+  var officer = ordered(:steady, :hold, Fallback { trigger: :enemy_near, to: start })
+  expect officer.sees_while(:fighting, [foot(red(1), at(11, 8))]).reason is :defending(_)
+  expect officer.sees([]).reason == :withdrawn(start)
+}
+
+test "an order to march away breaks off the fight of one who was held up" {
+  enemy = foot(red(1), at(11, 8))
+  var officer = ordered(:steady, :hold, Fallback { trigger: :enemy_near, to: enemy.at })
+  expect officer.sees_while(:fighting, [enemy]).reason is :defending(_)
+  _ = officer.receive(order(1, :march(rear)), men: 2000)
+  expect officer.sees_while(:fighting, [enemy])
+    == Decision { action: :move(rear), reason: :marching(rear) }
 }

@@ -74,6 +74,7 @@ pub fn Battle.new(seed: u32, edition: Edition = editions.latest) -> Battle {
       commander.temper,
       keeps_tracks: not edition.is_before(:third),
       spares_the_shattered: not edition.is_before(:fourth),
+      stands_when_held_up: not edition.is_before(:fourth),
     ),
     clerk: Clerk.new(asks_promptly: not edition.is_before(:fourth)),
     decision: Decision { action: :stand, reason: :awaiting_orders },

@@ -26,9 +26,11 @@ pub fn fight(
     }
   }
 
-  // Troops who are told to move fight only in the minute that they're brought to a stand.
+  // Troops who are told to move fight only in the first minute that they're held up.
   claim every index, was in old armies {
-    if actions[index] is :move(_) and was.minutes_in_place > 1 { armies[index].activity == was.activity }
+    if actions[index] is :move(_) and was.minutes_held_up > 1 and not edition.is_before(:fourth) {
+      armies[index].activity == was.activity
+    }
   }
 
   var losses = List.filled(armies.size, 0), attackers = List.filled(armies.size, 0)
@@ -51,7 +53,12 @@ pub fn fight(
 // Prefers an enemy who can fire back, and then the one that the officer named.
 fn choose_target(shooter: Troops, action: Action, armies: [Troops], edition: Edition) -> Int? {
   if not shooter.condition.can_fight { return none }
-  if action is :move(_) and shooter.activity is :marching { return none }
+  if action is :move(_) {
+    // They fire in the minute that they're held up. To go on, their officer has to stand and fight.
+    was_held_up_before = shooter.minutes_held_up > 1 and not edition.is_before(:fourth)
+    if shooter.activity is :marching or was_held_up_before { return none }
+  }
+
   in_reach = armies.filter(other => {
     is_spared = other.condition is :shattered and not edition.is_before(:fourth)
     shooter.opposes(other) and shooter.is_next_to(other) and not is_spared

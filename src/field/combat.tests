@@ -49,3 +49,14 @@ test "a brigade that's marching away takes fire and gives none" {
   )
   expect armies[0].men < 2000 and armies[1].men == 2000
 }
+
+test "a brigade that finds its way barred fires for that minute, and then only if it's told to stand" {
+  (minutes_held_up, action, fires) = each(
+    (1, Action.move(at(6, 5)), true),
+    (2, Action.move(at(6, 5)), false),
+    (0, Action.stand, true),
+  )
+  var armies = [Troops { ..foot_at(blue(1), 5, 5), minutes_held_up }, foot_at(red(1), 6, 5)]
+  fight(Terrain.flat(), edit armies, [action, :stand], Dice { seed: 1, now: 0 }, editions.latest)
+  expect (armies[1].men < 2000) == fires
+}

@@ -169,16 +169,18 @@ fn is_on_his_way(reason: Reason) -> Bool {
   reason is :marching(_) | :advancing(_) | :returning(_) | :withdrawing(_, _)
 }
 
-// Counts both the minutes that he fights on such a reason, and those that the replay shows so.
 fn umpire_the_fights(seed: u32, moves: [Move]) {
-  var acted = [0; 12], shown = [0; 12]
+  var fought = [0; 12], stood = [0; 12]
   _ = fairness.play(seed, moves, (before, game) => {
     for index, troops in game.armies {
-      stands_and_fights = troops.activity is :fighting and troops.minutes_in_place > 0
-      (was, now) = (before.staffs[index].decision.reason, game.staffs[index].decision.reason)
-      acted[index] = if stands_and_fights and is_on_his_way(was) { acted[index] + 1 } else { 0 }
-      shown[index] = if stands_and_fights and is_on_his_way(now) { shown[index] + 1 } else { 0 }
-      expect acted[index] <= 1 and shown[index] <= 1
+      is_stuck =
+        is_on_his_way(before.staffs[index].decision.reason) and troops.activity is not :marching
+      fought[index] = if is_stuck and troops.activity is :fighting { fought[index] + 1 } else { 0 }
+      stood[index] = if is_stuck { stood[index] + 1 } else { 0 }
+      expect fought[index] <= 1
+
+      // Nor does he stand idle instead, though a second enemy may step into his new way.
+      expect stood[index] <= 2
     }
   })
 }
@@ -189,4 +191,8 @@ test "nobody stands and fights for more than a minute while he says that he's on
 ) {
   set_time_limit(120s)
   umpire_the_fights(seed, fairness.short_retreats(seed) + moves)
+}
+
+test "nobody does so where he's barred just as he leaves one fight, and then falls back" {
+  umpire_the_fights(1005, fairness.short_retreats(1005))
 }

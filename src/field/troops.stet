@@ -20,6 +20,8 @@ pub data Troops {
   activity: Activity = :halted,
   stride: Stride? = none,
   minutes_in_place: Int = 0,
+  // For how long they've been told to march and haven't been able to.
+  minutes_held_up: Int = 0,
 } where 0 < men <= mustered
 
 const full_morale = 1000
@@ -48,6 +50,13 @@ pub fn Troops.halt(edit self) {
   @activity = :halted
   @stride = none
   @minutes_in_place += 1
+  @minutes_held_up = 0
+}
+
+fn Troops.hold_up(edit self) {
+  minutes = @minutes_held_up + 1
+  @halt()
+  @minutes_held_up = minutes
 }
 
 // Marches for a minute. `next_step` is asked for the way at each new square or new goal, and
@@ -59,15 +68,18 @@ pub fn Troops.march(
   next_step: fn() -> Spot?,
   is_barred: fn(Spot) -> Bool,
 ) {
+  // Each minute in which they get nowhere is counted.
+  claim @activity is :marching or @minutes_held_up == old @minutes_held_up + 1
+
   if @stride?.goal != goal or @stride?.next == @at {
-    next = next_step() else return @halt()
+    next = next_step() else return @hold_up()
     is_same_move = @stride?.next == next or @stride?.next == @at
     effort_spent = if is_same_move and @stride is some(last) { last.effort_spent } else { 0 }
     @stride = Stride { goal, next, effort_spent }
   }
 
   edit stride = @stride else panic("a stride was just chosen")
-  if is_barred(stride.next) { return @halt() }
+  if is_barred(stride.next) { return @hold_up() }
 
   // Men run faster than they march.
   stride.effort_spent += if @condition.can_fight { @arm.pace } else { @arm.pace * 3 / 2 }
@@ -79,6 +91,7 @@ pub fn Troops.march(
 
   @activity = :marching
   @minutes_in_place = 0
+  @minutes_held_up = 0
 }
 
 // Ends a minute in which this many enemy brigades fired on them.
