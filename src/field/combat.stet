@@ -19,6 +19,8 @@ pub fn fight(
   dice: Dice,
   edition: Edition,
 ) {
+  require actions.size == armies.size
+
   // A shattered brigade loses no more men.
   claim every index, was in old armies {
     if was.condition is :shattered and not edition.is_before(:fourth) {
@@ -36,6 +38,16 @@ pub fn fight(
   var losses = List.filled(armies.size, 0), attackers = List.filled(armies.size, 0)
   var has_fired = List.filled(armies.size, false)
   for index, shooter in armies {
+    invariant every other, troops in armies {
+      if troops.condition is :shattered and not edition.is_before(:fourth) { losses[other] == 0 }
+    }
+
+    invariant every other, troops in armies {
+      if has_fired[other] and not edition.is_before(:fourth) {
+        not (actions[other] is :move(_) and troops.minutes_held_up > 1)
+      }
+    }
+
     target = choose_target(shooter, actions[index], armies, edition) else continue
     var rng = dice.for_roll(:fire, shooter.id)
     crowd = armies.count(other => other.at == shooter.at and other.condition.can_fight)
@@ -45,6 +57,15 @@ pub fn fight(
   }
 
   for index, edit troops in armies {
+    invariant every other, was in old armies {
+      if other >= index {
+        armies[other] == was
+      } else {
+        armies[other].men == max(was.men - losses[other], 1)
+          and (has_fired[other] or armies[other].activity == was.activity)
+      }
+    }
+
     if has_fired[index] { troops.activity = :fighting }
     troops.endure(losses[index], attackers[index])
   }
@@ -69,7 +90,7 @@ fn choose_target(shooter: Troops, action: Action, armies: [Troops], edition: Edi
     (not other.condition.can_fight, not is_named, shooter.at.tenths_to(other.at))
   })
 
-  armies.find_where(other => other.id == chosen.id)
+  armies.find(chosen)
 }
 
 // Returns a minute's losses with average luck.
