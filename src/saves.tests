@@ -221,3 +221,12 @@ test "in a save from the third edition, an officer who's held up writes what he 
   report = letter?.letter.enclosed() else panic("Ellis wrote from Marden")
   expect report.own.activity is :fighting and report.reason is :marching(_)
 }
+
+// In the first, officers are held up as they fall back. In the second, a chase shatters a brigade.
+const save_with_barred_retreats: [u8] = embed "golden/battle-17.save"
+const save_after_pursuit: [u8] = embed "golden/battle-21.save"
+
+test "saves from the fourth edition still load" {
+  game = decode(each(save_with_barred_retreats, save_after_pursuit))
+  expect game.edition is :fourth and game.now == 420
+}
