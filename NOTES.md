@@ -34,6 +34,7 @@ News
 - Onlookers count their own side to the nearest 100 men, and the enemy to the nearest 500.
 - With only 16 colors, the ground that you can see is green, and the rest is black, as all is in the replay.
 - A counter stays where it was last reported, even if you can see that the square is now empty.
+- A village's name can hide a goal's mark, and the cursor's bracket a counter's number.
 - Of two counters on one square, the older is drawn on the nearest free one. Its text gives the real
   square.
 - The villages in the heading are judged from your chart, and so may be wrong.
@@ -52,6 +53,7 @@ News
   If that's later than the letter, and they disagree on whether it's on the run, the line says "was
   engaged", "had stopped", "was falling back" or "wanted orders", and then "but has since broken", or
   else "broke, but has since rallied". The letter itself reads as it was written.
+- Page Up and Page Down move the dispatch book by ten entries, however many are shown.
 - Where the rows under the map run short, the News line gets them first. A line that's cut ends in "…".
 - The replay always has the whole of the "Believed" line, the officer's reason and the minute's last
   event. The maps give up just the rows that those need, and then scroll to where the brigade really is.

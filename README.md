@@ -12,7 +12,7 @@ beside what happened.
     tmp/courier battle-42.save     # carries on from a save, or replays it if it's finished
 
 It wants a UTF-8 terminal of 80 by 24 or more, and the map stretches to fill it. On a smaller one,
-the map scrolls.
+the map scrolls. It can be played with any number of colors, or none.
 
 ## Playing
 Hold more of the three villages than the enemy at 18:00, or put four of his six brigades to flight
@@ -41,6 +41,10 @@ chart when he'll reach the last goal. An officer who's early waits as under Hold
 One who's too late drops the remaining steps, and wants orders. Falling back or a rout ends them too, and
 a later order replaces them all.
 
+**Choose a fallback with care.** An officer makes for the place that you named even if the enemy holds
+it. He's then held up beside it, and stands and fights there until his way is clear, his men break or you
+send him elsewhere.
+
 A star in the roster, as in `1*Abbot 20m`, means that his latest letter wants orders: he has fallen back,
 rallied or missed an hour, and stands idle until you write. A new star is news, and stops the clock unless
 `p` has turned that off. It's hidden while your last order to him reads "answer due", and then comes back
@@ -52,7 +56,7 @@ Each army has two officers of each temper, and they read the same words differen
 |-|-|-|-|
 | March, with an enemy ahead | attacks him if the odds are fair | marches on until they meet | halts three squares short |
 | Hold | sallies out if the odds are fair | holds | holds |
-| Attack | at any odds, and pursues | at up to 3 to 2 against | at even odds or better |
+| Attack | at any odds, and chases the routed but not the shattered | at up to 3 to 2 against | at even odds or better |
 | Any order with no fallback | doesn't retreat | doesn't retreat | retreats unbidden from over 2 to 1 |
 | Late for a step's hour | always goes on | goes on if at most 45 minutes late | goes on if at most 15 minutes late |
 | "The enemy nears" | 1 square | 2 squares | 4 squares |
@@ -64,7 +68,9 @@ NOTES.md has the smaller rules.
 ## What's proved
 Each of these holds for every input, unless the code panics. After each is where its proof stops. Several
 say that someone goes only by what he's given. That the battle gives him just what he could see or be told,
-and that his troops do what he decides, are only tested.
+and that his troops do what he decides, are only tested. The three on fights on the way, the shattered and
+calls for orders are of new battles. An older save keeps its old rules, and that each battle gets the right
+ones is only tested.
 
 - **Your screen.** Two battles on the same ground draw the same picture, if you have the same news and are
   doing the same thing in both. A minute that ends neither, and brings the same news to both, leaves the
@@ -79,14 +85,23 @@ and that his troops do what he decides, are only tested.
   brigade.
 - **Officers.** What one decides, notes and writes is the same whatever the brigades out of his sight
   do, friend or foe. He takes up an order just when it's later than the one that he has, and his
-  decisions never change it. Sending an order changes no officer and no troops. When he writes, and that
-  he picks his road by what he sees, are only tested.
+  decisions never change it. Sending an order changes no officer and no troops. That he picks his road by
+  what he sees is only tested.
 - **Their reasons.** An officer who says that he's on his way somewhere makes for that place or a square
   beside it, and one who says that he has stopped decides to stand. He names no enemy that's out of sight.
   He says "as ordered" only of the step that he's on, that no order has come only if none has, and that
   his men have broken just when they have. On the same facts, a bolder officer never meets a fallback's
   condition sooner, and never wants better odds to attack. Which action he chooses, his figures, that he's
   at the place that he says he holds, and that he falls back to where you told him are only tested.
+- **Fights on the way.** An officer who says that he's marching, advancing, going back to his post or
+  falling back has told his troops to move, and such troops fight only in the first minute that they're held
+  up. That he then stands and gives the fight as his reason, and goes on when his way is clear, are only
+  tested.
+- **The shattered.** No officer goes for a shattered brigade, and it loses no more men to fire. That he goes
+  on with his order, and that a bold one still chases the routed, are only tested.
+- **Calls for orders.** If an officer wants orders, and his last letter is 15 minutes old or more and didn't
+  say so, he thinks it worth a rider, unless that letter said that he was shattered. That the rider sets
+  out, and when else he writes, are only tested.
 - **Steps and hours.** An officer begins his order's steps in turn, and none before its hour. He begins
   no later one until he has been at the goal before it, or beside a friend who's there, and for an attack
   has seen no enemy within 3 squares of it who can still fight. Once he has fallen back, broken or missed
@@ -127,10 +142,13 @@ The compiler also keeps the battle screen (src/screen), the officers and the ene
 - That the News line agrees with your newest sighting of a brigade on whether it's on the run, for as
   long as the line is up.
 - That the roster's stars agree with the dispatch book, and each is announced in the minute that it appears.
+- That the first report of a halt under each order is news, and no other, in whatever order letters come.
+- That no mark has the color of its background, with 16 colors, 256 or more, and that with 16 the ground in
+  sight differs from the rest, and old counters from fresh ones.
 - That an officer comes to a stop, without pacing to and fro, if nobody else moves.
 - That he does with an order in steps just what he'd do with each as a single order, and that a brigade
   with the field to itself takes as long as the estimate says, once the order has reached it.
-- That battles without steps or hours go as they did before, by saves from earlier versions.
+- That battles from earlier versions go as they did before, by saves that those versions wrote.
 - That the replay matches the battle minute for minute, and its screen the minute that it shows. At 80
   by 24, that has the whole of the "Believed" line, the reason and the minute's last event.
 - That a loaded battle equals the saved one and carries on with the same news, and that a save from
