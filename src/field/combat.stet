@@ -30,7 +30,7 @@ pub fn fight(
 
   // Troops who are told to move fight only in the first minute that they're held up.
   claim every index, was in old armies {
-    if actions[index] is :move(_) and was.minutes_held_up > 1 and not edition.is_before(:fourth) {
+    if must_hold_fire(was, actions[index]) and not edition.is_before(:fourth) {
       armies[index].activity == was.activity
     }
   }
@@ -44,7 +44,7 @@ pub fn fight(
 
     invariant every other, troops in armies {
       if has_fired[other] and not edition.is_before(:fourth) {
-        not (actions[other] is :move(_) and troops.minutes_held_up > 1)
+        not must_hold_fire(troops, actions[other])
       }
     }
 
@@ -69,6 +69,10 @@ pub fn fight(
     if has_fired[index] { troops.activity = :fighting }
     troops.endure(losses[index], attackers[index])
   }
+}
+
+spec fn must_hold_fire(troops: Troops, action: Action) -> Bool {
+  action is :move(_) and (troops.activity is :marching or troops.minutes_held_up > 1)
 }
 
 // Prefers an enemy who can fire back, and then the one that the officer named.
