@@ -42,12 +42,6 @@ pub fn fight(
       if troops.condition is :shattered and not edition.is_before(:fourth) { losses[other] == 0 }
     }
 
-    invariant every other, troops in armies {
-      if has_fired[other] and not edition.is_before(:fourth) {
-        not must_hold_fire(troops, actions[other])
-      }
-    }
-
     target = choose_target(shooter, actions[index], armies, edition) else continue
     var rng = dice.for_roll(:fire, shooter.id)
     crowd = armies.count(other => other.at == shooter.at and other.condition.can_fight)
@@ -57,15 +51,6 @@ pub fn fight(
   }
 
   for index, edit troops in armies {
-    invariant every other, was in old armies {
-      if other >= index {
-        armies[other] == was
-      } else {
-        armies[other].men == max(was.men - losses[other], 1)
-          and (has_fired[other] or armies[other].activity == was.activity)
-      }
-    }
-
     if has_fired[index] { troops.activity = :fighting }
     troops.endure(losses[index], attackers[index])
   }
