@@ -101,3 +101,7 @@ The code hasn't changed since the review above, so its two bugs still stand.
   bracket hides the number of a counter just east of it, as after `3` `m` `h`.
 - Page Down in the dispatch book, which the help doesn't name, moves ten entries. At 80 by 24 as few as
   eight long orders fill the page, and it then passes over entries that weren't shown.
+
+## What came of these
+All five bugs have since been cured, though a save from before then keeps its officers' three faults. The
+owner settled each question as built, and README.md now warns of falling back to a place that the enemy holds.
