@@ -12,6 +12,10 @@ const left = "\x1b[D"
 const up = "\x1b[A"
 const down = "\x1b[B"
 const shift_up = "\x1b[1;2A"
+const page_up = "\x1b[5~"
+const page_down = "\x1b[6~"
+const home = "\x1b[H"
+const end = "\x1b[F"
 const escape = "\x1b"
 
 type Game { app: App, session: ui.Session }
@@ -823,4 +827,103 @@ test "Hale falls back toward Dunlow though the enemy has it, and says so only un
       expect land.place_name(fact.state.at) == "1 NW of Dunlow" and fact.reason is :defending(_)
     }
   }
+}
+
+test "while you aim, the square's ground is told, and who was reported on it" {
+  (keys, told) = each(
+    ("1a\t", "Expected there about 10:07. There: village, quick going, good cover."),
+    ("4m", "There: open ground. 4 Innes at 09:00, 2,800 foot."),
+  )
+  var game = Game.new(42)
+  expect game.press(keys).replace("\n", " ").contains(told)
+}
+
+test "while you choose a fallback, his reading of each condition is told" {
+  (keys, told) = each(
+    ("1a\tf", "To him, near is 4 squares, outnumbered is over 100 to 100, and losses are 6%."),
+    ("4mf", "To him, near is 1 square, outnumbered is over 200 to 100, and losses are 18%."),
+  )
+  var game = Game.new(42)
+  expect game.press(keys).lines().has(told)
+}
+
+test "p says whether the clock stops for news, and the heading shows its speed" {
+  var game = Game.new(42)
+  expect game.press("p").lines().has("The clock won't stop for urgent news.")
+  expect game.press("p").lines().has("The clock stops for urgent news.")
+  for (keys, arrows) in [("-- ", 1), ("=", 2), ("++", 3)] {
+    expect game.press(keys).lines()[0].count("►") == arrows
+  }
+}
+
+// Battle 42, three hours after the three attacks were ordered.
+fn Game.at_noon() -> Game {
+  var game = Game.new(42)
+  _ = game.press(three_attacks)
+  _ = game.fight_until("12:00")
+  game
+}
+
+test "the heading has the time, the riders at hand and who's believed to hold each village" {
+  var game = Game.at_noon()
+  expect game.press("").lines()[0]
+    == "12:00 paused 6h00 left  Riders 8  Rusk theirs? Ketter ours? Lydd theirs?"
+}
+
+test "an enemy who's picked is told of as he was last seen, and takes no orders" {
+  var game = Game.at_noon()
+  picked = game.press("6\t").lines()
+  expect picked.has("Enemy A at 10:36: 1,000 horse, firm, marching in Rusk")
+  expect picked.has("That was 1h24 ago.")
+  expect game.press("m").lines().has("Enemy A takes no orders from you. Pick one of 1 to 6.")
+  expect game.app.desk.draft is none
+}
+
+test "Page Down, Space and Page Up turn the pages of the dispatch book" {
+  var game = Game.at_noon()
+  for (key, top) in [
+    ("d", "11:43 ◄ 5 Crane"),
+    (page_down, "11:12 ◄ 2 Ellis"),
+    (" ", "10:30 ◄ 5 Crane"),
+    (page_up, "11:12 ◄ 2 Ellis"),
+  ] {
+    expect game.press(key).lines()[1].starts_with(top)
+  }
+}
+
+test "the result sets your tallies beside the enemy's" {
+  var game = Game.at_noon()
+  screen = game.press("xy")
+  for line in [
+    "Defeat",
+    "You gave up the field at 12:00.",
+    "Villages held               1      2",
+    "  as you believed           1      2",
+    "Men lost                1,325  1,254",
+    "Orders written              6     10",
+    "Riders captured             2      1",
+  ] {
+    expect screen.contains(line)
+  }
+}
+
+test "the replay goes to either end, back by events and back by a minute" {
+  var game = Game.at_noon()
+  expect game.press("xy\r{end}").starts_with("12:00 What you believed")
+  expect game.press(up).starts_with("10:30 What you believed")
+  screen = game.press(up)
+  expect screen.starts_with("10:20 What you believed")
+  expect screen.lines().has("10:20 The rider with the report of 10:19 is captured 1 W of Rusk.")
+  expect game.press(",").starts_with("10:19 What you believed")
+  expect game.press(home).starts_with("09:00 What you believed")
+}
+
+test "in the replay, v shows the result again, and n asks before it leaves an unsaved battle" {
+  var game = Game.at_noon()
+  replay = game.press("xy\r{end}{up}{up},{home}")
+  expect game.press("v").contains("You gave up the field at 12:00.")
+  expect game.press("\r") == replay
+  asked = game.press("n")
+  expect asked.contains("Start a new battle?")
+  expect asked.contains("This battle isn't saved as it stands.")
 }
