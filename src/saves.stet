@@ -2,10 +2,10 @@
 import bytes { Bytes }
 import fnv
 import io
+import ./command/editions { Edition }
 import ./command/orders { Fallback, Instruction, Task }
 import ./command/units { BrigadeId, Minute, Side }
 import ./field/battle { Battle }
-import ./field/editions { Edition }
 import ./field/record { Record }
 
 // `check` is a hash of the record, its edition of the rules and where it led. It differs if the

@@ -2,6 +2,7 @@
 pub module
 
 import ./chart { Chart, Sighting, is_as_fresh }
+import ./editions { Edition }
 import ./officer { Reason }
 import ./outlook { Outlook }
 import ./units { BrigadeId, Minute }
@@ -36,8 +37,7 @@ pub fn Letter.confirms(self, serial: Size) -> Bool {
 pub type Clerk {
   pub readonly chart: Chart = Chart.new(),
   last_sent: Report? = none,
-  // This is false in a battle from before a call for orders was news in itself.
-  asks_promptly: Bool,
+  edition: Edition,
 }
   // He forgets no news, and never swaps it for older.
   claim every method { is_as_fresh(@chart, old @chart) }
@@ -46,7 +46,7 @@ pub type Clerk {
 const least_minutes_apart = 15
 const most_minutes_apart = 60
 
-pub fn Clerk.new(asks_promptly: Bool = true) -> Clerk { Clerk { asks_promptly } }
+pub fn Clerk.new(edition: Edition = editions.latest) -> Clerk { Clerk { edition } }
 
 pub fn Clerk.record(edit self, outlook: Outlook) {
   @chart.note(outlook.own)
@@ -57,7 +57,7 @@ pub fn Clerk.mark_sent(edit self, report: Report) { @last_sent = report }
 
 pub fn Clerk.is_worth_sending(self, report: Report) -> Bool {
   // He never goes on wanting orders for more than 15 minutes after a letter that didn't say so.
-  claim if @asks_promptly
+  claim if @edition.has(:calls_for_orders_are_prompt)
       and @last_sent is some(sent)
       and sent.own.condition is not :shattered
       and is_call_due(report, sent) {
@@ -69,8 +69,9 @@ pub fn Clerk.is_worth_sending(self, report: Report) -> Bool {
   if last.own.condition is :shattered { return false }
 
   waited = report.written() - last.written()
+  is_new_call = report.wants_orders() and not last.wants_orders()
   has_news = topic(report.reason) != topic(last.reason)
-    or (@asks_promptly and report.wants_orders() and not last.wants_orders())
+    or (is_new_call and @edition.has(:calls_for_orders_are_prompt))
     or report.in_sight.any(enemy => not last.in_sight.has(enemy))
   waited >= if has_news { least_minutes_apart } else { most_minutes_apart }
 }

@@ -4,6 +4,7 @@ pub module
 import /src/land/spots { Spot }
 import /src/land/terrain { Terrain }
 import ./chart { Sighting }
+import ./editions { Edition }
 import ./orders { Hour, Order, Step, Task, Trigger }
 import ./outlook { Outlook }
 import ./temper { Odds, Peril, Temper }
@@ -88,6 +89,7 @@ type Stage =
 
 pub type Officer {
   pub readonly temper: Temper,
+  edition: Edition,
   pub readonly order: Order? = none,
   pub readonly steps_begun: Size = 0,
   stage: Stage = :unsettled,
@@ -95,10 +97,6 @@ pub type Officer {
   // The squares that he has come to since he last stood, had an order or began a step. What he sees
   // changes with each, so without these he could go to and fro for ever.
   tracks: List<Spot> = [],
-  // Each of these is false in a battle from before officers did.
-  keeps_tracks: Bool,
-  spares_the_shattered: Bool,
-  stands_when_held_up: Bool,
 }
   // Nothing but receiving an order changes the one that he's acting on.
   claim every method except [receive] { @order == old @order }
@@ -182,13 +180,8 @@ const dread_of_pacing = 400
 // Once he has come back to a square this often, he won't set out from it after an enemy.
 const most_returns = 3
 
-pub fn Officer.new(
-  temper: Temper,
-  keeps_tracks: Bool = true,
-  spares_the_shattered: Bool = true,
-  stands_when_held_up: Bool = true,
-) -> Officer {
-  Officer { temper, keeps_tracks, spares_the_shattered, stands_when_held_up }
+pub fn Officer.new(temper: Temper, edition: Edition = editions.latest) -> Officer {
+  Officer { temper, edition }
 }
 
 // Takes up an order, and returns true, unless he already has one that was written later.
@@ -215,7 +208,7 @@ pub fn Officer.decide(edit self, land: Terrain, outlook: Outlook) -> Decision {
   claim names_only_the_seen(result.reason, outlook)
 
   // He never goes for a shattered brigade.
-  claim if @spares_the_shattered { goes_for_no_shattered(result, outlook) }
+  claim if @edition.has(:shattered_are_spared) { goes_for_no_shattered(result, outlook) }
 
   // He says "as ordered" only of the order that he has, and that none has come only if none has.
   claim match result.reason {
@@ -242,7 +235,7 @@ pub fn Officer.decide(edit self, land: Terrain, outlook: Outlook) -> Decision {
   claim (result.reason is :fleeing) == (outlook.own.condition is :routed | :shattered)
 
   here = outlook.own.at
-  if @keeps_tracks and @tracks.last() != here { @tracks.push(here) }
+  if @edition.has(:officers_keep_tracks) and @tracks.last() != here { @tracks.push(here) }
   @update_stage(land, outlook)
   var decision = match @stage {
     :unsettled => panic("he has just read his order")
@@ -283,9 +276,8 @@ pub fn Officer.next_step(self, land: Terrain, outlook: Outlook, goal: Spot) -> S
 // Whether his men are at a stand next to an enemy, and can get no nearer to `goal`.
 fn Officer.is_held_up(self, land: Terrain, outlook: Outlook, goal: Spot) -> Bool {
   own = outlook.own
-  if not @stands_when_held_up or not own.condition.can_fight or own.activity is :marching {
-    return false
-  }
+  if not @edition.has(:held_up_stand_to_fight) { return false }
+  if not own.condition.can_fight or own.activity is :marching { return false }
 
   foes = outlook.foes()
   if not (foes.first() is some(nearest) and outlook.is_next_to(nearest)) { return false }
@@ -363,7 +355,7 @@ fn Officer.come_to_step(edit self, outlook: Outlook, post: Spot) {
 fn Officer.begin_step(edit self, outlook: Outlook) {
   @steps_begun += 1
   @stage = :under_way
-  if @keeps_tracks { @tracks = [outlook.own.at] }
+  if @edition.has(:officers_keep_tracks) { @tracks = [outlook.own.at] }
 }
 
 // Returns where he'll retire to and why, if it's time to.
@@ -423,7 +415,7 @@ fn Officer.quarry(self, outlook: Outlook, goal: Spot) -> Sighting? {
 
   if @temper is not :bold { return none }
   outlook.enemies().first_where(enemy => {
-    is_spared = enemy.condition is :shattered and @spares_the_shattered
+    is_spared = enemy.condition is :shattered and @edition.has(:shattered_are_spared)
     not enemy.condition.can_fight and not is_spared and goal.is_within(pursuit_reach, enemy.at)
   })
 }

@@ -2,6 +2,7 @@
 // don't know it, and it tells them only what `sight` and their riders give.
 import random
 import /src/command/chart { Sighting, is_as_fresh }
+import /src/command/editions { Edition }
 import /src/command/headquarters { Headquarters }
 import /src/command/letters { Clerk, Report }
 import /src/command/officer { Decision, Officer }
@@ -15,7 +16,6 @@ import /src/land/terrain { Terrain }
 import ./combat
 import ./deployment { Army }
 import ./dice { Dice }
-import ./editions { Edition }
 import ./riders { Mission, Rider }
 import ./sight
 import ./troops { Troops }
@@ -70,13 +70,8 @@ pub fn Battle.new(seed: u32, edition: Edition = editions.latest) -> Battle {
   blue = deployment.raise(:blue, field.west_hill, edit rng)
   red = deployment.raise(:red, field.east_hill, edit rng)
   staffs = (blue.commanders + red.commanders).map(commander => Staff {
-    officer: Officer.new(
-      commander.temper,
-      keeps_tracks: not edition.is_before(:third),
-      spares_the_shattered: not edition.is_before(:fourth),
-      stands_when_held_up: not edition.is_before(:fourth),
-    ),
-    clerk: Clerk.new(asks_promptly: not edition.is_before(:fourth)),
+    officer: Officer.new(commander.temper, edition),
+    clerk: Clerk.new(edition),
     decision: Decision { action: :stand, reason: :awaiting_orders },
   })
 

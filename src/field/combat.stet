@@ -1,8 +1,8 @@
 // One minute of fighting. Everyone fires before anyone falls, so neither side goes first.
+import /src/command/editions { Edition }
 import /src/command/officer { Action }
 import /src/land/terrain { Terrain }
 import ./dice { Dice }
-import ./editions { Edition }
 import ./troops { Troops }
 
 // On open ground, it takes this many men to bring down one enemy in a minute.
@@ -23,14 +23,14 @@ pub fn fight(
 
   // A shattered brigade loses no more men.
   claim every index, was in old armies {
-    if was.condition is :shattered and not edition.is_before(:fourth) {
+    if was.condition is :shattered and edition.has(:shattered_are_spared) {
       armies[index].men == was.men
     }
   }
 
   // Troops who are told to move fight only in the first minute that they're held up.
   claim every index, was in old armies {
-    if must_hold_fire(was, actions[index]) and not edition.is_before(:fourth) {
+    if must_hold_fire(was, actions[index]) and edition.has(:held_up_stand_to_fight) {
       armies[index].activity == was.activity
     }
   }
@@ -39,7 +39,9 @@ pub fn fight(
   var has_fired = List.filled(armies.size, false)
   for index, shooter in armies {
     invariant every other, troops in armies {
-      if troops.condition is :shattered and not edition.is_before(:fourth) { losses[other] == 0 }
+      if troops.condition is :shattered and edition.has(:shattered_are_spared) {
+        losses[other] == 0
+      }
     }
 
     target = choose_target(shooter, actions[index], armies, edition) else continue
@@ -65,12 +67,12 @@ fn choose_target(shooter: Troops, action: Action, armies: [Troops], edition: Edi
   if not shooter.condition.can_fight { return none }
   if action is :move(_) {
     // They fire in the minute that they're held up. To go on, their officer has to stand and fight.
-    was_held_up_before = shooter.minutes_held_up > 1 and not edition.is_before(:fourth)
+    was_held_up_before = shooter.minutes_held_up > 1 and edition.has(:held_up_stand_to_fight)
     if shooter.activity is :marching or was_held_up_before { return none }
   }
 
   in_reach = armies.filter(other => {
-    is_spared = other.condition is :shattered and not edition.is_before(:fourth)
+    is_spared = other.condition is :shattered and edition.has(:shattered_are_spared)
     shooter.opposes(other) and shooter.is_next_to(other) and not is_spared
   })
 

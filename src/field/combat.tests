@@ -1,5 +1,5 @@
+import /src/command/editions
 import /src/command/samples { at, blue, red }
-import ./editions
 import ./muster { foot_at }
 
 // Fights until some brigade runs, and returns which, and after how many minutes.

@@ -1,8 +1,8 @@
 // A battle as its seed and the player's orders, from which all the rest can be played again.
+import /src/command/editions { Edition }
 import /src/command/orders { Instruction }
 import /src/command/units { Minute }
 import ./battle { Battle }
-import ./editions { Edition }
 
 pub data Sent { minute: Minute, instruction: Instruction }
 

@@ -1,6 +1,7 @@
 // Couriers: how they find their way, search for a brigade and get caught.
 import random { Rng }
 import /src/command/chart { Chart, Sighting, is_as_fresh }
+import /src/command/editions { Edition }
 import /src/command/headquarters { rider_pace }
 import /src/command/letters { Letter, Report }
 import /src/command/orders { Order }
@@ -8,7 +9,6 @@ import /src/command/units { Arm, BrigadeId, Minute }
 import /src/land/spots { Spot }
 import /src/land/terrain { Eye, Terrain }
 import ./dice { Dice, Purpose }
-import ./editions { Edition }
 import ./sight
 import ./troops { Troops }
 
@@ -175,7 +175,7 @@ fn Rider.gallop(edit self, land: Terrain, now: Minute, edition: Edition) {
 
     // What he has spent on one square doesn't count toward another, beyond the odd part of a
     // minute.
-    if edition is not :first and @way?.squares.first() != squares.first() {
+    if edition.has(:turning_aside_costs_time) and @way?.squares.first() != squares.first() {
       @effort_spent = min(@effort_spent, rider_pace - 1)
     }
 
