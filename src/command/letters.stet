@@ -2,8 +2,8 @@
 pub module
 
 import ./chart { Chart, Sighting, is_as_fresh }
+import ./decisions { Reason }
 import ./editions { Edition }
-import ./officer { Reason }
 import ./outlook { Outlook }
 import ./units { BrigadeId, Minute }
 

@@ -1,6 +1,7 @@
 import ./chart { Activity }
-import ./orders { Fallback, Instruction, Task }
+import ./orders { Fallback, Instruction, Trigger }
 import ./samples { at, blue, foot, red }
+import ./temper { Odds }
 
 const start = Spot { x: 10, y: 8 }
 const ahead = Spot { x: 14, y: 8 }

@@ -2,10 +2,11 @@
 // don't know it, and it tells them only what `sight` and their riders give.
 import random
 import /src/command/chart { Sighting, is_as_fresh }
+import /src/command/decisions { Decision }
 import /src/command/editions { Edition }
 import /src/command/headquarters { Headquarters }
 import /src/command/letters { Clerk, Report }
-import /src/command/officer { Decision, Officer }
+import /src/command/officer { Officer }
 import /src/command/orders { Instruction }
 import /src/command/strategy
 import /src/command/units { BrigadeId, Minute, Side }

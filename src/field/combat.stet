@@ -1,6 +1,6 @@
 // One minute of fighting. Everyone fires before anyone falls, so neither side goes first.
+import /src/command/decisions { Action }
 import /src/command/editions { Edition }
-import /src/command/officer { Action }
 import /src/land/terrain { Terrain }
 import ./dice { Dice }
 import ./troops { Troops }

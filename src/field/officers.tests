@@ -1,6 +1,6 @@
 // In whole battles, each officer has an understudy, who's told only what the umpire allows.
+import /src/command/decisions { Reason }
 import /src/command/letters { Report }
-import /src/command/officer { Reason }
 import /src/command/orders { Step }
 import /src/command/units { BrigadeId }
 import ./battle { Battle, place }

@@ -1,6 +1,6 @@
 // All that happened in a finished battle, and all that each general believed, minute by minute.
 import /src/command/chart { Chart, Sighting }
-import /src/command/officer { Contact, Reason }
+import /src/command/decisions { Contact, Reason }
 import /src/command/orders { Order }
 import /src/command/temper { Odds }
 import /src/command/units { BrigadeId, Minute, Side, clock_time }

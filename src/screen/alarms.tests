@@ -1,6 +1,6 @@
 import /src/command/chart { Chart, Condition, Sighting }
+import /src/command/decisions { Contact, Reason }
 import /src/command/letters { Report }
-import /src/command/officer { Contact, Reason }
 import /src/command/orders { Instruction }
 import /src/command/samples { at, blue, foot, general, hear, red, report }
 import /src/command/temper { Odds }

@@ -1,6 +1,6 @@
 import /src/command/chart { Chart, Sighting }
+import /src/command/decisions { Reason }
 import /src/command/letters { Report }
-import /src/command/officer { Reason }
 import /src/command/samples { at, blue, general, hear, report }
 
 fn first_entry(hq: Headquarters, columns: Int = 80) -> Text {

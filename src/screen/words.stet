@@ -2,9 +2,9 @@
 pub module
 
 import /src/command/chart { Sighting }
+import /src/command/decisions { Cause, Reason }
 import /src/command/headquarters { Arrival, Errand, Headquarters }
 import /src/command/letters { Report }
-import /src/command/officer { Cause, Reason }
 import /src/command/orders { Instruction, Step, Task }
 import /src/command/temper { Odds, Temper, leeway }
 import /src/command/units { BrigadeId, Minute, clock_time }
