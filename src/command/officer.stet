@@ -11,6 +11,7 @@ import ./editions { Edition }
 import ./orders { Hour, Order, Step, Task }
 import ./outlook { Outlook }
 import ./temper { Peril, Temper }
+import ./tracks { Tracks }
 import ./units { Men }
 
 // How far he has got with his order. One who's `under_way` is on the last step that he began,
@@ -32,9 +33,7 @@ pub type Officer {
   pub readonly steps_begun: Size = 0,
   stage: Stage = :unsettled,
   men_when_ordered: Men = 0,
-  // The squares that he has come to since he last stood, had an order or began a step. What he sees
-  // changes with each, so without these he could go to and fro for ever.
-  tracks: List<Spot> = [],
+  tracks: Tracks = Tracks.new(),
 }
   // Nothing but receiving an order changes the one that he's acting on.
   claim every method except [receive] { @order == old @order }
@@ -112,12 +111,6 @@ const reach = 3
 // How far a bold officer chases a beaten enemy from the square that he was told to attack.
 const pursuit_reach = 5
 
-// The effort that he'll spend to stay off a square, for each time that he has come back to it.
-const dread_of_pacing = 400
-
-// Once he has come back to a square this often, he won't set out from it after an enemy.
-const most_returns = 3
-
 pub fn Officer.new(temper: Temper, edition: Edition = editions.latest) -> Officer {
   Officer { temper, edition }
 }
@@ -136,7 +129,7 @@ pub fn Officer.receive(edit self, order: Order, men: Men) -> Bool {
   @steps_begun = 0
   @stage = :unsettled
   @men_when_ordered = men
-  @tracks.clear()
+  @tracks = Tracks.new()
   true
 }
 
@@ -173,7 +166,7 @@ pub fn Officer.decide(edit self, land: Terrain, outlook: Outlook) -> Decision {
   claim (result.reason is :fleeing) == (outlook.own.condition is :routed | :shattered)
 
   here = outlook.own.at
-  if @edition.has(:officers_keep_tracks) and @tracks.last() != here { @tracks.push(here) }
+  @keep_track(here)
   @update_stage(land, outlook)
   var decision = match @stage {
     :unsettled => panic("he has just read his order")
@@ -193,22 +186,19 @@ pub fn Officer.decide(edit self, land: Terrain, outlook: Outlook) -> Decision {
     decision = stand(outlook, decision.reason)
   }
 
-  returns = @times_back_at(here)
-  if decision.action is :close_with(foe, at) and here.steps_to(at) > 1 and returns >= most_returns {
+  if decision.action is :close_with(foe, at)
+      and here.steps_to(at) > 1
+      and @tracks.is_baffled_at(here) {
     return stand(outlook, :baffled_by(foe))
   }
 
-  // At rest, he keeps in mind only whether he came back to this square.
-  if decision.action is :stand {
-    @tracks = if returns > 0 { [here, here] } else { [] }
-  }
-
+  if decision.action is :stand { @tracks.rest_at(here) }
   decision
 }
 
 // Returns the next square on his way, or none if he's there.
 pub fn Officer.next_step(self, land: Terrain, outlook: Outlook, goal: Spot) -> Spot? {
-  outlook.next_step(land, goal, spot => dread_of_pacing * @times_back_at(spot))
+  outlook.next_step(land, goal, spot => @tracks.dread_of(spot))
 }
 
 // Whether his men are at a stand next to an enemy, and can get no nearer to `goal`.
@@ -223,13 +213,13 @@ fn Officer.is_held_up(self, land: Terrain, outlook: Outlook, goal: Spot) -> Bool
   foes.any(foe => foe.at == next)
 }
 
-fn Officer.times_back_at(self, spot: Spot) -> Int {
-  max(@tracks.count(each => each == spot) - 1, 0)
+fn Officer.keep_track(edit self, here: Spot) {
+  if @edition.has(:officers_keep_tracks) { @tracks.note(here) }
 }
 
 // Returns where to stand at `goal`. If he has looked for a better square and come back, he stays.
 fn Officer.berth(self, land: Terrain, outlook: Outlook, goal: Spot) -> Spot {
-  outlook.berth(land, goal, will_stay: @times_back_at(outlook.own.at) > 0)
+  outlook.berth(land, goal, will_stay: @tracks.has_come_back_to(outlook.own.at))
 }
 
 // Returns a step of the order that he has, counting from 0.
@@ -293,7 +283,8 @@ fn Officer.come_to_step(edit self, outlook: Outlook, post: Spot) {
 fn Officer.begin_step(edit self, outlook: Outlook) {
   @steps_begun += 1
   @stage = :under_way
-  if @edition.has(:officers_keep_tracks) { @tracks = [outlook.own.at] }
+  @tracks = Tracks.new()
+  @keep_track(outlook.own.at)
 }
 
 // Returns where he'll retire to and why, if it's time to.
