@@ -197,8 +197,8 @@ pub fn Officer.decide(edit self, land: Terrain, outlook: Outlook) -> Decision {
 }
 
 // Returns the next square on his way, or none if he's there.
-pub fn Officer.next_step(self, land: Terrain, outlook: Outlook, goal: Spot) -> Spot? {
-  outlook.next_step(land, goal, spot => @tracks.dread_of(spot))
+pub fn Officer.next_square(self, land: Terrain, outlook: Outlook, goal: Spot) -> Spot? {
+  outlook.next_square(land, goal, spot => @tracks.dread_of(spot))
 }
 
 // Whether his men are at a stand next to an enemy, and can get no nearer to `goal`.
@@ -209,7 +209,7 @@ fn Officer.is_held_up(self, land: Terrain, outlook: Outlook, goal: Spot) -> Bool
 
   foes = outlook.foes()
   if not (foes.first() is some(nearest) and outlook.is_next_to(nearest)) { return false }
-  next = @next_step(land, outlook, goal) else return true
+  next = @next_square(land, outlook, goal) else return true
   foes.any(foe => foe.at == next)
 }
 

@@ -75,7 +75,7 @@ fn Outlook.is_taken(self, spot: Spot) -> Bool {
 
 // Returns the next square on his way, or none if he's there. He steers around what he can see, and
 // `dread` is any more effort that he'd spend to stay off a square.
-pub fn Outlook.next_step(self, land: Terrain, goal: Spot, dread: fn(Spot) -> Int) -> Spot? {
+pub fn Outlook.next_square(self, land: Terrain, goal: Spot, dread: fn(Spot) -> Int) -> Spot? {
   foes = @foes()
   route = land.route(@own.at, goal, spot => {
     crowding = @others.count(other => other.at == spot and other.activity is not :marching)

@@ -28,7 +28,7 @@ test "of two on one square, just one makes way" {
 
 test "he steps around an enemy in his way, and straight at one who's his goal" {
   outlook = seeing([foot(red(1), at(12, 8))])
-  expect outlook.next_step(Terrain.flat(), at(16, 8), _ => 0)?.y != 8
-  expect outlook.next_step(Terrain.flat(), at(12, 8), _ => 0) == at(11, 8)
-  expect outlook.next_step(Terrain.flat(), at(10, 8), _ => 0) is none
+  expect outlook.next_square(Terrain.flat(), at(16, 8), _ => 0)?.y != 8
+  expect outlook.next_square(Terrain.flat(), at(12, 8), _ => 0) == at(11, 8)
+  expect outlook.next_square(Terrain.flat(), at(10, 8), _ => 0) is none
 }

@@ -221,7 +221,7 @@ fn Battle.move_troops(edit self) {
       troops.march(
         @land,
         spot,
-        () => @staffs[index].officer.next_step(@land, outlook, spot),
+        () => @staffs[index].officer.next_square(@land, outlook, spot),
         square => {
           @armies.any(other => other.at == square and other.opposes(@armies[index]))
         },

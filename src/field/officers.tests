@@ -40,7 +40,7 @@ fn umpire_the_marches(before: Battle, game: Battle) {
       troops.march(
         game.land,
         goal,
-        () => before.staffs[index].officer.next_step(game.land, outlook, goal),
+        () => before.staffs[index].officer.next_square(game.land, outlook, goal),
         square => outlook.foes().any(foe => foe.at == square),
       )
     } else {

@@ -59,20 +59,20 @@ fn Troops.hold_up(edit self) {
   @minutes_held_up = minutes
 }
 
-// Marches for a minute. `next_step` is asked for the way at each new square or new goal, and
+// Marches for a minute. `next_square` is asked for the way at each new square or new goal, and
 // `is_barred` says whether an enemy stands on a square.
 pub fn Troops.march(
   edit self,
   land: Terrain,
   goal: Spot,
-  next_step: fn() -> Spot?,
+  next_square: fn() -> Spot?,
   is_barred: fn(Spot) -> Bool,
 ) {
   // Each minute in which they get nowhere is counted.
   claim @activity is :marching or @minutes_held_up == old @minutes_held_up + 1
 
   if @stride?.goal != goal or @stride?.next == @at {
-    next = next_step() else return @hold_up()
+    next = next_square() else return @hold_up()
     is_same_move = @stride?.next == next or @stride?.next == @at
     effort_spent = if is_same_move and @stride is some(last) { last.effort_spent } else { 0 }
     @stride = Stride { goal, next, effort_spent }
