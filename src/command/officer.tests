@@ -119,6 +119,18 @@ test "he stops going for an enemy whom he loses sight of each time, until he has
   expect officer.sees([enemy]).reason is :seizing_chance(_)
 }
 
+test "a fight with another enemy isn't a rest, and he still won't go for the one he kept losing" {
+  var officer = ordered(:bold, :march(ahead))
+  (enemy, behind) = (foot(red(1), at(13, 8), men: 1000), foot(red(2), at(9, 8)))
+  for _ in 0..3 {
+    expect officer.sees([enemy]).reason is :seizing_chance(_)
+    expect officer.sees([], spot: at(11, 8)).reason is :marching(_)
+  }
+
+  expect officer.sees([enemy, behind]).reason is :defending(met) and met.foe == red(2)
+  expect officer.sees([enemy]).reason == :baffled_by(red(1))
+}
+
 test "he sallies any number of times if he rests between them" {
   var officer = ordered(:bold, :hold)
   for _ in 0..10 {
