@@ -165,10 +165,9 @@ pub fn Officer.decide(edit self, land: Terrain, outlook: Outlook) -> Decision {
   // He says that his men have broken just when they have.
   claim (result.reason is :fleeing) == (outlook.own.condition is :routed | :shattered)
 
-  here = outlook.own.at
-  @keep_track(here)
+  @keep_track(outlook.own.at)
   @update_stage(land, outlook)
-  var decision = match @stage {
+  match @stage {
     :unsettled => panic("he has just read his order")
     :under_way => match @current_step()?.task {
       some(:march(goal)) => @march(land, outlook, goal)
@@ -176,41 +175,19 @@ pub fn Officer.decide(edit self, land: Terrain, outlook: Outlook) -> Decision {
       some(:hold) | none => panic("an officer with nowhere to go is posted")
     }
     :early(post, _, _) | :too_late(post, _) | :posted(post) => @guard(land, outlook, post)
-    :retiring(refuge, cause) => move_to(@berth(land, outlook, refuge), :withdrawing(refuge, cause))
-    :retired(refuge) => stand(outlook, :withdrawn(refuge))
-    :scattered if outlook.own.condition.can_fight => stand(outlook, :rallied)
-    :scattered => move_to(toward_rear(outlook.own, spots.width), :fleeing)
+    :retiring(refuge, cause) => @make_for(land, outlook, refuge, :withdrawing(refuge, cause))
+    :retired(refuge) => @rest(outlook, :withdrawn(refuge))
+    :scattered if outlook.own.condition.can_fight => @rest(outlook, :rallied)
+    :scattered => Decision {
+      action: :move(toward_rear(outlook.own, spots.width)),
+      reason: :fleeing,
+    }
   }
-
-  if decision.action is :move(goal) and @is_held_up(land, outlook, goal) {
-    decision = stand(outlook, decision.reason)
-  }
-
-  if decision.action is :close_with(foe, at)
-      and here.steps_to(at) > 1
-      and @tracks.is_baffled_at(here) {
-    return stand(outlook, :baffled_by(foe))
-  }
-
-  if decision.action is :stand { @tracks.rest_at(here) }
-  decision
 }
 
 // Returns the next square on his way, or none if he's there.
 pub fn Officer.next_square(self, land: Terrain, outlook: Outlook, goal: Spot) -> Spot? {
   outlook.next_square(land, goal, spot => @tracks.dread_of(spot))
-}
-
-// Whether his men are at a stand next to an enemy, and can get no nearer to `goal`.
-fn Officer.is_held_up(self, land: Terrain, outlook: Outlook, goal: Spot) -> Bool {
-  own = outlook.own
-  if not @edition.has(:held_up_stand_to_fight) { return false }
-  if not own.condition.can_fight or own.activity is :marching { return false }
-
-  foes = outlook.foes()
-  if not (foes.first() is some(nearest) and outlook.is_next_to(nearest)) { return false }
-  next = @next_square(land, outlook, goal) else return true
-  foes.any(foe => foe.at == next)
 }
 
 fn Officer.keep_track(edit self, here: Spot) {
@@ -306,30 +283,30 @@ fn Officer.retreat(self, outlook: Outlook) -> Stage? {
 }
 
 // Only an enemy ahead of him matters, so an order to march away breaks off a fight.
-fn Officer.march(self, land: Terrain, outlook: Outlook, goal: Spot) -> Decision {
+fn Officer.march(edit self, land: Terrain, outlook: Outlook, goal: Spot) -> Decision {
   claim names_only_the_seen(result.reason, outlook)
 
   here = outlook.own.at
   if outlook.foes().first_where(foe => foe.at.tenths_to(goal) < here.tenths_to(goal)) is some(foe) {
     met = contact(outlook, foe)
     if here.is_within(reach, foe.at) and @temper.seizes_chance(met.odds) {
-      return close_with(foe, :seizing_chance(met))
+      return @close_with(outlook, foe, :seizing_chance(met))
     }
 
-    if here.is_within(@temper.wariness, foe.at) { return stand(outlook, :halted_by(met)) }
+    if here.is_within(@temper.wariness, foe.at) { return @rest(outlook, :halted_by(met)) }
   }
 
-  move_to(@berth(land, outlook, goal), :marching(goal))
+  @make_for(land, outlook, goal, :marching(goal))
 }
 
-fn Officer.attack(self, land: Terrain, outlook: Outlook, goal: Spot) -> Decision {
+fn Officer.attack(edit self, land: Terrain, outlook: Outlook, goal: Spot) -> Decision {
   claim names_only_the_seen(result.reason, outlook)
 
-  foe = @quarry(outlook, goal) else return move_to(@berth(land, outlook, goal), :advancing(goal))
-  if not foe.condition.can_fight { return close_with(foe, :pursuing(foe.brigade)) }
+  foe = @quarry(outlook, goal) else return @make_for(land, outlook, goal, :advancing(goal))
+  if not foe.condition.can_fight { return @close_with(outlook, foe, :pursuing(foe.brigade)) }
   met = contact(outlook, foe)
-  if @temper.dares_attack(met.odds) { return close_with(foe, :assaulting(met)) }
-  stand(outlook, :balking(met))
+  if @temper.dares_attack(met.odds) { return @close_with(outlook, foe, :assaulting(met)) }
+  @rest(outlook, :balking(met))
 }
 
 // Returns the enemy that an order to attack `goal` means, as he reads it.
@@ -349,23 +326,25 @@ fn Officer.quarry(self, outlook: Outlook, goal: Spot) -> Sighting? {
   })
 }
 
-fn Officer.guard(self, land: Terrain, outlook: Outlook, post: Spot) -> Decision {
+fn Officer.guard(edit self, land: Terrain, outlook: Outlook, post: Spot) -> Decision {
   claim names_only_the_seen(result.reason, outlook)
 
-  berth = @berth(land, outlook, post)
-  if outlook.foes().first() is some(foe) {
-    met = contact(outlook, foe)
-    is_tempted = post.is_within(reach, foe.at) and @temper.seizes_chance(met.odds)
-    if outlook.is_next_to(foe) and (outlook.own.at == berth or not is_tempted) {
-      return stand(outlook, :defending(met))
-    }
-
-    if is_tempted { return close_with(foe, :seizing_chance(met)) }
+  is_at_post = outlook.own.at == @berth(land, outlook, post)
+  if outlook.adjacent_foe() is some(foe) and (is_at_post or not @is_tempted(outlook, post, foe)) {
+    return @rest(outlook, :defending(contact(outlook, foe)))
   }
 
-  if outlook.own.at != berth { return move_to(berth, :returning(post)) }
-  if @order is none { return stand(outlook, :awaiting_orders) }
-  stand(outlook, @delay() else :holding(post))
+  if outlook.foes().first() is some(foe) and @is_tempted(outlook, post, foe) {
+    return @close_with(outlook, foe, :seizing_chance(contact(outlook, foe)))
+  }
+
+  if not is_at_post { return @make_for(land, outlook, post, :returning(post)) }
+  if @order is none { return @rest(outlook, :awaiting_orders) }
+  @rest(outlook, @delay() else :holding(post))
+}
+
+fn Officer.is_tempted(self, outlook: Outlook, post: Spot, foe: Sighting) -> Bool {
+  post.is_within(reach, foe.at) and @temper.seizes_chance(outlook.odds_against(foe))
 }
 
 // Returns how an hour is keeping him from his next step, if one is.
@@ -377,21 +356,53 @@ pub fn Officer.delay(self) -> Reason? {
   }
 }
 
+// He moves to his berth at `goal`, unless he's held up, and then he stands to fight.
+fn Officer.make_for(
+  edit self,
+  land: Terrain,
+  outlook: Outlook,
+  goal: Spot,
+  reason: Reason,
+) -> Decision {
+  berth = @berth(land, outlook, goal)
+  if @held_up_by(land, outlook, berth) is some(foe) {
+    return @rest(outlook, :defending(contact(outlook, foe)))
+  }
+
+  Decision { action: :move(berth), reason }
+}
+
+// Returns the enemy to fight, if his men are at a stand next to one and can get no nearer to
+// `goal`.
+fn Officer.held_up_by(self, land: Terrain, outlook: Outlook, goal: Spot) -> Sighting? {
+  if not @edition.has(:held_up_stand_to_fight) or outlook.own.activity is :marching { return none }
+  nearest = try outlook.adjacent_foe()
+  next = @next_square(land, outlook, goal) else return nearest
+  if outlook.foes().any(foe => foe.at == next) { nearest } else { none }
+}
+
+// He goes for an enemy, unless that means leaving a square that he keeps coming back to. To stand
+// there is no rest, which would wipe out his tracks and so set him off again.
+fn Officer.close_with(self, outlook: Outlook, foe: Sighting, reason: Reason) -> Decision {
+  if not outlook.is_next_to(foe) and @tracks.is_baffled_at(outlook.own.at) {
+    return stand(outlook, :baffled_by(foe.brigade))
+  }
+
+  Decision { action: :close_with(foe.brigade, foe.at), reason }
+}
+
+// He stands, and forgets the way that he came.
+fn Officer.rest(edit self, outlook: Outlook, reason: Reason) -> Decision {
+  @tracks.rest_at(outlook.own.at)
+  stand(outlook, reason)
+}
+
 // A brigade that stands next to an enemy has to fight him, whatever it stopped for.
 fn stand(outlook: Outlook, reason: Reason) -> Decision {
   claim if names_only_the_seen(reason, outlook) { names_only_the_seen(result.reason, outlook) }
 
-  if outlook.foes().first() is some(foe) and outlook.is_next_to(foe) {
-    return Decision { action: :stand, reason: :defending(contact(outlook, foe)) }
-  }
-
-  Decision { action: :stand, reason }
-}
-
-fn move_to(goal: Spot, reason: Reason) -> Decision { Decision { action: :move(goal), reason } }
-
-fn close_with(foe: Sighting, reason: Reason) -> Decision {
-  Decision { action: :close_with(foe.brigade, foe.at), reason }
+  foe = outlook.adjacent_foe() else return Decision { action: :stand, reason }
+  Decision { action: :stand, reason: :defending(contact(outlook, foe)) }
 }
 
 fn contact(outlook: Outlook, foe: Sighting) -> Contact {

@@ -22,6 +22,17 @@ pub fn Outlook.foes(self) -> List<Sighting> {
 
 pub fn Outlook.is_next_to(self, other: Sighting) -> Bool { @own.at.steps_to(other.at) <= 1 }
 
+// Returns the nearest enemy that can still fight, if he's on a neighboring square or this one.
+pub fn Outlook.adjacent_foe(self) -> Sighting? {
+  claim if result is some(foe) { @others.has(foe) }
+
+  adjacent = @others.filter(other => {
+    other.brigade.side != @own.brigade.side and other.condition.can_fight and @is_next_to(other)
+  })
+
+  adjacent.min_by(foe => foe.at.tenths_to(@own.at))
+}
+
 // Adds up the men within these distances of a square. He always counts his own.
 fn Outlook.odds_at(self, spot: Spot, friends_within: Int, foes_within: Int) -> Odds {
   var odds = Odds { friends: @own.men }

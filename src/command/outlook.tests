@@ -13,6 +13,15 @@ test "the odds leave out the routed and the distant" {
   expect outlook.odds_against(outlook.foes()[0]) == Odds { friends: 3000, foes: 3000 }
 }
 
+type Offset = Int where -2 <= it <= 2
+
+test "the adjacent foe is the first of his foes, if that one is next to him" (
+  others: List<(Sighting, Offset, Offset)>,
+) {
+  outlook = seeing(others.map(((other, x, y)) => Sighting { ..other, at: at(10 + x, 8 + y) }))
+  expect outlook.adjacent_foe() == outlook.foes().filter(foe => outlook.is_next_to(foe)).first()
+}
+
 test "he stands beside a friend who's on his goal, in cover if there's any" {
   var land = Terrain.flat()
   outlook = seeing([foot(blue(1), at(13, 8))])
