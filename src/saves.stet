@@ -110,7 +110,8 @@ HashedBattle is Bytes
 
 fn bytes_to_hash(record: Record) -> List<u8> {
   sent = record.sent.map(each => {
-    Instruction { brigade, task, fallback, .. } = each.instruction
+    Instruction { brigade, fallback, .. } = each.instruction
+    task = each.instruction.steps().first()?.task else :hold
     HashedSent { minute: each.minute, instruction: HashedInstruction { brigade, task, fallback } }
   })
 

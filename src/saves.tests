@@ -173,12 +173,13 @@ test "saves from before orders had steps still load" {
 
 fn planned_battle_at(minute: Int) -> Battle {
   var game = Battle.new(7)
-  later: List<Step> = [
+  steps = [
+    Step { task: :march(at(9, 9)), hour: 30 },
     Step { task: :attack(at(19, 8)), hour: 120 },
     Step { task: :march(at(19, 2)) },
   ]
-  game.send(Instruction { brigade: blue(2), task: :march(at(9, 9)), hour: 30, later })
-  game.send(Instruction { brigade: blue(3), task: :march(at(9, 5)), hour: 5 })
+  game.send(Instruction.in_steps(blue(2), steps))
+  game.send(Instruction.in_steps(blue(3), [Step { task: :march(at(9, 5)), hour: 5 }]))
   for _ in 0..minute { game.advance() }
   game
 }
@@ -198,8 +199,8 @@ test "a save from the first version with steps still loads" {
 
 test "a battle under any edition takes an order in steps, and keeps it in a save" {
   var game = Battle.new(42, each(Edition.all))
-  later: List<Step> = [Step { task: :march(at(10, 3)) }]
-  game.send(Instruction { brigade: blue(3), task: :march(at(10, 7)), hour: 10, later })
+  steps = [Step { task: :march(at(10, 7)), hour: 10 }, Step { task: :march(at(10, 3)) }]
+  game.send(Instruction.in_steps(blue(3), steps))
   for _ in 0..90 { game.advance() }
   expect game.staffs[2].decision.reason == :holding(at(10, 3)) and decode(encode(game)) == game
 }

@@ -336,13 +336,13 @@ test "n adds a step that's aimed from the last goal, as the fallback is, and the
   var game = Game.new(42)
   start = game.app.battle.armies[2].at
   _ = game.press("3mLnaK\rnmL{each("", "\r")}nmfe\r\r")
-  later: List<Step> = [
+  steps = [
+    Step { task: :march(at(start.x + 4, start.y)) },
     Step { task: :attack(at(start.x + 4, start.y - 4)) },
     Step { task: :march(at(start.x + 8, start.y - 4)) },
   ]
   fallback = Fallback { trigger: :enemy_near, to: at(start.x + 4, start.y - 4) }
-  expect game.orders_sent()
-    == [Instruction { brigade: blue(3), task: :march(at(start.x + 4, start.y)), later, fallback }]
+  expect game.orders_sent() == [Instruction.in_steps(blue(3), steps, fallback)]
 }
 
 test "Esc drops only the step that's being chosen, and then the order" {

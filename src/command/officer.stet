@@ -10,7 +10,7 @@ import ./decisions {
   Cause, Contact, Decision, Reason, goes_for_no_shattered, is_explained, names_only_the_seen,
 }
 import ./editions { Edition }
-import ./orders { Hour, Order, Step, Task }
+import ./orders { Hour, Order, Step, Task, step_of }
 import ./outlook { Outlook }
 import ./temper { Peril, Temper }
 import ./tracks { Tracks }

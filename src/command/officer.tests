@@ -143,15 +143,7 @@ test "he sallies any number of times if he rests between them" {
 const beyond = Spot { x: 18, y: 8 }
 
 fn planned(temper: Temper, steps: [Step], fallback: Fallback? = none) -> Officer {
-  [first, ..] = steps else panic("a plan has a step")
-  instruction = Instruction {
-    brigade: blue(1),
-    task: first.task,
-    hour: first.hour,
-    later: steps[1..],
-    fallback,
-  }
-
+  instruction = Instruction.in_steps(blue(1), steps, fallback)
   var officer = Officer.new(temper)
   _ = officer.receive(Order { serial: 0, written: 0, instruction }, men: 2000)
   officer
@@ -257,7 +249,7 @@ test "a rout ends his steps for good" {
 test "a later order stops him at once, though its own hour is still to come" {
   var officer = ordered(:steady, :march(ahead))
   _ = officer.sees([])
-  instruction = Instruction { brigade: blue(1), task: :march(rear), hour: 60 }
+  instruction = Instruction.in_steps(blue(1), [march(rear, 60)])
   _ = officer.receive(Order { serial: 1, written: 0, instruction }, men: 2000)
   expect officer.sees([], spot: at(12, 8), now: 20).reason == :waiting(60, :march(rear))
 }

@@ -36,7 +36,8 @@ pub fn Step.goal(self) -> Spot { @task.goal() else panic("a step is never to hol
 pub const most_steps = 3
 
 // An order before it's sent. `task` and `hour` are Hold or the first step, and `later` has any
-// others.
+// others. That's because saves hold this type, and had it before orders had steps. Only this file
+// needs to know so: elsewhere, use `in_steps`, `steps` and `last_step`, or give just a `task`.
 pub data Instruction {
   brigade: BrigadeId,
   task: Task,
@@ -45,9 +46,30 @@ pub data Instruction {
   fallback: Fallback? = none,
 } where later.size < most_steps and (task is not :hold or (hour is none and later.is_empty()))
 
+// With no steps, it's an order to hold.
+pub fn Instruction.in_steps(
+  brigade: BrigadeId,
+  steps: [Step],
+  fallback: Fallback? = none,
+) -> Instruction {
+  require steps.size <= most_steps
+
+  claim result.steps() == steps and result.brigade == brigade and result.fallback == fallback
+
+  first = steps.first() else return Instruction { brigade, task: :hold, fallback }
+  Instruction { brigade, task: first.task, hour: first.hour, later: steps[1..], fallback }
+}
+
 // Hold has no steps.
 pub fn Instruction.steps(self) -> List<Step> {
   if @task is :hold { [] } else { [Step { task: @task, hour: @hour }] + @later }
+}
+
+pub fn Instruction.last_step(self) -> Step? {
+  claim result == @steps().last()
+
+  if @task is :hold { return none }
+  @later.last() else Step { task: @task, hour: @hour }
 }
 
 // Whether it's a single task, to be begun at once.
@@ -55,3 +77,10 @@ pub fn Instruction.is_plain(self) -> Bool { @hour is none and @later.is_empty() 
 
 // A general numbers his orders as he writes them, so two in one minute can still be told apart.
 pub data Order { serial: Size, written: Minute, instruction: Instruction }
+
+// An order's step, counting from 0.
+internal spec fn step_of(order: Order?, index: Int) -> Step? {
+  given = (try order).instruction
+  if given.task is :hold { return none }
+  if index == 0 { Step { task: given.task, hour: given.hour } } else { given.later.get(index - 1) }
+}

@@ -93,7 +93,7 @@ fn bound_for(land: Terrain, foe: Sighting) -> Spot? {
 // Whether a brigade was last sent to this square, or near enough to it.
 fn was_sent_to(hq: Headquarters, brigade: BrigadeId, spot: Spot) -> Bool {
   errand = hq.last_errand(brigade) else return false
-  errand.order.instruction.task.goal() is some(goal) and goal.is_within(2, spot)
+  errand.order.instruction.last_step() is some(step) and step.goal().is_within(2, spot)
 }
 
 fn men_sent_to(hq: Headquarters, spot: Spot, except: BrigadeId?) -> Int {
@@ -125,7 +125,8 @@ fn needs_order(hq: Headquarters, own: Sighting, objective: Objective) -> Bool {
 
   match hq.latest_report(own.brigade)?.reason {
     some(:withdrawn(_) | :rallied) => own.condition is :firm or is_late(hq)
-    some(:halted_by(_)) => errand.order.instruction.task is :march(_) and objective.threat > 0
+    some(:halted_by(_)) =>
+      errand.order.instruction.last_step()?.task is some(:march(_)) and objective.threat > 0
     else => false
   }
 }

@@ -1,4 +1,4 @@
-import /src/command/orders { Hour, Order, Task }
+import /src/command/orders { Hour, Order, Step, Task }
 import /src/command/samples { at, blue }
 import /src/land/spots
 import ./fairness { LaterSteps }
@@ -238,7 +238,7 @@ test "a brigade that has the field to itself gets there when it's expected to" (
   hq = copy stage.general(:blue)
   index = hq.commanders.find_where(each => each.temper is :bold) else panic("two are bold")
   (stage.armies, stage.staffs) = ([stage.armies[index]], [stage.staffs[index]])
-  instruction = Instruction { brigade: blue(index + 1), task: :march(goal), hour, later }
+  instruction = Instruction.in_steps(blue(index + 1), [Step { task: :march(goal), hour }] + later)
   stage.now = hq.minutes_to_reach(stage.land, instruction.brigade)
   _ = stage.staffs[0].officer.receive(
     Order { serial: 0, written: 0, instruction },

@@ -7,7 +7,8 @@ import ./battle { Battle, place }
 import ./troops { Troops }
 import ./umpire
 
-// The player waits, and then gives an order.
+// The player waits, and then gives an order. Its first task stands apart so that generated moves
+// have marches and attacks: given just a list of steps, the generator leaves it empty.
 pub data Move {
   wait: u8,
   number: Number,
@@ -20,9 +21,8 @@ pub data Move {
 pub type LaterSteps = List<Step> where it.size <= 2
 
 fn Move.instruction(self) -> Instruction {
-  brigade = BrigadeId { side: :blue, number: @number }
-  plain = Instruction { brigade, task: @task, fallback: @fallback }
-  if @task is :hold { plain } else { Instruction { ..plain, hour: @hour, later: @later } }
+  steps = if @task is :hold { [] } else { [Step { task: @task, hour: @hour }] + @later }
+  Instruction.in_steps(BrigadeId { side: :blue, number: @number }, steps, @fallback)
 }
 
 // Plays a battle to its end, and calls `watch` with how it stood before and after each minute. The

@@ -88,16 +88,17 @@ fn story_of(instruction: Instruction, others: List<Sighting>) -> List<Text> {
 }
 
 test "a wait or a step that the officer's reason shows is told once" {
-  expect story_of(Instruction { brigade: blue(1), task: :march(at(14, 8)), hour: 30 }, [])
+  expect story_of(Instruction.in_steps(blue(1), [Step { task: :march(at(14, 8)), hour: 30 }]), [])
     == ["09:20 Waiting until 09:30 to march to (14, 8).", "09:30 Marching to (14, 8) as ordered."]
 }
 
 test "a wait, a step and a missed hour are told even in a fight, where his reason never changes" {
-  later: List<Step> = [
+  steps = [
+    Step { task: :march(at(10, 8)), hour: 30 },
     Step { task: :march(at(10, 8)), hour: 60 },
     Step { task: :attack(at(14, 8)), hour: 10 },
   ]
-  instruction = Instruction { brigade: blue(1), task: :march(at(10, 8)), hour: 30, later }
+  instruction = Instruction.in_steps(blue(1), steps)
   expect story_of(instruction, [foot(red(1), at(11, 8))]) == [
     "09:20 Waiting until 09:30 to march to (10, 8).",
     "09:30 He begins step 1: march to (10, 8).",

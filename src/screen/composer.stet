@@ -54,8 +54,11 @@ pub fn Draft.cursor(self) -> Spot? {
 
 pub fn Draft.can_add_step(self) -> Bool { 0 < @instruction.steps().size < orders.most_steps }
 
+// Esc can drop any step but the first.
+pub fn Draft.can_drop_step(self) -> Bool { @instruction.steps().size > 1 }
+
 pub fn Draft.can_set_hour(self, now: Minute) -> Bool {
-  @instruction.task is not :hold and now < last_hour
+  @instruction.last_step() is not none and now < last_hour
 }
 
 pub fn Draft.press(
@@ -66,10 +69,7 @@ pub fn Draft.press(
   hq: Headquarters,
 ) -> Outcome {
   match (@phase, key) {
-    (:placing_goal, :escape) if not @instruction.later.is_empty() => {
-      _ = @instruction.later.pop()
-      @phase = :reviewing
-    }
+    (:placing_goal, :escape) if @can_drop_step() => @drop_step()
     (:placing_goal | :reviewing, :escape) => return :canceled
     (:reviewing, :enter) => return :finished
     (:placing_goal | :reviewing, :char('f')) => @phase = :choosing_trigger
@@ -106,27 +106,34 @@ pub fn Draft.press(
 }
 
 fn Draft.last_step(self) -> Step {
-  @instruction.steps().last() else panic("Hold is neither aimed nor given more")
+  @instruction.last_step() else panic("Hold is neither aimed nor given more")
 }
 
-fn Draft.set_last_step(edit self, step: Step) {
-  if @instruction.later.pop() is none {
-    @instruction = Instruction { ..@instruction, task: step.task, hour: step.hour }
-  } else {
-    @instruction.later.push(step)
-  }
+fn Draft.earlier_steps(self) -> List<Step> {
+  steps = @instruction.steps()
+  steps[..steps.size - 1]
 }
+
+fn Draft.set_steps(edit self, steps: [Step]) {
+  @instruction = Instruction.in_steps(@instruction.brigade, steps, @instruction.fallback)
+}
+
+fn Draft.set_last_step(edit self, step: Step) { @set_steps(@earlier_steps() + [step]) }
 
 fn Draft.add_step(edit self, task: Task) {
-  @instruction.later.push(Step { task })
+  @set_steps(@instruction.steps() + [Step { task }])
   @phase = :placing_goal
+}
+
+fn Draft.drop_step(edit self) {
+  @set_steps(@earlier_steps())
+  @phase = :reviewing
 }
 
 fn Draft.set_hour(edit self, hour: Hour?) { @set_last_step(Step { ..@last_step(), hour }) }
 
 fn Draft.start_hour(edit self, land: Terrain, hq: Headquarters) {
-  steps = @instruction.steps()
-  ready = hq.expected_through(land, @instruction.brigade, steps[..steps.size - 1])
+  ready = hq.expected_through(land, @instruction.brigade, @earlier_steps())
   @set_hour(hour_from(ready, hq.now))
   @phase = :setting_hour
 }
@@ -144,7 +151,7 @@ fn hour_from(wanted: Minute, now: Minute) -> Hour {
 
 fn Draft.start_fallback(edit self, trigger: Trigger, hq: Headquarters) {
   front =
-    @instruction.steps().last().map(step => step.goal()) else hq.last_seen(@instruction.brigade).at
+    @instruction.last_step().map(step => step.goal()) else hq.last_seen(@instruction.brigade).at
   to = spots.nearest(front.x + usual_retreat * hq.side.rearward(), front.y)
   @instruction.fallback = Fallback { trigger, to }
   @phase = :placing_fallback

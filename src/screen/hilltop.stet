@@ -64,10 +64,9 @@ fn draft_keys(draft: Draft, now: Minute) -> List<(Str, Str)> {
   if draft.can_add_step() { extras.push(("n", "step")) }
   if draft.can_set_hour(now) { extras.push(("t", "hour")) }
   match draft.phase {
-    :placing_goal => [("Arrows", "move"), ("Tab", "landmark"), ("Enter", "there")] + extras + [
-      ("f", "fallback"),
-      ("Esc", if draft.instruction.later.is_empty() { "cancel" } else { "no step" }),
-    ]
+    :placing_goal => [("Arrows", "move"), ("Tab", "landmark"), ("Enter", "there")]
+      + extras
+      + [("f", "fallback"), ("Esc", if draft.can_drop_step() { "no step" } else { "cancel" })]
     :reviewing =>
       [("Enter", "send the rider")] + extras + [("f", "add a fallback"), ("Esc", "tear it up")]
     :choosing_task => [("m", "then march"), ("a", "then attack"), ("Esc", "no step")]

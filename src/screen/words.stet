@@ -76,7 +76,7 @@ fn step(land: Terrain, given: Step) -> Text {
 
 pub fn instruction(land: Terrain, given: Instruction) -> Text {
   steps = given.steps().map(each => step(land, each))
-  written = if steps.is_empty() { task(land, given.task) } else { steps.join("; then ") }
+  written = if steps.is_empty() { task(land, :hold) } else { steps.join("; then ") }
   fallback = given.fallback else return written
   "{written}; {fallback.trigger.phrase}, fall back to {land.place_name(fallback.to)}"
 }

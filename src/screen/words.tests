@@ -15,16 +15,19 @@ test "an order reads as a sentence" {
 }
 
 test "an order's steps read in turn" {
-  later: List<Step> = [Step { task: :attack(at(20, 8)) }, Step { task: :march(at(20, 6)) }]
-  expect instruction(land(), Instruction { brigade: blue(1), task: :march(at(16, 8)), later })
+  steps = [
+    Step { task: :march(at(16, 8)) },
+    Step { task: :attack(at(20, 8)) },
+    Step { task: :march(at(20, 6)) },
+  ]
+  expect instruction(land(), Instruction.in_steps(blue(1), steps))
     == "march to 4 W of Holm; then attack Holm; then march to 2 N of Holm"
 }
 
 test "an hour comes before its step" {
-  later: List<Step> = [Step { task: :attack(at(20, 8)), hour: 120 }]
+  steps = [Step { task: :march(at(16, 8)), hour: 5 }, Step { task: :attack(at(20, 8)), hour: 120 }]
   fallback = Fallback { trigger: :outnumbered, to: at(20, 10) }
-  given = Instruction { brigade: blue(1), task: :march(at(16, 8)), hour: 5, later, fallback }
-  expect instruction(land(), given)
+  expect instruction(land(), Instruction.in_steps(blue(1), steps, fallback))
     == "at 09:05, march to 4 W of Holm; then at 11:00, attack Holm; if outnumbered, fall back to 2 S of Holm"
 }
 

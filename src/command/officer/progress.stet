@@ -107,13 +107,6 @@ pub fn Officer.delay(self) -> Reason? {
 
 // The rest of this file is for the claims, and repeats some of the code on purpose.
 
-// An order's step, counting from 0.
-spec fn step_of(order: Order?, index: Int) -> Step? {
-  given = (try order).instruction
-  if given.task is :hold { return none }
-  if index == 0 { Step { task: given.task, hour: given.hour } } else { given.later.get(index - 1) }
-}
-
 spec fn has_run(officer: Officer) -> Bool {
   officer.stage is :retiring(_, _) | :retired(_) | :scattered
 }
