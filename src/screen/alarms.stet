@@ -38,39 +38,57 @@ pub type Alarms {
 
 pub fn Alarms.new() -> Alarms { Alarms {} }
 
-// Returns each urgent thing that has been learned since the last call.
+// Returns each urgent thing that has been learned since the last call, in the News line's order.
 pub fn Alarms.check(edit self, hq: Headquarters) -> List<Alarm> {
+  from_letters = @read_letters(hq)
+  calls = @new_stars(hq)
   var urgent = List<Alarm>()
-  for arrival in hq.inbox[@letters_read..] {
-    if arrival.letter is :not_found(serial) {
-      urgent.push(:not_found(hq.errands[serial].order.instruction.brigade))
-    }
-
-    report = arrival.letter.enclosed() else continue
-    (brigade, latest) = (report.own.brigade, subject_of(report))
-    if arrival.was_overtaken or @subjects.get(brigade) == latest { continue }
-    @subjects[brigade] = latest
-    trouble = trouble_in(latest.topic) else continue
-
-    // The answers to two orders can come together, and the line needn't say it twice.
-    if trouble is :halt { urgent.retain(alarm => not alarm.is_halt_of(brigade)) }
-    urgent.push(:in_trouble(report.own, trouble))
+  for index, alarm in from_letters {
+    if not is_halt_told_later(alarm, from_letters[index + 1..], calls) { urgent.push(alarm) }
   }
 
-  for report in @new_stars(hq) {
-    if report.reason is :missed(_) {
-      urgent.retain(alarm => not alarm.is_halt_of(report.own.brigade))
-    }
+  for call in calls { urgent.push(:in_trouble(call.own, :idle)) }
+  for enemy in @new_enemies(hq) { urgent.push(:sighted(enemy)) }
+  urgent
+}
 
-    urgent.push(:in_trouble(report.own, :idle))
-  }
+// The line tells once that a brigade has stopped. The answers to two orders can come together, and
+// then it tells of the later. If a missed hour has brought a star, "wants orders" says it all.
+fn is_halt_told_later(alarm: Alarm, later: [Alarm], calls: [Report]) -> Bool {
+  brigade = alarm.halted_brigade() else return false
+  later.any(other => other.halted_brigade() == brigade)
+    or calls.any(call => call.own.brigade == brigade and call.reason is :missed(_))
+}
 
+fn Alarm.halted_brigade(self) -> BrigadeId? {
+  if self is :in_trouble(writer, :halt) { writer.brigade } else { none }
+}
+
+// Returns what's urgent in the letters that have come since the last call, in the order they came.
+fn Alarms.read_letters(edit self, hq: Headquarters) -> List<Alarm> {
+  unread = hq.inbox[@letters_read..]
+  @letters_read = hq.inbox.size
+  unread.filter_map(arrival => match arrival.letter {
+    :not_found(serial) => some(:not_found(hq.errands[serial].order.instruction.brigade))
+    _ if arrival.was_overtaken => none
+    :report(report) | :receipt(_, report) => @read_report(report)
+  })
+}
+
+// Returns the trouble that a brigade's newest report tells of, unless its last told of the same.
+fn Alarms.read_report(edit self, report: Report) -> Alarm? {
+  (brigade, subject) = (report.own.brigade, subject_of(report))
+  if @subjects.get(brigade) == subject { return none }
+  @subjects[brigade] = subject
+  :in_trouble(report.own, try trouble_in(subject.topic))
+}
+
+// Returns the enemies that have been heard of for the first time since the last call.
+fn Alarms.new_enemies(edit self, hq: Headquarters) -> List<BrigadeId> {
   // A chart keeps its brigades in the order that they were first heard of.
   enemies = hq.chart.latest.keys().filter(brigade => brigade.side != hq.side)
-  for enemy in enemies[@enemies_known..] { urgent.push(:sighted(enemy)) }
-
-  (@letters_read, @enemies_known) = (hq.inbox.size, enemies.size)
-  urgent
+  known = replace(edit @enemies_known, enemies.size)
+  enemies[known..]
 }
 
 // Returns the report behind each star that has appeared since the last call, by brigade number.
@@ -89,10 +107,6 @@ fn Alarms.new_stars(edit self, hq: Headquarters) -> List<Report> {
 
 // An order hides its brigade's star at once, and not at the next minute's check.
 pub fn Alarms.note_order_to(edit self, brigade: BrigadeId) { _ = @starred.swap_remove(brigade) }
-
-fn Alarm.is_halt_of(self, brigade: BrigadeId) -> Bool {
-  self is :in_trouble(writer, :halt) and writer.brigade == brigade
-}
 
 table trouble_in(about: Topic) -> Trouble? {
   :at_rest or :on_the_move => none

@@ -182,6 +182,19 @@ test "halts under two orders that come in one minute are told once" {
   expect alarms.read_out(hq) == ["1 Abel has stopped."]
 }
 
+test "of two halts in one minute the later is told, unless a missed hour brings a star" {
+  (call, line) = each(
+    (Reason.rallied, "2 Bell is engaged. 1 Abel has stopped. 1 Abel wants orders."),
+    (Reason.missed(5), "2 Bell is engaged. 1 Abel wants orders."),
+  )
+  var hq = general(:blue), alarms = Alarms.new()
+  hear(edit hq, Report { ..letter_from(1, 10, :balking(met)), obeying: 0 })
+  hear(edit hq, letter_from(2, 10, :defending(met)))
+  hear(edit hq, Report { ..letter_from(1, 20, :balking(met)), obeying: 1 })
+  hear(edit hq, Report { ..letter_from(1, 30, call), obeying: 1 })
+  expect alarms.read_out(hq).join(" ") == line
+}
+
 test "a fight that goes on under a new order isn't news again" {
   var hq = general(:blue), alarms = Alarms.new()
   for serial, line in ["1 Abel is engaged.", ""] {
