@@ -142,6 +142,11 @@ pub fn Headquarters.is_answer_due(self, errand: Errand) -> Bool {
   @now <= errand.due and errand.outcome is not :not_found and not @is_confirmed(errand)
 }
 
+// Whether an answer is due to the last order that was sent to a brigade.
+pub fn Headquarters.awaits_answer_from(self, brigade: BrigadeId) -> Bool {
+  @last_errand(brigade) is some(errand) and @is_answer_due(errand)
+}
+
 // Returns a brigade's latest report if that wants orders, unless the general has done what he can,
 // and is waiting for the answer. The roster has a star for each of these.
 pub fn Headquarters.call_for_orders(self, brigade: BrigadeId) -> Report? {
@@ -157,7 +162,7 @@ pub fn Headquarters.call_for_orders(self, brigade: BrigadeId) -> Report? {
       }
   }
 
-  if @last_errand(brigade) is some(errand) and @is_answer_due(errand) { return none }
+  if @awaits_answer_from(brigade) { return none }
   report = try @latest_report(brigade)
   if report.wants_orders() { report } else { none }
 }

@@ -49,6 +49,16 @@ test "a report can confirm an order whose rider never came back" {
   expect hq.is_confirmed(hq.errands[0]) and hq.riders_at_hand() == 7
 }
 
+test "an answer is no longer awaited once the rider is back, whatever he brings" {
+  var hq = general(:blue)
+  expect not hq.awaits_answer_from(blue(1))
+  _ = hq.write(Terrain.flat(), hold)
+  expect hq.awaits_answer_from(blue(1)) and not hq.awaits_answer_from(blue(2))
+  answer = Report { ..report(5), obeying: each(0, 1) }
+  hq.receive(each(Letter.not_found(0), Letter.receipt(0, answer)), Chart.new())
+  expect not hq.awaits_answer_from(blue(1))
+}
+
 fn march(x: Int, hour: Int? = none) -> Step { Step { task: :march(at(x, 8)), hour } }
 
 test "an estimate adds up the ride, the marches and the waits, however late he is" {

@@ -39,18 +39,14 @@ pub fn next_order(land: Terrain, hq: Headquarters, neglected: Size) -> Instructi
   for number in 1..=units.brigades_per_side {
     brigade = BrigadeId { side: hq.side, number }
     own = hq.last_seen(brigade)
-    if not own.condition.can_fight or is_rider_awaited(hq, brigade) { continue }
+
+    // He waits for one order's answer before he writes the next, unless its rider is overdue.
+    if not own.condition.can_fight or hq.awaits_answer_from(brigade) { continue }
     objective = best_objective(hq, own, objectives)
     if needs_order(hq, own, objective) { return compose(hq, brigade, objective) }
   }
 
   none
-}
-
-// He waits for one order's answer before he writes the next, unless its rider is overdue.
-fn is_rider_awaited(hq: Headquarters, brigade: BrigadeId) -> Bool {
-  errand = hq.last_errand(brigade) else return false
-  errand.outcome is :out and not hq.is_confirmed(errand) and hq.now <= errand.due
 }
 
 // Two villages win the day, so he gives up the one where he believes that he's weakest.
