@@ -1,6 +1,7 @@
 // The app has an understudy, whose desk and clock go by the player's headquarters alone.
 import system { FakeDisk }
 import ./command/units { Number }
+import ./playtests/keys { three_attacks }
 
 with Fs, Disk, FileInfo, FileControl = FakeDisk.new()
 
@@ -90,10 +91,7 @@ test "the clock stops, and the desk changes, only for my keys and my news, even 
 ) {
   set_time_limit(120s)
   var pair = Pair.new(seed)
-  for number in 1..=6 {
-    pair.type_keys("{number}a{"\t".repeat((number + 1) / 2)}\r\r")
-  }
-
+  pair.type_keys(three_attacks)
   var next = 0
   while not pair.is_over() {
     match turns.get(next) else if next % 2 == 0 { Turn.wait } else { Turn.run } {

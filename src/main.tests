@@ -4,6 +4,7 @@ import system { FakeDisk, FakeEnv, FakeLog, FakeStdin, FakeStdout }
 import unix { FakeTerminal }
 import extra/tui
 import ./land/spots { Spot }
+import ./playtests/keys { three_attacks }
 
 with Env = FakeEnv { vars: Map(), arguments: ["--seed", "7"] },
   Fs, Disk, FileInfo, FileControl = FakeDisk.new(),
@@ -114,8 +115,6 @@ fn screen_after(keys: Str, term: Str, seed: u32 = 42) -> List<List<tui.Run>> {
   pane.frame(0).runs()
 }
 
-// Sends two brigades against each village, from north to south.
-const three_attacks = "1a\t\r\r2a\t\r\r3a\t\t\r\r4a\t\t\r\r5a\t\t\t\r\r6a\t\t\t\r\r"
 const until_noon = "{three_attacks}p{".".repeat(36)}"
 
 test "with 16 colors, the ground can be read at 09:00, at 12:00 and in the replay" {

@@ -5,44 +5,12 @@ import ./command/orders { Fallback, Instruction, Step }
 import ./command/samples { at, blue, red }
 import ./command/units { BrigadeId }
 import ./field/battle { Battle, place }
+import ./playtests/game { Game, news_line, unwrapped }
+import ./playtests/keys {
+  abbot_to_ketter, down, end, escape, foot_to_the_middle, home, left, page_down, page_up, right,
+  shift_up, three_attacks, three_attacks_with, up,
+}
 import ./replay/history { Fact, History }
-
-const right = "\x1b[C"
-const left = "\x1b[D"
-const up = "\x1b[A"
-const down = "\x1b[B"
-const shift_up = "\x1b[1;2A"
-const page_up = "\x1b[5~"
-const page_down = "\x1b[6~"
-const home = "\x1b[H"
-const end = "\x1b[F"
-const escape = "\x1b"
-
-type Game { app: App, session: ui.Session }
-
-fn Game.new(seed: u32 = 1, size: (Int, Int) = (80, 24)) -> Game {
-  var game = Game { app: App.new(seed), session: ui.Session.new(size) }
-  _ = game.press("\r")  // This closes the briefing.
-  game
-}
-
-// Types these keys, and returns the text on the screen.
-fn Game.press(edit self, keys: Str) -> Text { @frame_after(keys).text() }
-
-fn Game.frame_after(edit self, keys: Str) -> tui.Frame {
-  @session.send_keys(keys, uses_alt: false)
-  @session.render((edit provider) => with ui.View = edit provider { show(edit @app, :true_color) })
-}
-
-// Lets real time pass.
-fn Game.wait(edit self, time: Duration) -> Text {
-  for _ in 0..time.ms() / 100 {
-    @session.advance(100ms)
-    _ = @press("")
-  }
-
-  @press("")
-}
 
 test "at first the map has the villages and your brigades, and no enemy" {
   var game = Game.new()
@@ -59,11 +27,11 @@ test "at 80 by 24, the whole map is in view above the roster" {
 
 test "the clock runs only when it's told to" {
   var game = Game.new()
-  expect game.wait(1s).contains("09:00 paused")
+  expect game.let_pass(1s).contains("09:00 paused")
   _ = game.press(" ")
-  expect game.wait(1s).contains("09:05 ►►")
+  expect game.let_pass(1s).contains("09:05 ►►")
   _ = game.press(" ")
-  expect game.wait(1s).contains("09:05 paused")
+  expect game.let_pass(1s).contains("09:05 paused")
   expect game.press(".").contains("09:10 paused")
 }
 
@@ -73,10 +41,6 @@ test "Tab goes round the brigades that you know of" {
   expect game.app.desk.selected.label() == "6"
   _ = game.press("\t")
   expect game.app.desk.selected.label() == "1"
-}
-
-fn Game.orders_sent(self) -> List<Instruction> {
-  @app.battle.general(:blue).errands.map(errand => errand.order.instruction)
 }
 
 test "single keys compose an attack on a village, with a fallback" {
@@ -110,7 +74,7 @@ test "Esc drops a fallback, and then the order" {
 test "the clock waits while you write" {
   var game = Game.new()
   _ = game.press(" m")
-  expect game.wait(1s).contains("09:00 paused")
+  expect game.let_pass(1s).contains("09:00 paused")
 }
 
 test "with no rider at hand, no order can be begun" {
@@ -119,18 +83,15 @@ test "with no rider at hand, no order can be begun" {
   expect game.orders_sent().size == 8
 }
 
-// Sends the horse to one village each, and the foot to the third.
-const opening = "1a\t\r\r2a\t\t\r\r3a\t\t\r\r4a\t\t\r\r5a\t\t\r\r6a\t\t\t\r\r"
-
 test "urgent news stops the clock, unless that's turned off" {
   var game = Game.new()
-  _ = game.press("{opening}+ ")
-  screen = game.wait(20s)
+  _ = game.press("{foot_to_the_middle}+ ")
+  screen = game.let_pass(20s)
   expect screen.contains("paused") and screen.contains("is sighted")
 
   game = Game.new()
-  _ = game.press("{opening}+p ")
-  expect game.wait(20s).contains("►►►")
+  _ = game.press("{foot_to_the_middle}+p ")
+  expect game.let_pass(20s).contains("►►►")
 }
 
 test "the dispatch book has orders and answers, and scrolls back to the first" {
@@ -148,7 +109,7 @@ test "when night falls, the replay begins" {
   screen = game.press("...")
   expect screen.contains("Defeat") and screen.contains("Night fell at 18:00.")
   expect game.press("\r ").contains("09:00 What you believed")
-  expect game.wait(1s).contains("09:10 What you believed")
+  expect game.let_pass(1s).contains("09:10 What you believed")
 }
 
 test "the whole briefing fits a terminal of 80 by 24, and stops the clock" {
@@ -156,7 +117,7 @@ test "the whole briefing fits a terminal of 80 by 24, and stops the clock" {
   screen = game.press(" ?")
   expect notices.briefing.lines().all(line => screen.contains(line))
     and screen.contains("Press any key")
-  _ = game.wait(1s)
+  _ = game.let_pass(1s)
   expect game.app.battle.now == 0
 }
 
@@ -171,7 +132,7 @@ test "conceding asks first, and then opens the replay" {
 
 test "through a whole battle, the screen has an enemy only once he's on your chart" {
   var game = Game.new(u32(each(1..4)), size: (120, 40))
-  _ = game.press("{opening}p")
+  _ = game.press("{foot_to_the_middle}p")
   enemy_names = game.app.battle.general(:red).commanders.map(commander => commander.name)
   while game.app.battle.verdict is none {
     screen = game.press("\t")
@@ -188,7 +149,7 @@ test "through a whole battle, the screen has an enemy only once he's on your cha
 test "through a whole battle, every cell and color comes from your headquarters and desk" {
   set_time_limit(120s)
   var game = Game.new(u32(each(15, 31)))
-  var shown = game.frame_after(opening)
+  var shown = game.frame_after(foot_to_the_middle)
   while game.app.battle.verdict is none {
     var allowed = tui.Frame.new((80, 24))
     hilltop.draw(
@@ -215,7 +176,7 @@ test "no keys make it panic, on a terminal of any size" (choices: List<u8>, colu
   var game = Game.new(2, size: (Int(columns), rows / 4))
   for choice in choices.first_items(40) {
     _ = game.press(inputs[choice % inputs.size])
-    _ = game.wait(100ms)
+    _ = game.let_pass(100ms)
     expect (game.app.replay is none) == (game.app.battle.verdict is none)
   }
 }
@@ -225,43 +186,25 @@ test "on a narrow terminal, the roster cuts names and keeps the age of the news"
   expect game.press("").contains("1 Gre now 2 Ell now")
 }
 
-// Sends two brigades against each village, from north to south.
-const three_attacks = "1a\t\r\r2a\t\r\r3a\t\t\r\r4a\t\t\r\r5a\t\t\t\r\r6a\t\t\t\r\r"
-
-// Presses `.` until the clock shows this time, and returns the screen.
-fn Game.wait_until(edit self, time: Str) -> Text {
-  while units.clock_time(@app.battle.now) < time { _ = @press(".") }
-  expect units.clock_time(@app.battle.now) == time
-  @press("")
-}
-
-fn news_at(seed: u32, time: Str) -> Text? {
-  var game = Game.new(seed)
-  _ = game.press(three_attacks)
-  line = try game.wait_until(time).lines().first_where(each => each.contains("News:"))
-  line.trim()
-}
-
 test "the News line says so if you've seen a brigade break or rally since it wrote" {
-  expect news_at(15, "10:55")
-    == "10:55 News: 1 Drake was engaged, but has since broken. Enemy E is sighted."
-  expect news_at(17, "13:00") == "13:00 News: 4 Frome broke, but has since rallied."
-  expect news_at(31, "12:13") == "12:13 News: 2 Drake was engaged, but has since broken."
-  expect news_at(31, "12:51") == "12:51 News: 2 Drake broke, but has since rallied."
+  (seed, time, line) = each(
+    (15, "10:55", "10:55 News: 1 Drake was engaged, but has since broken. Enemy E is sighted."),
+    (17, "13:00", "13:00 News: 4 Frome broke, but has since rallied."),
+    (31, "12:13", "12:13 News: 2 Drake was engaged, but has since broken."),
+    (31, "12:51", "12:51 News: 2 Drake broke, but has since rallied."),
+  )
+  var game = Game.after_three_attacks(u32(seed))
+  expect news_line(game.wait_by_key_until(time)) == line
 }
 
 test "the News line goes by the letter if you know no better" {
-  expect news_at(15, "10:54")
-    == "10:54 News: 3 Grey is engaged. 4 Keane is engaged. Enemy D is sighted."
-  expect news_at(15, "11:13") == "11:13 News: 1 Drake has broken."
-  expect news_at(8, "12:13") == "12:13 News: 4 Blake has broken."
-}
-
-fn Game.book_at(edit self, time: Str) -> Text {
-  _ = @fight_until(time)
-  screen = @press("d")
-  _ = @press("d")
-  screen
+  (seed, time, line) = each(
+    (15, "10:54", "10:54 News: 3 Grey is engaged. 4 Keane is engaged. Enemy D is sighted."),
+    (15, "11:13", "11:13 News: 1 Drake has broken."),
+    (8, "12:13", "12:13 News: 4 Blake has broken."),
+  )
+  var game = Game.after_three_attacks(u32(seed))
+  expect news_line(game.wait_by_key_until(time)) == line
 }
 
 test "an order stays received when a later one is answered, and after loading"
@@ -269,7 +212,7 @@ test "an order stays received when a later one is answered, and after loading"
   var game = Game.new(30, size: (120, 40))
   _ = game.press(three_attacks)
   for (time, village) in [("11:03", "Ketter"), ("11:28", "Belmar"), ("11:54", "Farne")] {
-    _ = game.wait_until(time)
+    _ = game.wait_by_key_until(time)
     index = game.app.battle.land.villages.find_where(each => each.name == village)
       else panic("battle 30 has this village")
     _ = game.press("5a{"\t".repeat(index + 1)}\r\r")
@@ -285,28 +228,24 @@ test "an order stays received when a later one is answered, and after loading"
   expect game.book_at("13:00").contains("{entry} (received)")
 }
 
-// Runs the clock to this time with `p` off, and returns the News line that's then showing.
-fn news_left_up(seed: u32, time: Str) -> Text? {
-  var game = Game.new(seed)
-  _ = game.press("{three_attacks}p ")
-  while units.clock_time(game.app.battle.now) < time { game.app.beat() }
-  line = try game.press("").lines().first_where(each => each.contains("News:"))
-  line.trim()
-}
-
 test "a News line that stays up while the clock runs keeps up with what you learn" {
-  expect news_left_up(4, "11:22") == "11:22 News: 1 Moore has stopped."
-  expect news_left_up(4, "11:23") == "11:22 News: 1 Moore had stopped, but has since broken."
-  expect news_left_up(3, "14:15") == "12:51 News: 2 Lowe has broken."
-  expect news_left_up(3, "14:16") == "14:16 News: 2 Lowe wants orders."
-  expect news_left_up(19, "13:40") == "12:58 News: 2 Abbot has broken."
-  expect news_left_up(19, "13:41") == "12:58 News: 2 Abbot broke, but has since rallied."
+  (seed, time, line) = each(
+    (4, "11:22", "11:22 News: 1 Moore has stopped."),
+    (4, "11:23", "11:22 News: 1 Moore had stopped, but has since broken."),
+    (3, "14:15", "12:51 News: 2 Lowe has broken."),
+    (3, "14:16", "14:16 News: 2 Lowe wants orders."),
+    (19, "13:40", "12:58 News: 2 Abbot has broken."),
+    (19, "13:41", "12:58 News: 2 Abbot broke, but has since rallied."),
+  )
+  var game = Game.after_three_attacks(u32(seed))
+  _ = game.press("p ")
+  expect news_line(game.fight_until(time)) == line
 }
 
 test "at 80 by 24, a long order doesn't cut off the News line" {
   var game = Game.new(2)
-  _ = game.press(three_attacks.replace("\r\r", "\rfe\r\r"))
-  screen = game.wait_until("11:09").replace("\n", " ")
+  _ = game.press(three_attacks_with("fe"))
+  screen = unwrapped(game.wait_by_key_until("11:09"))
   expect screen.contains(
     "News: 5 Blake is falling back. Enemy C is sighted. Enemy D is sighted. Enemy B is sighted."
   )
@@ -316,7 +255,7 @@ test "at 80 by 24, a long order hides neither a reason nor an event in the repla
   var game = Game.new()
   _ = game.press("1a\tL\rfeH\r\rp{".".repeat(20)}xy\r")
   handed_over = game.press("j")
-  falling_back = game.press("jj").replace("\n", " ")
+  falling_back = unwrapped(game.press("jj"))
   expect falling_back.contains("falling back to 4 W of Ashby, calling an enemy at 4 squares near")
   expect handed_over.contains("09:08 A rider hands over the order of 09:00.")
 }
@@ -381,7 +320,7 @@ test "an hour is later than now, and no later than 17:55" {
   expect game.press("\rnmKt").contains("then at 17:55, march")
 
   _ = game.press("{escape}{escape}")
-  _ = game.wait_until("17:55")
+  _ = game.wait_by_key_until("17:55")
   aiming = game.press("mL")
   expect game.press("t") == aiming and not aiming.contains("t hour")
 }
@@ -412,24 +351,6 @@ test "at 80 by 24, every key that's offered while you write fits its row" {
   expect not screen.lines()[23].contains("…")
 }
 
-// Gives the last step this hour, by the arrows, and returns the screen for review.
-fn Game.set_hour(edit self, time: Str) -> Text {
-  _ = @press("t{down.repeat(9)}")
-  while not @press("").contains("at {time}, ") {
-    earlier = @press("")
-    expect @press(right) != earlier
-  }
-
-  @press("\r")
-}
-
-// Fights on to this time, whatever news comes, and returns the screen.
-fn Game.fight_until(edit self, time: Str) -> Text {
-  while units.clock_time(@app.battle.now) < time and @app.replay is none { @app.beat() }
-  expect units.clock_time(@app.battle.now) == time
-  @press("")
-}
-
 // Fights on to this time and concedes. Returns what the replay tells of a brigade's reasons.
 fn Game.reasons_until(edit self, time: Str, number: Int) -> List<Text> {
   _ = @fight_until(time)
@@ -438,11 +359,6 @@ fn Game.reasons_until(edit self, time: Str, number: Int) -> List<Text> {
     if not event.is_decision or event.brigade != blue(number) { return none }
     "{units.clock_time(event.minute)} {event.text}"
   })
-}
-
-fn Game.save_and_load(edit self) {
-  @app.save()
-  @app = App.load(@app.shelf.path else panic("it was saved"))
 }
 
 const earlier_save: [u8] = embed "golden/battle-42.save"
@@ -460,11 +376,9 @@ test "Hale waits for his hour, in a new battle, after loading, or in a save from
   expect review.contains("Write: at 10:00, march to 7 W of Ketter")
   expect review.contains("Expected there about 10:33.")
   _ = game.press("\r")
-  expect game.book_at("09:45")
-    .replace("\n", " ")
-    .contains(
-      "09:14 ◄ 3 Hale (wrote 09:06): has your order; waiting until 10:00 to march to 7 W of Ketter"
-    )
+  expect unwrapped(game.book_at("09:45")).contains(
+    "09:14 ◄ 3 Hale (wrote 09:06): has your order; waiting until 10:00 to march to 7 W of Ketter"
+  )
 
   if each(false, true) { game.save_and_load() }
   expect game.reasons_until("11:00", 3) == [
@@ -499,7 +413,7 @@ test "cautious Ellis goes on when he's 15 minutes late, and stops the clock when
   expect game.set_hour(hour).contains("Write: march to 17 W of Rusk; then at {hour}, attack Rusk")
   _ = game.press("\r")
   if hour == "09:40" {
-    screen = game.wait_until("10:19")
+    screen = game.wait_by_key_until("10:19")
     expect screen.lines().has("10:19 News: 2 Ellis wants orders.")
       and screen.contains("2*Ellis now")
   }
@@ -525,11 +439,9 @@ test "Abbot falls back while he waits, and then lets his hour go by" {
   var game = Game.new(42)
   _ = game.press("1m\t\tna\x1b[Z")
   _ = game.set_hour("12:00")
-  expect game.press("fe\t\tH\r")
-    .replace("\n", " ")
-    .contains(
-      "march to Ketter; then at 12:00, attack Rusk; if the enemy nears, fall back to 4 W of Ketter"
-    )
+  expect unwrapped(game.press("fe\t\tH\r")).contains(
+    "march to Ketter; then at 12:00, attack Rusk; if the enemy nears, fall back to 4 W of Ketter"
+  )
 
   _ = game.press("\r")
   reasons = game.reasons_until("12:30", 1)
@@ -561,26 +473,23 @@ test "at 80 by 24, the longest order can be read with its estimate, and is all i
     "then at 12:00, march to 12 SW of Ketter",
     "if the enemy nears, fall back to 16 W of Ketter",
   ].join("; ")
-  aiming = game.press("fe").replace("\n", " ")
-  review = game.press("\r").replace("\n", " ")
+  aiming = unwrapped(game.press("fe"))
+  review = unwrapped(game.press("\r"))
   expect aiming.contains("Write: {written} Expected there about 12:09.")
   expect review.contains("Write: {written} Expected there about 12:09. Enter send")
-  expect game.press("nm").replace("\n", " ") == review
+  expect unwrapped(game.press("nm")) == review
 
   // His limit has room too.
   expect game.press("t")
     .contains("Expected there about 11:49. He goes on if he's at most 45 minutes late.")
   _ = game.press("{right.repeat(4)}\r\r")
-  expect game.press("d").replace("\n", " ").contains("3 Hale: {written} (answer due")
+  expect unwrapped(game.press("d")).contains("3 Hale: {written} (answer due")
 }
-
-// Abbot is to march to Ketter, and fall back to 4 W of it if the enemy nears.
-const abbot_to_ketter = "1m\t\tfe\r\r"
 
 test "at 80 by 24, the replay's maps give up a row to what was believed, only while they have to" {
   var game = Game.new(42)
   _ = game.press(abbot_to_ketter)
-  _ = game.wait_until("10:35")
+  _ = game.wait_by_key_until("10:35")
   for (keys, hour) in [("mKH", "12:00"), ("nmJJ", "13:00"), ("nmLL", "14:00")] {
     _ = game.press(keys)
     _ = game.set_hour(hour)
@@ -596,34 +505,15 @@ test "at 80 by 24, the replay's maps give up a row to what was believed, only wh
     "if outnumbered, fall back to 4 W of Ketter",
   ].join("; ")
   reason = "falling back to 4 W of Ketter, calling an enemy at 4 squares near"
-  expect screen.replace("\n", " ").contains("{reason} 10:35 You write: {written}. Space play")
+  expect unwrapped(screen).contains("{reason} 10:35 You write: {written}. Space play")
   expect screen.lines()[1 + 16].starts_with("Believed: ")
   expect game.press(".").lines()[1 + 17].starts_with("Believed: ")
-}
-
-fn Game.roster(edit self) -> Text { @press("").lines()[1 + 17] }
-
-// Fights on to this time, and returns each News line as it first reads on the screen.
-fn Game.news_until(edit self, time: Str) -> List<Text> {
-  var lines = List<Text>()
-  while units.clock_time(@app.battle.now) < time {
-    expect @app.replay is none
-    @app.beat()
-    start = "{units.clock_time(@app.battle.now)} News: "
-    screen = @press("")
-    if screen.lines().first_where(each => each.starts_with(start)) is some(line) {
-      lines.push(line)
-    }
-  }
-
-  lines
 }
 
 test "Abbot's star comes with his letter, and stops the clock unless that's turned off" {
   stops = each(true, false)
   var game = Game.new(42)
-  expect game.press(abbot_to_ketter)
-    .replace("\n", " ")
+  expect unwrapped(game.press(abbot_to_ketter))
     .contains("march to Ketter; if the enemy nears, fall back to 4 W of Ketter")
   expect game.news_until("11:16").last()
     == "11:03 News: 1 Abbot is falling back. Enemy E is sighted."
@@ -632,16 +522,16 @@ test "Abbot's star comes with his letter, and stops the clock unless that's turn
   _ = game.press(if stops { " " } else { "p " })
   expect game.news_until("11:17") == ["11:17 News: 1 Abbot wants orders."]
   expect game.roster().starts_with("1*Abbot 20m")
-  expect game.wait(1s).starts_with(if stops { "11:17 paused" } else { "11:22 ►►" })
+  expect game.let_pass(1s).starts_with(if stops { "11:17 paused" } else { "11:22 ►►" })
   expect game.news_until("11:47") == ["11:47 News: Enemy B is sighted."]
 }
 
 test "Abbot's star goes as an order is sent, and letters that cross it don't bring it back" {
   var game = Game.new(42)
   _ = game.press(abbot_to_ketter)
-  expect game.wait_until("11:17").contains("1*Abbot")
+  expect game.wait_by_key_until("11:17").contains("1*Abbot")
   expect game.press("h\r").contains("1 Abbot 20m")
-  while units.clock_time(game.app.battle.now) < "12:30" {
+  while game.time() < "12:30" {
     news = game.news_until(units.clock_time(game.app.battle.now + 1))
     expect not game.roster().contains("*") and not news.any(line => line.contains("Abbot"))
   }
@@ -657,8 +547,7 @@ test "Abbot's star goes as an order is sent, and letters that cross it don't bri
 }
 
 test "retreats and a rally each bring a star, and all fit the roster at 80 columns" {
-  var game = Game.new(42)
-  _ = game.press(three_attacks)
+  var game = Game.after_three_attacks(42)
   expect game.news_until("12:39").filter(line => line.contains("wants orders")) == [
     "11:01 News: 1 Abbot wants orders.",
     "11:40 News: 2 Ellis wants orders.",
@@ -669,13 +558,14 @@ test "retreats and a rally each bring a star, and all fit the roster at 80 colum
 }
 
 test "Lowe's star is told before the sighting that comes with it" {
-  expect news_at(31, "11:53") == "11:53 News: 1 Lowe wants orders. Enemy D is sighted."
+  var game = Game.after_three_attacks(31)
+  expect news_line(game.wait_by_key_until("11:53"))
+    == "11:53 News: 1 Lowe wants orders. Enemy D is sighted."
 }
 
 test "Crane's star waits until his answer is overdue, and the same after loading"
     with Fs, Disk, FileInfo, FileControl = FakeDisk.new() {
-  var game = Game.new(66)
-  _ = game.press(three_attacks)
+  var game = Game.after_three_attacks(66)
   _ = game.fight_until("10:19")
   expect game.press("1h\r").contains("answer due 11:30")
   expect not game.news_until("11:20")
@@ -696,7 +586,7 @@ test "a loaded battle has Abbot's star at once, and doesn't announce it again"
     with Fs, Disk, FileInfo, FileControl = FakeDisk.new() {
   var game = Game.new(42)
   _ = game.press(abbot_to_ketter)
-  _ = game.wait_until("11:22")
+  _ = game.wait_by_key_until("11:22")
   game.save_and_load()
   expect game.roster().starts_with("1*Abbot") and not game.press("").contains("News:")
   expect game.news_until("11:47") == ["11:47 News: Enemy B is sighted."]
@@ -710,7 +600,7 @@ test "Grey's halt under each new order is news once, though he had missed an hou
   expect game.news_until("11:20").last() == "11:20 News: 1 Grey has stopped."
   expect game.press("").starts_with("11:20 paused") and game.roster().starts_with("1 Grey")
   refusal = "won't attack B without help, 1,100 against 2,000"
-  expect game.book_at("11:20").replace("\n", " ").contains("has your order; {refusal}")
+  expect unwrapped(game.book_at("11:20")).contains("has your order; {refusal}")
 
   is_told_again = each(false, true)
   _ = game.fight_until("11:25")
@@ -776,8 +666,7 @@ test "a bold officer chases a routed brigade, and goes on with his order when on
 
 test "Keane writes that he wants orders 15 minutes after he wrote that he was holding" {
   var game = Game.new(177)
-  expect game.press("1a\tfe\r\r")
-    .replace("\n", " ")
+  expect unwrapped(game.press("1a\tfe\r\r"))
     .contains("attack Lydd; if the enemy nears, fall back to 4 W of Lydd")
   expect game.news_until("11:58").filter(line => line.contains("wants orders"))
     == ["11:13 News: 1 Keane wants orders."]
@@ -814,8 +703,8 @@ test "Ellis, who fights in Marden while Drake has it, gives the fight as his rea
 
 test "Hale falls back toward Dunlow though the enemy has it, and says so only until he's held up" {
   var game = Game.new(17)
-  _ = game.press(three_attacks.replace("\r\r", "\rfo\t\t\r\r"))
-  expect game.press("1").replace("\n", " ").contains("if outnumbered, fall back to Dunlow")
+  _ = game.press(three_attacks_with("fo\t\t"))
+  expect unwrapped(game.press("1")).contains("if outnumbered, fall back to Dunlow")
   _ = game.fight_until("11:00")
 
   land = game.app.battle.land
@@ -835,7 +724,7 @@ test "while you aim, the square's ground is told, and who was reported on it" {
     ("4m", "There: open ground. 4 Innes at 09:00, 2,800 foot."),
   )
   var game = Game.new(42)
-  expect game.press(keys).replace("\n", " ").contains(told)
+  expect unwrapped(game.press(keys)).contains(told)
 }
 
 test "while you choose a fallback, his reading of each condition is told" {
@@ -854,14 +743,6 @@ test "p says whether the clock stops for news, and the heading shows its speed" 
   for (keys, arrows) in [("-- ", 1), ("=", 2), ("++", 3)] {
     expect game.press(keys).lines()[0].count("►") == arrows
   }
-}
-
-// Battle 42, three hours after the three attacks were ordered.
-fn Game.at_noon() -> Game {
-  var game = Game.new(42)
-  _ = game.press(three_attacks)
-  _ = game.fight_until("12:00")
-  game
 }
 
 test "the heading has the time, the riders at hand and who's believed to hold each village" {
