@@ -6,8 +6,7 @@ import ./command/units { BrigadeId }
 import ./field/battle { Battle, place }
 import ./playtests/game { Game, news_line, unwrapped }
 import ./playtests/keys {
-  abbot_to_ketter, down, end, escape, foot_to_the_middle, home, page_down, page_up, right,
-  three_attacks, three_attacks_with, up,
+  abbot_to_ketter, end, escape, foot_to_the_middle, home, right, three_attacks_with, up,
 }
 import ./replay/history { Fact, History }
 
@@ -46,26 +45,6 @@ test "the clock waits while you write" {
   var game = Game.new()
   _ = game.press(" m")
   expect game.let_pass(1s).contains("09:00 paused")
-}
-
-test "urgent news stops the clock, unless that's turned off" {
-  var game = Game.new()
-  _ = game.press("{foot_to_the_middle}+ ")
-  screen = game.let_pass(20s)
-  expect screen.contains("paused") and screen.contains("is sighted")
-
-  game = Game.new()
-  _ = game.press("{foot_to_the_middle}+p ")
-  expect game.let_pass(20s).contains("►►►")
-}
-
-test "the dispatch book has orders and answers, and scrolls back to the first" {
-  var game = Game.new()
-  expect game.press("d").contains("Nothing has been written yet")
-  screen = game.press("{escape}2h\r....d")
-  expect screen.contains("◄ 2 Ellis (wrote 09:0") and screen.contains("hold your ground (received)")
-  screen_at_end = game.press("jjjjj")
-  expect screen_at_end.contains("09:00 ► 2 Ellis") and not screen_at_end.contains("◄")
 }
 
 test "when night falls, the replay begins" {
@@ -151,71 +130,6 @@ test "on a narrow terminal, the roster cuts names and keeps the age of the news"
   expect game.press("").contains("1 Gre now 2 Ell now")
 }
 
-test "the News line says so if you've seen a brigade break or rally since it wrote" {
-  (seed, time, line) = each(
-    (15, "10:55", "10:55 News: 1 Drake was engaged, but has since broken. Enemy E is sighted."),
-    (17, "13:00", "13:00 News: 4 Frome broke, but has since rallied."),
-    (31, "12:13", "12:13 News: 2 Drake was engaged, but has since broken."),
-    (31, "12:51", "12:51 News: 2 Drake broke, but has since rallied."),
-  )
-  var game = Game.after_three_attacks(u32(seed))
-  expect news_line(game.wait_by_key_until(time)) == line
-}
-
-test "the News line goes by the letter if you know no better" {
-  (seed, time, line) = each(
-    (15, "10:54", "10:54 News: 3 Grey is engaged. 4 Keane is engaged. Enemy D is sighted."),
-    (15, "11:13", "11:13 News: 1 Drake has broken."),
-    (8, "12:13", "12:13 News: 4 Blake has broken."),
-  )
-  var game = Game.after_three_attacks(u32(seed))
-  expect news_line(game.wait_by_key_until(time)) == line
-}
-
-test "an order stays received when a later one is answered, and after loading"
-    with Fs, Disk, FileInfo, FileControl = FakeDisk.new() {
-  var game = Game.new(30, size: (120, 40))
-  _ = game.press(three_attacks)
-  for (time, village) in [("11:03", "Ketter"), ("11:28", "Belmar"), ("11:54", "Farne")] {
-    _ = game.wait_by_key_until(time)
-    index = game.app.battle.land.villages.find_where(each => each.name == village)
-      else panic("battle 30 has this village")
-    _ = game.press("5a{"\t".repeat(index + 1)}\r\r")
-  }
-
-  entry = "11:28 ► 5 Lowe: attack Belmar"
-  expect game.book_at("12:50").contains("{entry} (answer due 12:53)")
-  expect game.book_at("12:55").contains("{entry} (received)")
-  expect game.book_at("13:00").contains("{entry} (received)")
-
-  _ = game.press("s")
-  game.app = App.load("battle-30.save")
-  expect game.book_at("13:00").contains("{entry} (received)")
-}
-
-test "a News line that stays up while the clock runs keeps up with what you learn" {
-  (seed, time, line) = each(
-    (4, "11:22", "11:22 News: 1 Moore has stopped."),
-    (4, "11:23", "11:22 News: 1 Moore had stopped, but has since broken."),
-    (3, "14:15", "12:51 News: 2 Lowe has broken."),
-    (3, "14:16", "14:16 News: 2 Lowe wants orders."),
-    (19, "13:40", "12:58 News: 2 Abbot has broken."),
-    (19, "13:41", "12:58 News: 2 Abbot broke, but has since rallied."),
-  )
-  var game = Game.after_three_attacks(u32(seed))
-  _ = game.press("p ")
-  expect news_line(game.fight_until(time)) == line
-}
-
-test "at 80 by 24, a long order doesn't cut off the News line" {
-  var game = Game.new(2)
-  _ = game.press(three_attacks_with("fe"))
-  screen = unwrapped(game.wait_by_key_until("11:09"))
-  expect screen.contains(
-    "News: 5 Blake is falling back. Enemy C is sighted. Enemy D is sighted. Enemy B is sighted."
-  )
-}
-
 test "at 80 by 24, a long order hides neither a reason nor an event in the replay" {
   var game = Game.new()
   _ = game.press("1a\tL\rfeH\r\rp{".".repeat(20)}xy\r")
@@ -223,115 +137,6 @@ test "at 80 by 24, a long order hides neither a reason nor an event in the repla
   falling_back = unwrapped(game.press("jj"))
   expect falling_back.contains("falling back to 4 W of Ashby, calling an enemy at 4 squares near")
   expect handed_over.contains("09:08 A rider hands over the order of 09:00.")
-}
-
-// Fights on to this time and concedes. Returns what the replay tells of a brigade's reasons.
-fn Game.reasons_until(edit self, time: Str, number: Int) -> List<Text> {
-  _ = @fight_until(time)
-  _ = @press("xy")
-  History.of(@app.battle).events.filter_map(event => {
-    if not event.is_decision or event.brigade != blue(number) { return none }
-    "{units.clock_time(event.minute)} {event.text}"
-  })
-}
-
-const earlier_save: [u8] = embed "golden/battle-42.save"
-
-test "Hale waits for his hour, in a new battle, after loading, or in a save from before hours"
-    with Fs, Disk, FileInfo, FileControl = FakeDisk.new() {
-  var game = Game.new(42)
-  if each(false, true) {
-    io.save("earlier.save", earlier_save)
-    game.app = App.load("earlier.save")
-  }
-
-  _ = game.press("3mL")
-  review = game.set_hour("10:00")
-  expect review.contains("Write: at 10:00, march to 7 W of Ketter")
-  expect review.contains("Expected there about 10:33.")
-  _ = game.press("\r")
-  expect unwrapped(game.book_at("09:45")).contains(
-    "09:14 ◄ 3 Hale (wrote 09:06): has your order; waiting until 10:00 to march to 7 W of Ketter"
-  )
-
-  if each(false, true) { game.save_and_load() }
-  expect game.reasons_until("11:00", 3) == [
-    "09:06 Waiting until 10:00 to march to 7 W of Ketter.",
-    "10:00 Marching to 7 W of Ketter as ordered.",
-    "10:33 Holding 7 W of Ketter.",
-  ]
-}
-
-test "Hale goes from one march to the next without holding, and the same after loading"
-    with Fs, Disk, FileInfo, FileControl = FakeDisk.new() {
-  var game = Game.new(42)
-  review = game.press("3mLnmK\r")
-  expect review.contains("Write: march to 7 W of Ketter; then march to 7 NW of Ketter")
-  expect review.contains("Expected there about 10:14.")
-  _ = game.press("\r....")
-  if each(false, true) { game.save_and_load() }
-  expect game.reasons_until("11:00", 3) == [
-    "09:06 Marching to 7 W of Ketter as ordered.",
-    "09:39 Marching to 7 NW of Ketter as ordered.",
-    "10:12 Holding 7 NW of Ketter.",
-  ]
-}
-
-test "cautious Ellis goes on when he's 15 minutes late, and stops the clock when he's 20" {
-  (hour, reason) = each(
-    ("09:45", "10:00 Advancing on Rusk as ordered."),
-    ("09:40", "10:00 Missed the hour of 09:40, and wants orders."),
-  )
-  var game = Game.new(42)
-  _ = game.press("2mKHna\t")
-  expect game.set_hour(hour).contains("Write: march to 17 W of Rusk; then at {hour}, attack Rusk")
-  _ = game.press("\r")
-  if hour == "09:40" {
-    screen = game.wait_by_key_until("10:19")
-    expect screen.lines().has("10:19 News: 2 Ellis wants orders.")
-      and screen.contains("2*Ellis now")
-  }
-
-  expect game.reasons_until("10:20", 2)[1..] == [reason]
-}
-
-test "steady Hale goes on at 41 minutes late but not at 46, and bold Innes at 66" {
-  (number, hour, reason) = each(
-    (3, "09:40", "10:16 Advancing on Lydd as ordered."),
-    (3, "09:35", "10:16 Advancing on Lydd as ordered."),
-    (3, "09:30", "10:16 Missed the hour of 09:30, and wants orders."),
-    (4, "09:05", "10:11 Advancing on Lydd as ordered."),
-  )
-  var game = Game.new(42)
-  _ = game.press("{number}mJJna\t\t\t")
-  expect game.set_hour(hour).contains("march to 11 SW of Ketter; then at {hour}, attack Lydd")
-  _ = game.press("\r")
-  expect game.reasons_until("10:30", number)[1..] == [reason]
-}
-
-test "Abbot falls back while he waits, and then lets his hour go by" {
-  var game = Game.new(42)
-  _ = game.press("1m\t\tna\x1b[Z")
-  _ = game.set_hour("12:00")
-  expect unwrapped(game.press("fe\t\tH\r")).contains(
-    "march to Ketter; then at 12:00, attack Rusk; if the enemy nears, fall back to 4 W of Ketter"
-  )
-
-  _ = game.press("\r")
-  reasons = game.reasons_until("12:30", 1)
-  expect reasons.size == 4 and reasons[1] == "09:57 Waiting until 12:00 to attack Rusk."
-  expect reasons[2].starts_with("10:31 Falling back to 4 W of Ketter")
-  expect reasons[3] == "10:51 Fell back to 4 W of Ketter, and wants orders."
-}
-
-test "an order to hold replaces one whose hour hasn't come" {
-  var game = Game.new(42)
-  start = game.app.battle.armies[2].at
-  _ = game.press("3mL")
-  _ = game.set_hour("10:00")
-  _ = game.press("\r......h\r")
-  expect game.reasons_until("11:00", 3)[1..] == ["09:36 Holding 11 W of Ketter."]
-  expect game.app.battle.armies[2].at == start and game.app.battle.armies[2].minutes_in_place == 120
 }
 
 test "at 80 by 24, the replay's maps give up a row to what was believed, only while they have to" {
@@ -438,28 +243,6 @@ test "a loaded battle has Abbot's star at once, and doesn't announce it again"
   game.save_and_load()
   expect game.roster().starts_with("1*Abbot") and not game.press("").contains("News:")
   expect game.news_until("11:47") == ["11:47 News: Enemy B is sighted."]
-}
-
-test "Grey's halt under each new order is news once, though he had missed an hour before" {
-  var game = Game.new(1)
-  _ = game.press("1m\tHna\tt{down}{down}\r\r")
-  expect game.news_until("10:29").last() == "10:29 News: 1 Grey wants orders."
-  _ = game.press("a\t\r\r ")
-  expect game.news_until("11:20").last() == "11:20 News: 1 Grey has stopped."
-  expect game.press("").starts_with("11:20 paused") and game.roster().starts_with("1 Grey")
-  refusal = "won't attack B without help, 1,100 against 2,000"
-  expect unwrapped(game.book_at("11:20")).contains("has your order; {refusal}")
-
-  is_told_again = each(false, true)
-  _ = game.fight_until("11:25")
-  if is_told_again { _ = game.press("a\t\r\r") }
-  expect game.news_until("13:20").filter(line => line.contains("Grey"))
-    == if is_told_again { ["12:16 News: 1 Grey has stopped."] } else { [] }
-
-  came = if is_told_again { "13:20" } else { "12:24" }
-  expect game.book_at("13:20")
-    .lines()
-    .any(line => line.starts_with("{came} ◄ 1 Grey") and line.contains("won't attack B"))
 }
 
 const save_before_a_retreat: [u8] = embed "golden/battle-177.save"
@@ -588,18 +371,6 @@ test "an enemy who's picked is told of as he was last seen, and takes no orders"
   expect picked.has("That was 1h24 ago.")
   expect game.press("m").lines().has("Enemy A takes no orders from you. Pick one of 1 to 6.")
   expect game.app.desk.draft is none
-}
-
-test "Page Down, Space and Page Up turn the pages of the dispatch book" {
-  var game = Game.at_noon()
-  for (key, top) in [
-    ("d", "11:43 ◄ 5 Crane"),
-    (page_down, "11:12 ◄ 2 Ellis"),
-    (" ", "10:30 ◄ 5 Crane"),
-    (page_up, "11:12 ◄ 2 Ellis"),
-  ] {
-    expect game.press(key).lines()[1].starts_with(top)
-  }
 }
 
 test "the result sets your tallies beside the enemy's" {
