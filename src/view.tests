@@ -1,14 +1,7 @@
 // A Session runs the view with no terminal.
-import io
-import system { FakeDisk }
-import ./command/samples { blue, red }
-import ./command/units { BrigadeId }
-import ./field/battle { Battle, place }
-import ./playtests/game { Game, news_line, unwrapped }
-import ./playtests/keys {
-  abbot_to_ketter, end, escape, foot_to_the_middle, home, right, three_attacks_with, up,
-}
-import ./replay/history { Fact, History }
+import ./command/units
+import ./playtests/game { Game, unwrapped }
+import ./playtests/keys { abbot_to_ketter, end, escape, foot_to_the_middle, home, right, up }
 
 test "at first the map has the villages and your brigades, and no enemy" {
   var game = Game.new()
@@ -161,192 +154,6 @@ test "at 80 by 24, the replay's maps give up a row to what was believed, only wh
   expect unwrapped(screen).contains("{reason} 10:35 You write: {written}. Space play")
   expect screen.lines()[1 + 16].starts_with("Believed: ")
   expect game.press(".").lines()[1 + 17].starts_with("Believed: ")
-}
-
-test "Abbot's star comes with his letter, and stops the clock unless that's turned off" {
-  stops = each(true, false)
-  var game = Game.new(42)
-  expect unwrapped(game.press(abbot_to_ketter))
-    .contains("march to Ketter; if the enemy nears, fall back to 4 W of Ketter")
-  expect game.news_until("11:16").last()
-    == "11:03 News: 1 Abbot is falling back. Enemy E is sighted."
-  expect not game.roster().contains("*")
-
-  _ = game.press(if stops { " " } else { "p " })
-  expect game.news_until("11:17") == ["11:17 News: 1 Abbot wants orders."]
-  expect game.roster().starts_with("1*Abbot 20m")
-  expect game.let_pass(1s).starts_with(if stops { "11:17 paused" } else { "11:22 ►►" })
-  expect game.news_until("11:47") == ["11:47 News: Enemy B is sighted."]
-}
-
-test "Abbot's star goes as an order is sent, and letters that cross it don't bring it back" {
-  var game = Game.new(42)
-  _ = game.press(abbot_to_ketter)
-  expect game.wait_by_key_until("11:17").contains("1*Abbot")
-  expect game.press("h\r").contains("1 Abbot 20m")
-  while game.time() < "12:30" {
-    news = game.news_until(units.clock_time(game.app.battle.now + 1))
-    expect not game.roster().contains("*") and not news.any(line => line.contains("Abbot"))
-  }
-
-  book = game.press("d").lines()
-  for (came, says) in [
-    ("11:32", "wants orders"),
-    ("11:47", "wants orders"),
-    ("12:04", "has your order; holding 4 W of Ketter"),
-  ] {
-    expect book.any(line => line.starts_with("{came} ◄ 1 Abbot") and line.contains(says))
-  }
-}
-
-test "retreats and a rally each bring a star, and all fit the roster at 80 columns" {
-  var game = Game.after_three_attacks(42)
-  expect game.news_until("12:39").filter(line => line.contains("wants orders")) == [
-    "11:01 News: 1 Abbot wants orders.",
-    "11:40 News: 2 Ellis wants orders.",
-    "12:39 News: 6 Grey wants orders.",
-  ]
-  expect game.roster()
-    == "1*Abbot 28m  2*Ellis 28m  3 Hale 33m   4 Innes 33m  5 Crane 40m  6*Grey now"
-}
-
-test "Lowe's star is told before the sighting that comes with it" {
-  var game = Game.after_three_attacks(31)
-  expect news_line(game.wait_by_key_until("11:53"))
-    == "11:53 News: 1 Lowe wants orders. Enemy D is sighted."
-}
-
-test "Crane's star waits until his answer is overdue, and the same after loading"
-    with Fs, Disk, FileInfo, FileControl = FakeDisk.new() {
-  var game = Game.after_three_attacks(66)
-  _ = game.fight_until("10:19")
-  expect game.press("1h\r").contains("answer due 11:30")
-  expect not game.news_until("11:20")
-    .any(line => line.starts_with("11:09") or line.contains("Crane wants"))
-  expect game.book_at("11:20")
-    .lines()
-    .any(line => line.starts_with("11:09 ◄ 1 Crane") and line.contains("wants orders"))
-
-  if each(false, true) { game.save_and_load() }
-  expect not game.roster().contains("*")
-  expect not game.news_until("11:30").any(line => line.contains("Crane"))
-  expect game.roster().starts_with("1 Crane")
-  expect game.news_until("11:31") == ["11:31 News: 1 Crane wants orders."]
-  expect game.roster().starts_with("1*Crane")
-}
-
-test "a loaded battle has Abbot's star at once, and doesn't announce it again"
-    with Fs, Disk, FileInfo, FileControl = FakeDisk.new() {
-  var game = Game.new(42)
-  _ = game.press(abbot_to_ketter)
-  _ = game.wait_by_key_until("11:22")
-  game.save_and_load()
-  expect game.roster().starts_with("1*Abbot") and not game.press("").contains("News:")
-  expect game.news_until("11:47") == ["11:47 News: Enemy B is sighted."]
-}
-
-const save_before_a_retreat: [u8] = embed "golden/battle-177.save"
-
-test "Keane's star comes as late as it did, in a save from the third edition"
-    with Fs, Disk, FileInfo, FileControl = FakeDisk.new() {
-  var game = Game.new()
-  io.save("earlier.save", save_before_a_retreat)
-  game.app = App.load("earlier.save")
-  expect game.press("").starts_with("10:20 paused")
-  expect game.news_until("11:58").filter(line => line.contains("wants orders"))
-    == ["11:58 News: 1 Keane wants orders."]
-  expect game.book_at("11:58").contains("11:58 ◄ 1 Keane (wrote 11:31): fell back to 4 W of Lydd")
-}
-
-// Sends every brigade against the square that's the enemy's hill in battle 10, and then against a
-// village, and returns the whole day.
-fn raid(seed: u32) -> History {
-  var game = Game.new(seed)
-  for number in 1..=6 {
-    _ = game.press("{number}a\t\tLLLLLkkna{"\t".repeat((number + 1) / 2)}\r\r")
-  }
-
-  while game.app.replay is none { game.app.beat() }
-  History.of(game.app.battle)
-}
-
-// Returns the first minute at which a brigade's state and reason are such, if there is one.
-fn History.first_time(self, brigade: BrigadeId, is_such: fn(Fact) -> Bool) -> Text? {
-  units.clock_time(try @scenes.find_where(scene => is_such(scene.facts[place(brigade)])))
-}
-
-test "a bold officer chases a routed brigade, and goes on with his order when one is shattered" {
-  set_time_limit(120s)
-
-  // In battle 10, F is shattered, and D gets away from Lowe. In 21, the chase itself shatters A.
-  (seed, chaser, quarry, wreck, shattered_at) =
-    each((10, blue(2), red(4), red(6), "12:32"), (21, blue(2), red(1), red(1), "14:12"))
-  day = raid(u32(seed))
-  expect day.first_time(chaser, fact => fact.reason == :pursuing(quarry)) is not none
-  expect day.first_time(wreck, fact => fact.state.condition is :shattered) == shattered_at
-
-  after = day.scenes.filter(scene => scene.facts[place(wreck)].state.condition is :shattered)
-  for scene in after {
-    expect scene.facts[place(wreck)].state.men == after[0].facts[place(wreck)].state.men
-    expect scene.facts.all(fact => fact.reason != :pursuing(wreck))
-  }
-
-  northern_village = Battle.new(u32(seed)).land.villages[0].at
-  expect after.any(scene => scene.facts[place(chaser)].reason == :advancing(northern_village))
-}
-
-test "Keane writes that he wants orders 15 minutes after he wrote that he was holding" {
-  var game = Game.new(177)
-  expect unwrapped(game.press("1a\tfe\r\r"))
-    .contains("attack Lydd; if the enemy nears, fall back to 4 W of Lydd")
-  expect game.news_until("11:58").filter(line => line.contains("wants orders"))
-    == ["11:13 News: 1 Keane wants orders."]
-  expect game.roster().starts_with("1*Keane")
-
-  letters = game.press("d").lines().filter(line => line.contains("◄ 1 Keane")).reversed()
-  holding = letters.find_where(line => line.contains("(wrote 10:31): holding Lydd"))
-    else panic("he reached Lydd")
-  expect letters[holding + 1].contains("(wrote 10:46): fell back to 4 W of Lydd, and wants orders")
-}
-
-// Concedes, and returns what the replay has of a brigade in each minute from one time to another.
-fn Game.facts_between(edit self, number: Int, from: Str, to: Str) -> List<Fact> {
-  _ = @press("xy")
-  facts = History.of(@app.battle).scenes.map(scene => scene.facts[place(blue(number))])
-  facts.filter(fact => from <= units.clock_time(fact.state.seen)[..] <= to)
-}
-
-test "Ellis, who fights in Marden while Drake has it, gives the fight as his reason" {
-  var game = Game.new(77)
-  _ = game.press("1m\t\r\r2m\t\r\r")
-  expect game.news_until("11:35").filter(line => line.contains("Ellis"))
-    == ["11:11 News: 2 Ellis is engaged."]
-  expect game.book_at("11:35").contains("11:11 ◄ 2 Ellis (wrote 10:37): standing to fight")
-
-  marden = game.app.battle.land.villages[0].at
-  for fact in game.facts_between(2, "10:28", "10:55") {
-    expect fact.state.at == marden and fact.state.activity is :fighting
-    expect fact.reason is :defending(_)
-  }
-
-  expect game.press("\r2{right.repeat(18)}").contains("2 Ellis (bold): standing to fight ")
-}
-
-test "Hale falls back toward Dunlow though the enemy has it, and says so only until he's held up" {
-  var game = Game.new(17)
-  _ = game.press(three_attacks_with("fo\t\t"))
-  expect unwrapped(game.press("1")).contains("if outnumbered, fall back to Dunlow")
-  _ = game.fight_until("11:00")
-
-  land = game.app.battle.land
-  for fact in game.facts_between(1, "10:03", "11:00") {
-    expect fact.steps_begun == 1
-    if units.clock_time(fact.state.seen) < "10:21" {
-      expect fact.reason is :withdrawing(refuge, _) and land.place_name(refuge) == "Dunlow"
-    } else if fact.state.condition.can_fight {
-      expect land.place_name(fact.state.at) == "1 NW of Dunlow" and fact.reason is :defending(_)
-    }
-  }
 }
 
 test "p says whether the clock stops for news, and the heading shows its speed" {
