@@ -2,7 +2,7 @@
 import extra/tui { Frame }
 import ./command/headquarters { Headquarters }
 import ./command/units { BrigadeId }
-import ./field/fairness { Move }
+import ./field/scripted { Move }
 import ./land/terrain { Terrain }
 import ./screen/desk { Desk }
 import ./screen/hilltop
@@ -20,7 +20,7 @@ test "for as long as it's up, the News line has a brigade on the run just when y
 ) {
   set_time_limit(120s)
   var reader = Desk {}
-  _ = fairness.play(seed, moves, (before, game) => {
+  _ = scripted.play(seed, moves, (before, game) => {
     hq = game.general(:blue)
     has_news = reader.read_news(hq)
     if not has_news and on_the_run(hq) == on_the_run(before.general(:blue)) { return }
@@ -45,7 +45,7 @@ test "at 80 by 24, all of the news is on the screen, whichever brigade is picked
 ) {
   set_time_limit(120s)
   var reader = Desk {}
-  _ = fairness.play(seed, fairness.long_orders(seed) + moves, (_, game) => {
+  _ = scripted.play(seed, scripted.long_orders(seed) + moves, (_, game) => {
     hq = game.general(:blue)
     if not reader.read_news(hq) { return }
     news = reader.notice else panic("news leaves a notice")
@@ -74,8 +74,8 @@ test "the roster's stars agree with the dispatch book, and each is news just as 
 ) {
   set_time_limit(120s)
   var reader = Desk {}, earlier = List<BrigadeId>()
-  first_moves = if has_plans { fairness.plans(seed) } else { [] }
-  _ = fairness.play(seed, first_moves + moves + fairness.busy_day(seed), (before, game) => {
+  first_moves = if has_plans { scripted.plans(seed) } else { [] }
+  _ = scripted.play(seed, first_moves + moves + scripted.busy_day(seed), (before, game) => {
     hq = game.general(:blue)
     stars = stars_by_the_book(game.land, hq)
     news = if reader.read_news(hq) and reader.notice is some(notice) { notice.line(hq) } else { "" }

@@ -1,7 +1,7 @@
 import /src/command/orders { Hour, Order, Step, Task }
 import /src/command/samples { at, blue }
 import /src/land/spots
-import ./fairness { LaterSteps }
+import ./scripted { LaterSteps, Move }
 import ./umpire
 
 fn Battle.run_until(edit self, minute: Minute) {
@@ -49,6 +49,43 @@ test "a general who gives no orders loses" {
   var battle = Battle.new(u32(each(0..5)))
   battle.run_until(units.nightfall)
   expect battle.verdict == Verdict { winner: :red, ending: :night_fell }
+}
+
+test "enemies never pass through each other, and nobody moves two squares at once" (
+  seed: u32,
+  moves: List<Move>,
+) {
+  set_time_limit(120s)
+  _ = scripted.play(seed, moves, (before, game) => {
+    for index, troops in game.armies {
+      was = before.armies[index]
+      expect was.at.steps_to(troops.at) <= 1 and troops.men <= was.men
+      if was.at == troops.at { continue }
+      for other, enemy in before.armies {
+        // Troops may overrun a routed brigade, even on the square that it has just run to.
+        is_overrun = not was.condition.can_fight and enemy.at != troops.at
+        if enemy.opposes(was) and not is_overrun { expect game.armies[other].at != troops.at }
+      }
+    }
+  })
+}
+
+test "in real battles, riders are captured, lose the trail and are overtaken" {
+  var fates = List<Fate>(), overtaken = 0
+  for seed in 0..12 {
+    moves = List.filled_by(60, turn => Move {
+      wait: u8(turn % 3 * 50),
+      number: 1 + turn / 2 % 6,
+      task: :attack(Spot { x: 14 + turn * 7 % 12, y: turn * 5 % 17 }),
+      fallback: none,
+    })
+
+    game = scripted.play(u32(seed), moves, (_, _) => {})
+    for incident in game.incidents { fates.push_unique(incident.fate) }
+    overtaken += game.general(:blue).inbox.count(arrival => arrival.was_overtaken)
+  }
+
+  expect fates.size == Fate.all.size and overtaken > 0
 }
 
 // What can befall a battle where a general can't see.
@@ -161,7 +198,7 @@ fn ends_in_pacing(entered: [Spot]) -> Bool {
 
 test "no brigade paces between two squares in the battles where one did so for hours" {
   var tracks = List.filled(12, List<Spot>())
-  _ = fairness.play(u32(each(6, 7, 16, 19, 97)), [], (before, game) => {
+  _ = scripted.play(u32(each(6, 7, 16, 19, 97)), [], (before, game) => {
     for index, troops in game.armies {
       if troops.at != before.armies[index].at { tracks[index].push(troops.at) }
       expect not ends_in_pacing(tracks[index])

@@ -1,53 +1,11 @@
 // Whole battles, watched by an umpire who knows everything, to see that nobody else does.
-import /src/command/orders { Fallback, Hour, Instruction, Step, Task, Trigger }
-import /src/command/units { BrigadeId, Number, Side }
+import /src/command/units { Side }
 import /src/land/spots { Spot }
 import /src/land/terrain { Eye }
 import ./battle { Battle, place }
+import ./scripted { Move }
 import ./troops { Troops }
 import ./umpire
-
-// The player waits, and then gives an order. Its first task stands apart so that generated moves
-// have marches and attacks: given just a list of steps, the generator leaves it empty.
-pub data Move {
-  wait: u8,
-  number: Number,
-  task: Task,
-  hour: Hour? = none,
-  later: LaterSteps = [],
-  fallback: Fallback?,
-}
-
-pub type LaterSteps = List<Step> where it.size <= 2
-
-fn Move.instruction(self) -> Instruction {
-  steps = if @task is :hold { [] } else { [Step { task: @task, hour: @hour }] + @later }
-  Instruction.in_steps(BrigadeId { side: :blue, number: @number }, steps, @fallback)
-}
-
-// Plays a battle to its end, and calls `watch` with how it stood before and after each minute. The
-// player opens by attacking the villages, so that there's always a fight.
-pub fn play(seed: u32, moves: [Move], watch: fn(Battle, Battle)) -> Battle {
-  var game = Battle.new(seed), next = 0, waited = 0
-  for brigade in units.brigades_of(:blue) {
-    village = game.land.villages[(brigade.number - 1) / 2]
-    game.send(Instruction { brigade, task: :attack(village.at) })
-  }
-
-  while game.verdict is none {
-    while moves.get(next) is some(move) and move.wait / 4 <= waited {
-      if game.general(:blue).riders_at_hand() > 0 { game.send(move.instruction()) }
-      (next, waited) = (next + 1, 0)
-    }
-
-    before = copy game
-    game.advance()
-    watch(before, game)
-    waited += 1
-  }
-
-  game
-}
 
 // Where everyone was at the end of a minute. `eyes` has blue's and then red's.
 data Scene { armies: List<Troops>, eyes: List<List<Eye>> }
@@ -76,7 +34,7 @@ fn could_ride(from: Spot, to: Spot, minutes: Int) -> Bool {
 
 fn umpire_the_news(seed: u32, moves: [Move]) {
   var scenes: List<Scene> = [scene_of(Battle.new(seed))]
-  _ = play(seed, moves, (before, game) => {
+  _ = scripted.play(seed, moves, (before, game) => {
     scenes.push(scene_of(game))
     for side in Side.all {
       (was, hq) = (before.general(side), game.general(side))
@@ -106,44 +64,9 @@ test "a general knows only what his side saw, and no sooner than a horse could b
   umpire_the_news(seed, moves)
 }
 
-// Twelve attacks, all over the middle of the field.
-pub fn busy_day(seed: Int) -> List<Move> {
-  List.filled_by(12, turn => Move {
-    wait: u8((seed * 7 + turn * 53) % 200),
-    number: 1 + (seed + turn * 5) % 6,
-    task: :attack(Spot { x: 14 + (seed + turn * 7) % 12, y: (seed + turn * 5) % 17 }),
-    fallback: none,
-  })
-}
-
-// An order for each brigade that takes many words: a march between the villages, with a fallback.
-pub fn long_orders(seed: Int) -> List<Move> {
-  List.filled_by(6, turn => Move {
-    wait: 40,
-    number: 1 + turn,
-    task: :march(Spot { x: 25, y: 5 + 6 * (turn / 3) }),
-    fallback: Fallback { trigger: Trigger.all[(seed + turn) % 3], to: Spot { x: 10, y: 5 } },
-  })
-}
-
-// A plan for each brigade: to gather short of the villages, attack on an hour, and then move on.
-pub fn plans(seed: Int) -> List<Move> {
-  List.filled_by(6, turn => Move {
-    wait: 20,
-    number: 1 + turn,
-    task: :march(Spot { x: 11 + seed % 3, y: 4 + 8 * (turn / 3) }),
-    hour: 5 + 10 * ((seed + turn) % 6),
-    later: [
-      Step { task: :attack(Spot { x: 19, y: 3 + 5 * (turn / 2) }), hour: 70 + 5 * (seed % 20) },
-      Step { task: :march(Spot { x: 25, y: 5 }), hour: 150 + 30 * ((seed + turn) % 7) },
-    ],
-    fallback: Fallback { trigger: Trigger.all[(seed + turn) % 3], to: Spot { x: 10, y: 5 } },
-  })
-}
-
 test "news is no faster in the battles where a rider once outran his horse" {
   seed = each(1621, 1882, 2196, 3548)
-  umpire_the_news(u32(seed), busy_day(seed))
+  umpire_the_news(u32(seed), scripted.busy_day(seed))
 }
 
 test "an officer on either side has only orders that a rider brought him" (
@@ -151,7 +74,7 @@ test "an officer on either side has only orders that a rider brought him" (
   moves: List<Move>,
 ) {
   set_time_limit(120s)
-  _ = play(seed, moves, (before, game) => {
+  _ = scripted.play(seed, moves, (before, game) => {
     for index, troops in game.armies {
       (had, has) = (before.staffs[index].officer.order, game.staffs[index].officer.order)
       if has == had { continue }
@@ -174,7 +97,7 @@ test "an officer on either side has only orders that a rider brought him" (
 
 test "no decision names an enemy that the officer can't see" (seed: u32, moves: List<Move>) {
   set_time_limit(120s)
-  _ = play(seed, moves, (_, game) => {
+  _ = scripted.play(seed, moves, (_, game) => {
     for index, troops in game.armies {
       named = match game.staffs[index].decision.reason {
         :assaulting(met) | :balking(met) | :seizing_chance(met) => met.foe
@@ -184,61 +107,6 @@ test "no decision names an enemy that the officer can't see" (seed: u32, moves: 
       }
 
       expect game.land.can_see(umpire.officer_eye(game.land, troops), game.armies[place(named)].at)
-    }
-  })
-}
-
-test "enemies never pass through each other, and nobody moves two squares at once" (
-  seed: u32,
-  moves: List<Move>,
-) {
-  set_time_limit(120s)
-  _ = play(seed, moves, (before, game) => {
-    for index, troops in game.armies {
-      was = before.armies[index]
-      expect was.at.steps_to(troops.at) <= 1 and troops.men <= was.men
-      if was.at == troops.at { continue }
-      for other, enemy in before.armies {
-        // Troops may overrun a routed brigade, even on the square that it has just run to.
-        is_overrun = not was.condition.can_fight and enemy.at != troops.at
-        if enemy.opposes(was) and not is_overrun { expect game.armies[other].at != troops.at }
-      }
-    }
-  })
-}
-
-test "in real battles, riders are captured, lose the trail and are overtaken" {
-  var fates = List<battle.Fate>(), overtaken = 0
-  for seed in 0..12 {
-    moves = List.filled_by(60, turn => Move {
-      wait: u8(turn % 3 * 50),
-      number: 1 + turn / 2 % 6,
-      task: :attack(Spot { x: 14 + turn * 7 % 12, y: turn * 5 % 17 }),
-      fallback: none,
-    })
-
-    game = play(u32(seed), moves, (_, _) => {})
-    for incident in game.incidents { fates.push_unique(incident.fate) }
-    overtaken += game.general(:blue).inbox.count(arrival => arrival.was_overtaken)
-  }
-
-  expect fates.size == battle.Fate.all.size and overtaken > 0
-}
-
-// Each brigade is to hold at or short of a village, with a refuge so near that a retreat is soon
-// over. Some refuges are the village itself, which the enemy may have.
-pub fn short_retreats(seed: u32) -> List<Move> {
-  villages = Battle.new(seed).land.villages
-  List.filled_by(6, turn => {
-    village = villages[turn / 2].at
-    Move {
-      wait: 40,
-      number: 1 + turn,
-      task: :march(Spot { ..village, x: village.x - (seed + turn / 2) % 3 }),
-      fallback: Fallback {
-        trigger: Trigger.all[(seed + turn) % 3],
-        to: Spot { ..village, x: village.x - (seed / 3 + turn) % 4 },
-      },
     }
   })
 }

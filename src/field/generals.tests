@@ -6,8 +6,8 @@ import /src/command/strategy
 import /src/command/units { BrigadeId, Side }
 import ./battle { Battle, place }
 import ./dice { Dice }
-import ./fairness { Move }
 import ./riders { Rider }
+import ./scripted { Move }
 import ./umpire
 
 // Every five minutes, the enemy general writes all that his own news calls for.
@@ -96,7 +96,7 @@ test "each general and rider knows and does just what his own news allows, in ev
   moves: List<Move>,
 ) {
   set_time_limit(120s)
-  _ = fairness.play(seed, moves, (before, game) => {
+  _ = scripted.play(seed, moves, (before, game) => {
     expect game.neglected == before.neglected
     for side in Side.all { umpire_one_side(before, game, side) }
   })

@@ -4,7 +4,7 @@ import /src/command/letters { Report }
 import /src/command/orders { Step }
 import /src/command/units { BrigadeId }
 import ./battle { Battle, place }
-import ./fairness { Move }
+import ./scripted { Move }
 import ./umpire
 
 fn umpire_the_decisions(before: Battle, game: Battle) {
@@ -56,7 +56,7 @@ test "an officer decides and marches by the orders that reached him and what he 
   moves: List<Move>,
 ) {
   set_time_limit(120s)
-  _ = fairness.play(seed, moves, (before, game) => {
+  _ = scripted.play(seed, moves, (before, game) => {
     umpire_the_decisions(before, game)
     umpire_the_marches(before, game)
   })
@@ -74,7 +74,7 @@ test "nobody acts on a step before its hour, before the last goal, or after givi
 ) {
   set_time_limit(120s)
   var watches = List.filled(12, Watch {})
-  _ = fairness.play(seed, fairness.plans(seed) + moves, (before, game) => {
+  _ = scripted.play(seed, scripted.plans(seed) + moves, (before, game) => {
     for index, staff in game.staffs {
       order = staff.officer.order else continue
       if before.staffs[index].officer.order != order { watches[index] = Watch {} }
@@ -110,7 +110,7 @@ test "on either side, nobody chases or fires on a shattered brigade" (
   moves: List<Move>,
 ) {
   set_time_limit(120s)
-  _ = fairness.play(seed, moves + fairness.busy_day(seed), (before, game) => {
+  _ = scripted.play(seed, moves + scripted.busy_day(seed), (before, game) => {
     for index, troops in game.armies {
       if troops.condition is :shattered {
         expect game.staffs.all(staff => staff.decision.reason != :pursuing(troops.id))
@@ -133,7 +133,7 @@ test "on either side, nobody chases or fires on a shattered brigade" (
 
 fn umpire_the_calls_for_orders(seed: u32, moves: [Move]) {
   var last_letters = Map<BrigadeId, Report>()
-  _ = fairness.play(seed, moves, (_, game) => {
+  _ = scripted.play(seed, moves, (_, game) => {
     for rider in game.riders {
       if rider.mission is :homeward(letter)
           and letter.enclosed() is some(report)
@@ -156,13 +156,13 @@ test "an officer who wants orders has written so, unless he wrote in the last 15
   moves: List<Move>,
 ) {
   set_time_limit(120s)
-  first_moves = if has_plans { fairness.plans(seed) } else { fairness.short_retreats(seed) }
+  first_moves = if has_plans { scripted.plans(seed) } else { scripted.short_retreats(seed) }
   umpire_the_calls_for_orders(seed, first_moves + moves)
 }
 
 test "he has written so in the battles where a retreat was over before his next letter" {
   seed = u32(each(36, 68, 77, 99))
-  umpire_the_calls_for_orders(seed, fairness.short_retreats(seed))
+  umpire_the_calls_for_orders(seed, scripted.short_retreats(seed))
 }
 
 fn is_on_his_way(reason: Reason) -> Bool {
@@ -171,7 +171,7 @@ fn is_on_his_way(reason: Reason) -> Bool {
 
 fn umpire_the_fights(seed: u32, moves: [Move]) {
   var fought = [0; 12], stood = [0; 12]
-  _ = fairness.play(seed, moves, (before, game) => {
+  _ = scripted.play(seed, moves, (before, game) => {
     for index, troops in game.armies {
       is_stuck =
         is_on_his_way(before.staffs[index].decision.reason) and troops.activity is not :marching
@@ -190,9 +190,9 @@ test "nobody stands and fights for more than a minute while he says that he's on
   moves: List<Move>,
 ) {
   set_time_limit(120s)
-  umpire_the_fights(seed, fairness.short_retreats(seed) + moves)
+  umpire_the_fights(seed, scripted.short_retreats(seed) + moves)
 }
 
 test "nobody does so where he's barred just as he leaves one fight, and then falls back" {
-  umpire_the_fights(1005, fairness.short_retreats(1005))
+  umpire_the_fights(1005, scripted.short_retreats(1005))
 }

@@ -1,5 +1,5 @@
 import /src/command/samples { blue, red }
-import ./fairness { Move }
+import ./scripted { Move }
 
 fn hold_at(minute: Minute) -> Sent {
   Sent { minute, instruction: Instruction { brigade: blue(1), task: :hold } }
@@ -7,7 +7,7 @@ fn hold_at(minute: Minute) -> Sent {
 
 test "playing a record gives the very same battle" (seed: u32, moves: List<Move>) {
   set_time_limit(120s)
-  fought = fairness.play(seed, moves, (_, _) => {})
+  fought = scripted.play(seed, moves, (_, _) => {})
   expect Record.of(fought).play(editions.latest, _ => {}) == fought
 }
 

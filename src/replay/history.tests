@@ -3,7 +3,7 @@ import /src/command/officer { Officer }
 import /src/command/orders { Instruction, Step }
 import /src/command/outlook { Outlook }
 import /src/command/samples { at, blue, foot, red }
-import /src/field/fairness { Move }
+import /src/field/scripted { Move }
 import /src/field/umpire
 
 fn as_it_stood(game: Battle) -> Scene {
@@ -27,7 +27,7 @@ test "the replay has what was believed, done and decided at the time" (
   set_time_limit(120s)
   var live: List<Scene> = [as_it_stood(Battle.new(seed))]
   var roads = List<List<(Side, Spot)>>()
-  finished = fairness.play(seed, moves, (before, game) => {
+  finished = scripted.play(seed, moves, (before, game) => {
     live.push(as_it_stood(game))
 
     // A scene has the riders that the player sent out in its minute.
@@ -58,7 +58,7 @@ test "the replay has what was believed, done and decided at the time" (
 }
 
 test "a brigade's story runs from the order to the rider to the officer" {
-  events = History.of(fairness.play(1, [], (_, _) => {})).events
+  events = History.of(scripted.play(1, [], (_, _) => {})).events
   story = events.filter(event => event.brigade == BrigadeId { side: :blue, number: 1 })
   expect story[..3].map(event => event.text) == [
     "You write: attack Ashby.",

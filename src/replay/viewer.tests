@@ -1,5 +1,5 @@
 import /src/command/units { Number }
-import /src/field/fairness { Move }
+import /src/field/scripted { Move }
 import /src/field/umpire
 
 fn screen(viewer: Viewer, game: Battle) -> Text {
@@ -21,7 +21,7 @@ fn maps(viewer: Viewer, game: Battle) -> (Text, Text) {
 }
 
 test "belief is on the left and the truth on the right, and either general's can be shown" {
-  game = fairness.play(1, [], (_, _) => {})
+  game = scripted.play(1, [], (_, _) => {})
   var viewer = Viewer.new(game)
   (believed, real) = maps(viewer, game)
   expect believed.contains("1") and not believed.contains("F")
@@ -44,7 +44,7 @@ fn expect_counters(shown: Text, left: Int, brigades: [Sighting]) {
 test "the maps and the words on the screen are those of the minute that's shown" {
   set_time_limit(120s)
   var moments = List<Battle>()
-  finished = fairness.play(15, fairness.busy_day(15), (_, game) => {
+  finished = scripted.play(15, scripted.busy_day(15), (_, game) => {
     if game.now % 97 == 0 { moments.push(game) }
   })
 
@@ -75,7 +75,7 @@ test "the maps and the words on the screen are those of the minute that's shown"
 }
 
 test "Down goes to a brigade's next event, and shows the order and the reason" {
-  game = fairness.play(1, [], (_, _) => {})
+  game = scripted.play(1, [], (_, _) => {})
   var viewer = Viewer.new(game)
   expect screen(viewer, game).contains("none has reached him")
   viewer.press(:down, false)
@@ -95,7 +95,7 @@ test "at 80 by 24, Down shows the whole of the event that it goes to, the reason
   number: Number,
 ) {
   set_time_limit(120s)
-  game = fairness.play(seed, fairness.long_orders(seed) + moves, (_, _) => {})
+  game = scripted.play(seed, scripted.long_orders(seed) + moves, (_, _) => {})
   var viewer = Viewer { ..Viewer.new(game), selected: BrigadeId { side, number } }
   while viewer.minute < game.now {
     shown = screen(viewer, game).replace("\n", " ")
@@ -118,7 +118,7 @@ test "at 80 by 24, Down shows the whole of the event that it goes to, the reason
 }
 
 test "an enemy officer's name, temper and reasons are shown too" {
-  game = fairness.play(1, [], (_, _) => {})
+  game = scripted.play(1, [], (_, _) => {})
   var viewer = Viewer.new(game)
   viewer.press(:tab, true)
   viewer.step(30)
@@ -128,7 +128,7 @@ test "an enemy officer's name, temper and reasons are shown too" {
 }
 
 test "time stops at both ends" {
-  game = fairness.play(1, [], (_, _) => {})
+  game = scripted.play(1, [], (_, _) => {})
   var viewer = Viewer.new(game)
   viewer.press(:left, false)
   expect viewer.minute == 0
