@@ -1,8 +1,8 @@
 import system { FakeDisk }
 import tasks
 import ./command/orders { Fallback, Instruction, Step }
-import ./command/samples { at, blue, red }
-import ./command/units
+import ./command/samples { at, blue }
+import ./golden { Save }
 import ./replay/history { History }
 
 with Fs, Disk, FileInfo, FileControl = FakeDisk.new()
@@ -119,34 +119,8 @@ test "a battle that now plays out differently is refused" {
   expect decode("a shopping list") fails :not_a_battle
 }
 
-// The first version of the game wrote this. Its hash holds only while the battle goes the same way.
-const old_save: [u8] = embed "golden/battle-30.save"
-
-test "a save from an earlier version still loads" {
-  game = decode(old_save)
-  expect game.now == 500 and game.general(:blue).errands.size == 9
-}
-
-const second_edition_save: [u8] = embed "golden/battle-250.save"
-
-test "a save from the second edition still loads" {
-  game = decode(second_edition_save)
-  expect game.edition is :second and game.now == 450
-}
-
-// An officer paces in each of these battles if it's fought under the second edition.
-const save_with_pacing: [u8] = embed "golden/battle-7.save"
-const third_edition_save: [u8] = embed "golden/battle-19.save"
-
-test "saves from just before and after officers kept their tracks still load" {
-  (contents, edition) =
-    each((save_with_pacing, Edition.second), (third_edition_save, Edition.third))
-  game = decode(contents)
-  expect game.edition == edition and game.now == 360
-}
-
 test "an older battle keeps its rules when it's carried on, saved again and replayed" {
-  var game = decode(old_save)
+  var game = decode(Save.first_edition_oldest.contents())
   while game.verdict is none { game.advance() }
   expect game.edition is :first and decode(encode(game)) == game
 
@@ -158,17 +132,6 @@ test "an older battle keeps its rules when it's carried on, saved again and repl
 test "a save keeps its edition even if the battle has so far gone the same under each" {
   game = Battle.new(7, each(Edition.all))
   expect decode(encode(game)) == game
-}
-
-// These were written just before orders had steps. The first has no orders, and the second has
-// every task and every kind of fallback.
-const unbegun_save: [u8] = embed "golden/battle-42.save"
-const save_with_fallbacks: [u8] = embed "golden/battle-43.save"
-
-test "saves from before orders had steps still load" {
-  expect decode(unbegun_save) == Battle.new(42, :third)
-  game = decode(save_with_fallbacks)
-  expect game.now == 400 and game.general(:blue).errands.size == 7
 }
 
 fn planned_battle_at(minute: Int) -> Battle {
@@ -189,45 +152,10 @@ test "a save keeps an order's steps and hours" {
   expect decode(encode(game)) == game
 }
 
-// By 13:00, one officer has waited twice, and another has missed an hour.
-const save_with_steps: [u8] = embed "golden/battle-42-steps.save"
-
-test "a save from the first version with steps still loads" {
-  game = decode(save_with_steps)
-  expect game.now == 240 and game.staffs[2].decision.reason == :missed(5)
-}
-
 test "a battle under any edition takes an order in steps, and keeps it in a save" {
   var game = Battle.new(42, each(Edition.all))
   steps = [Step { task: :march(at(10, 7)), hour: 10 }, Step { task: :march(at(10, 3)) }]
   game.send(Instruction.in_steps(blue(3), steps))
   for _ in 0..90 { game.advance() }
   expect game.staffs[2].decision.reason == :holding(at(10, 3)) and decode(encode(game)) == game
-}
-
-// These were written just before the fourth edition. Each battle has a fault that it cured, and has
-// to keep it.
-const save_with_pursuit: [u8] = embed "golden/battle-10.save"
-const save_with_held_up_march: [u8] = embed "golden/battle-77.save"
-
-test "in a save from the third edition, a shattered brigade is still chased and fired on" {
-  game = decode(save_with_pursuit)
-  expect game.now == 420 and game.staffs[1].decision.reason == :pursuing(red(4))
-  expect game.armies[9].condition is :shattered and game.armies[9].men == 1
-}
-
-test "in a save from the third edition, an officer who's held up writes what he did before" {
-  game = decode(save_with_held_up_march)
-  letter = game.general(:blue).inbox.first_where(each => units.clock_time(each.at) == "11:11")
-  report = letter?.letter.enclosed() else panic("Ellis wrote from Marden")
-  expect report.own.activity is :fighting and report.reason is :marching(_)
-}
-
-// In the first, officers are held up as they fall back. In the second, a chase shatters a brigade.
-const save_with_barred_retreats: [u8] = embed "golden/battle-17.save"
-const save_after_pursuit: [u8] = embed "golden/battle-21.save"
-
-test "saves from the fourth edition still load" {
-  game = decode(each(save_with_barred_retreats, save_after_pursuit))
-  expect game.edition is :fourth and game.now == 420
 }

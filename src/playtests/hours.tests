@@ -1,9 +1,9 @@
 // What officers do with the steps and hours that you've written.
-import io
 import system { FakeDisk }
 import /src/app { App }
 import /src/command/samples { blue }
 import /src/command/units
+import /src/golden { Save }
 import /src/replay/history { History }
 import ./game { Game, unwrapped }
 
@@ -17,14 +17,11 @@ fn Game.reasons_until(edit self, time: Str, number: Int) -> List<Text> {
   })
 }
 
-const earlier_save: [u8] = embed "../golden/battle-42.save"
-
 test "Hale waits for his hour, in a new battle, after loading, or in a save from before hours"
     with Fs, Disk, FileInfo, FileControl = FakeDisk.new() {
   var game = Game.new(42)
   if each(false, true) {
-    io.save("earlier.save", earlier_save)
-    game.app = App.load("earlier.save")
+    game.app = App.load(Save.third_edition_unbegun.put_on_disk())
   }
 
   _ = game.press("3mL")

@@ -1,8 +1,8 @@
 // The roster's stars, which mark the officers who want orders.
-import io
 import system { FakeDisk }
 import /src/app { App }
 import /src/command/units
+import /src/golden { Save }
 import ./game { Game, news_line, unwrapped }
 import ./keys { abbot_to_ketter }
 
@@ -102,13 +102,10 @@ test "Keane writes that he wants orders 15 minutes after he wrote that he was ho
   expect letters[holding + 1].contains("(wrote 10:46): fell back to 4 W of Lydd, and wants orders")
 }
 
-const save_before_a_retreat: [u8] = embed "../golden/battle-177.save"
-
 test "Keane's star comes as late as it did, in a save from the third edition"
     with Fs, Disk, FileInfo, FileControl = FakeDisk.new() {
   var game = Game.new()
-  io.save("earlier.save", save_before_a_retreat)
-  game.app = App.load("earlier.save")
+  game.app = App.load(Save.third_edition_late_call.put_on_disk())
   expect game.press("").starts_with("10:20 paused")
   expect game.news_until("11:58").filter(line => line.contains("wants orders"))
     == ["11:58 News: 1 Keane wants orders."]
