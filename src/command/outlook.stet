@@ -15,7 +15,7 @@ pub fn Outlook.enemies(self) -> List<Sighting> {
 
 // Returns the enemies that can still fight, nearest first.
 pub fn Outlook.foes(self) -> List<Sighting> {
-  claim every foe in result { @others.has(foe) }
+  claim every foe in result { @others.has(foe) and foe.condition.can_fight }
 
   @enemies().filter(other => other.condition.can_fight).sorted_by(foe => foe.at.tenths_to(@own.at))
 }

@@ -1,4 +1,6 @@
 // What an officer does this minute about a march, an attack or a post, given what he sees.
+// Nothing here changes more of him than his tracks. The claims are those that `decide` is proved
+// from.
 part of officer
 
 // A bold officer leaves his road or his post for an enemy this close to it, and an order to attack
@@ -10,7 +12,11 @@ const pursuit_reach = 5
 
 // Only an enemy ahead of him matters, so an order to march away breaks off a fight.
 fn Officer.march(edit self, land: Terrain, outlook: Outlook, goal: Spot) -> Decision {
+  claim is_explained(result)
   claim names_only_the_seen(result.reason, outlook)
+  claim if @edition.has(:shattered_are_spared) { goes_for_no_shattered(result, outlook) }
+  claim result.reason == :marching(goal)
+    or result.reason is :seizing_chance(_) | :halted_by(_) | :defending(_) | :baffled_by(_)
 
   here = outlook.own.at
   if outlook.foes().first_where(foe => foe.at.tenths_to(goal) < here.tenths_to(goal)) is some(foe) {
@@ -26,7 +32,11 @@ fn Officer.march(edit self, land: Terrain, outlook: Outlook, goal: Spot) -> Deci
 }
 
 fn Officer.attack(edit self, land: Terrain, outlook: Outlook, goal: Spot) -> Decision {
+  claim is_explained(result)
   claim names_only_the_seen(result.reason, outlook)
+  claim if @edition.has(:shattered_are_spared) { goes_for_no_shattered(result, outlook) }
+  claim result.reason == :advancing(goal)
+    or result.reason is :assaulting(_) | :pursuing(_) | :balking(_) | :defending(_) | :baffled_by(_)
 
   foe = @quarry(outlook, goal) else return @make_for(land, outlook, goal, :advancing(goal))
   if not foe.condition.can_fight { return @close_with(outlook, foe, :pursuing(foe.brigade)) }
@@ -53,7 +63,13 @@ fn Officer.quarry(self, outlook: Outlook, goal: Spot) -> Sighting? {
 }
 
 fn Officer.guard(edit self, land: Terrain, outlook: Outlook, post: Spot) -> Decision {
+  claim is_explained(result)
   claim names_only_the_seen(result.reason, outlook)
+  claim if @edition.has(:shattered_are_spared) { goes_for_no_shattered(result, outlook) }
+  claim @delay() == result.reason
+    or (result.reason is :awaiting_orders and @order is none)
+    or result.reason is :holding(_) | :returning(_)
+    or result.reason is :seizing_chance(_) | :defending(_) | :baffled_by(_)
 
   is_at_post = outlook.own.at == @berth(land, outlook, post)
   if outlook.adjacent_foe() is some(foe) and (is_at_post or not @is_tempted(outlook, post, foe)) {
@@ -89,8 +105,7 @@ fn Officer.make_for(
   Decision { action: :move(berth), reason }
 }
 
-// Returns the enemy to fight, if his men are at a stand next to one and can get no nearer to
-// `goal`.
+// Returns whom to fight, if his men are at a stand next to an enemy and can't get nearer to `goal`.
 fn Officer.held_up_by(self, land: Terrain, outlook: Outlook, goal: Spot) -> Sighting? {
   if not @edition.has(:held_up_stand_to_fight) or outlook.own.activity is :marching { return none }
   nearest = try outlook.adjacent_foe()
