@@ -1,56 +1,93 @@
 # Orders by Courier
 
-A full-screen terminal game. You are a general on a hill, and nearly everything you know arrives on
-horseback. The map shows each brigade where it was last reported, and fades it as the news ages. Your
-orders ride out to where you *think* a brigade is. When it's over, a replay sets what you believed
-beside what happened.
+Orders by Courier is a full-screen terminal game about commanding an army that you can't see. You are a
+general on a hill, and nearly everything you know arrives on horseback. The map shows each brigade where
+it was last reported, and fades it as the news ages. Your orders ride out to where you *think* a brigade
+is, and may arrive late or never. The enemy general is as blind as you are. When the battle is over, a
+replay sets what you believed beside what happened.
+
+You win by holding more of the three villages than the enemy at 18:00, or by putting four of his six
+brigades to flight at once. Your brigades are 1 to 6, and his are A to F.
+
+The game wants a UTF-8 terminal of 80 by 24 or more, with any number of colors or none. The map stretches
+to fill a larger one, and scrolls on a smaller one.
+
+## A first battle
+Build the game, and start battle 42, which always begins the same way. Without `--seed`, you get a new
+battle each time.
 
     stet build -o tmp/courier
+    tmp/courier --seed 42
 
-    tmp/courier                    # fights a new battle
-    tmp/courier --seed 42          # fights battle 42, which always starts the same
-    tmp/courier battle-42.save     # carries on from a save, or replays it if it's finished
+1. Press Enter to close the briefing. It's 09:00, and the clock is stopped.
+2. Press `3` to pick Hale's brigade, `m` to begin a march, and `L` (with Shift) to aim four squares east.
+3. Press `n` `a` Tab Tab to add a second step, which is an attack on the middle village.
+4. Press `t` Up Enter to give that step an hour, and `f` `o` Enter to add a fallback. The order now reads:
 
-It wants a UTF-8 terminal of 80 by 24 or more, and the map stretches to fill it. On a smaller one,
-the map scrolls. It can be played with any number of colors, or none.
+       Write: march to 7 W of Ketter; then at 10:45, attack Ketter; if outnumbered,
+       fall back to 4 W of Ketter
+       Expected there about 11:42.
+
+5. Press Enter to send the rider. The order reads "answer due 09:31".
+6. Press `.` three times to wait until 09:15. The order now reads "received", above Hale's answer:
+
+       09:14 3 Hale (wrote 09:06): has your order; marching to 7 W of Ketter as ordered
+
+7. Press `s` to save, Enter to close the box, and `q` to quit. The game names the file as it exits. That's
+   battle-42.save, unless you already had one. Carry on from it:
+
+       tmp/courier battle-42.save
+
+8. Press Space to run the clock. After about half a minute, it stops by itself for this:
+
+       11:52 News: 3 Hale is falling back. Enemy B is sighted. Enemy E is sighted.
+
+9. You could fight on until nightfall. To see the replay now, press `x` `y` to concede, and then Enter.
+10. Press `3`, and then Down four times to go through Hale's day. At 11:25 you can see where you thought
+    he was, where he really was, and why he turned back:
+
+        Believed: 2,000 foot, firm, marching 5 W of Ketter (as of 11:16)
+        In truth: 2,000 foot, firm, marching 3 W of Ketter
+        3 Hale (steady): falling back to 4 W of Ketter, calling 2,000 against 4,500
+        outnumbered
+
+11. Press `q` and then `d` to quit without saving again. If you save a finished battle, it opens at its
+    result and replay.
 
 ## Playing
-Hold more of the three villages than the enemy at 18:00, or put four of his six brigades to flight
-at once. Yours are 1 to 6, and his are A to F. `?` explains the map and all of the keys.
+During a battle, `?` explains the map's marks and the keys. In the replay, it gives the replay's keys.
 
 | Key | What it does |
 |-|-|
 | `1`-`6`, Tab | Picks a brigade. Tab also visits the enemies that you know of |
 | `m`, `a`, `h` | Begins an order to march, attack or hold |
-| Arrows or `hjkl`, Tab | Aims it. Shift goes faster, and Tab jumps to a village or a reported enemy |
+| Arrows or `hjkl`, Tab | Aims it. Shift goes faster, and Tab jumps to a village, a reported enemy or your hill |
 | `n`, then `m` or `a` | Adds a step to a march or an attack, which can have three |
 | `t` | Gives the last step an hour. Left and Right move it five minutes, and Down and Up an hour |
 | `f`, then `e`, `o` or `l` | Adds a fallback, for when the enemy nears, he's outnumbered or his losses mount |
 | Enter, Esc | Confirms and then sends, or cancels. Esc drops only the hour, later step or fallback that you're choosing |
 | Space, `.`, `+`, `-` | Runs or stops the clock, waits five minutes, or changes the speed |
-| `d` | Opens the dispatch book, with every order and letter |
+| `p` | Chooses whether urgent news stops the clock, as it does at first |
+| `d` | Opens the dispatch book, with every order and letter. Page Up and Page Down move it by ten entries |
 | `s`, `x`, `q` | Saves, concedes or quits |
 
-For example, `2` `a` Tab Enter Enter sends your second brigade against the northern village, and
-Space lets the rider go. In the replay, Space plays, Down jumps to a brigade's next event, and `e`
-shows what the enemy general believed.
+In the replay, Space plays, Up and Down jump between a brigade's events, `e` shows what the enemy general
+believed, and `n` starts a new battle.
 
-To make brigades act together, send each its whole plan by one rider, as in "march to 4 W of Rusk; then
-at 11:00, attack Rusk; if outnumbered, fall back to Ketter". As you write, the game estimates from your
-chart when he'll reach the last goal. An officer who's early waits as under Hold, and begins on the hour.
-One who's too late drops the remaining steps, and wants orders. Falling back or a rout ends them too, and
-a later order replaces them all.
+**Steps and hours make brigades act together,** since one rider takes each its whole plan. As you write,
+the game estimates from your chart when the brigade will reach its last goal. An officer who's early waits
+as under Hold, and begins on the hour. One who's too late drops the remaining steps, and wants orders.
+Falling back or a rout ends the steps too, and a later order replaces them all.
 
 **Choose a fallback with care.** An officer makes for the place that you named even if the enemy holds
 it. He's then held up beside it, and stands and fights there until his way is clear, his men break or you
 send him elsewhere.
 
-A star in the roster, as in `1*Abbot 20m`, means that his latest letter wants orders: he has fallen back,
-rallied or missed an hour, and stands idle until you write. A new star is news, and stops the clock unless
-`p` has turned that off. It's hidden while your last order to him reads "answer due", and then comes back
-unless a later letter has given another reason.
+**A star in the roster,** as in `1*Abbot 20m`, means that the officer's latest letter wants orders. He has
+fallen back, rallied or missed an hour, and stands idle until you write. The star is hidden while your last
+order to him reads "answer due".
 
-Each army has two officers of each temper, and they read the same words differently:
+**Know your officers.** Each army has two of each temper, and they read the same words differently:
 
 | | Bold | Steady | Cautious |
 |-|-|-|-|
@@ -63,99 +100,60 @@ Each army has two officers of each temper, and they read the same words differen
 | "Outnumbered" | over 2 to 1 | over 13 to 10 | at all |
 | "Losses mount" | 18% | 12% | 6% |
 
-NOTES.md has the smaller rules.
+NOTES.md has the smaller rules, and AGENTS.md is a guide to the code.
 
 ## What's proved
-Each of these holds for every input, unless the code panics. After each is where its proof stops. Several
-say that someone goes only by what he's given. That the battle gives him just what he could see or be told,
-and that his troops do what he decides, are only tested. The three on fights on the way, the shattered and
-calls for orders are of new battles. An older save keeps its old rules, and that each battle gets the right
-ones is only tested.
+`stet prove` shows that each of these holds for every input, unless the code panics.
 
-- **Your screen.** Two battles on the same ground draw the same picture, if you have the same news and are
-  doing the same thing in both. A minute that ends neither, and brings the same news to both, leaves the
-  same News line and stops the clock alike. A wait is cut short for nothing else. What the keys do, the
-  boxes over the map, and that the picture reaches the terminal unchanged are only tested.
-- **Sight.** A look at the field gives just the brigades in the onlooker's line of sight, and is the
-  same whatever those out of it are doing. Nobody sees beyond his range. Which ground blocks a view is
-  only tested.
-- **Old news.** Generals, riders and brigades each keep a chart of where everyone was last seen. No chart
-  goes back to older news, whatever arrives in whatever order, and nothing in a battle takes a general's
-  back. A general never misses newer news that a rider hands him, nor a rider what he's given at the
-  brigade.
-- **Officers.** What one decides, notes and writes is the same whatever the brigades out of his sight
-  do, friend or foe. He takes up an order just when it's later than the one that he has, and his
-  decisions never change it. Sending an order changes no officer and no troops. That he picks his road by
-  what he sees is only tested.
-- **Their reasons.** An officer who says that he's on his way somewhere makes for that place or a square
-  beside it, and one who says that he has stopped decides to stand. He names no enemy that's out of sight.
-  He says "as ordered" only of the step that he's on, that no order has come only if none has, and that
-  his men have broken just when they have. On the same facts, a bolder officer never meets a fallback's
-  condition sooner, and never wants better odds to attack. Which action he chooses, his figures, that he's
-  at the place that he says he holds, and that he falls back to where you told him are only tested.
-- **Fights on the way.** An officer who says that he's marching, advancing, going back to his post or
-  falling back has told his troops to move, and such troops fight only in the first minute that they're held
-  up. That he then stands and gives the fight as his reason, and goes on when his way is clear, are only
-  tested.
-- **The shattered.** No officer goes for a shattered brigade, and it loses no more men to fire. That he goes
-  on with his order, and that a bold one still chases the routed, are only tested.
-- **Calls for orders.** If an officer wants orders, and his last letter is 15 minutes old or more and didn't
-  say so, he thinks it worth a rider, unless that letter said that he was shattered. That the rider sets
-  out, and when else he writes, are only tested.
-- **Steps and hours.** An officer begins his order's steps in turn, and none before its hour. He begins
-  no later one until he has been at the goal before it, or beside a friend who's there, and for an attack
-  has seen no enemy within 3 squares of it who can still fight. Once he has fallen back, broken or missed
-  an hour, he begins no more of that order, and a later order starts from its own first step. He misses an
-  hour only if he's later than his temper allows, and never says that he's waiting for one that has come.
-  That he does begin each step when it's due, that he does miss an hour when he's too late, and what he
-  does while he waits are only tested.
-- **Riders.** One with an order, on either side, sets out from the hill with just his general's chart,
-  and makes for where that shows the brigade. On the road he adds only what he sees, and unless he's caught
-  or asks the way, the unseen changes nothing for him. He finds a brigade only when he's next to it. His
-  pace is only tested.
-- **The enemy general.** In two battles on the same ground, if he favors the same villages and has the
-  same news, he writes the same orders and sends the same riders, whatever you've ordered and wherever
-  anyone is. Sending an order tells the other general nothing.
-- **"Received".** Once an order reads so, it always does, whatever arrives and whatever else happens in
-  the battle. Which letters make it read so is only tested.
-- **Stars.** A brigade has no star while your last order to it reads "answer due". At any other time it
-  has one just when the last letter that he wrote, of those that have come, says that he has fallen back,
-  rallied or missed an hour. Each look for news picks out just the stars that are new. Finding which order
-  was your last, how long it reads "answer due", drawing a star and putting it on the News line are only
-  tested.
-- **The end.** A minute that reaches nightfall ends the battle, and there's no replay until it's over.
+- **Your screen.** Two battles on the same ground draw the same map and text, if you have the same news and
+  are doing the same thing in both. A minute that ends neither battle, and brings the same news to both,
+  stops the clock alike. A battle ends by nightfall, and there's no replay until it has ended.
+- **Sight.** A look at the field gives just the brigades in the onlooker's line of sight, and nobody sees
+  beyond his range.
+- **Old news.** No general, rider or brigade ever swaps a sighting for an older one, and a general never
+  misses newer news that a rider hands him. An order that has read "received" always does.
+- **The enemy general.** On the same ground, with the same leanings and the same news, he writes the same
+  orders, whatever you've ordered and wherever anyone really is.
+- **Riders.** A rider with an order sets out with just his general's chart, and adds only what he sees on
+  the road. He finds a brigade only when he's next to it.
+- **Officers.** What one decides and writes is the same whatever the brigades out of his sight do. He takes
+  up an order just when it's later than the one that he has. If he says that he's on his way somewhere, he
+  has decided to move there or beside it, and if he says that he has stopped, to stand. He names no enemy
+  that he can't see.
+- **Steps and hours.** An officer begins his steps in turn, and none before its hour or before he has
+  finished the last. He misses an hour only if he's later than his temper allows. Once he has fallen back,
+  broken or missed an hour, he begins no more of that order.
+- **Stars.** A brigade has a star just when its latest letter wants orders and no answer is due.
 - **Saves.** The program changes files only to save a battle, and replaces none but the one that it has
-  noted as that battle's. A save fails only if a new file can't be made either. That it notes the right
-  file, so that a new battle isn't saved over the last, and that it leaves that file alone if another
-  battle has been put there, are only tested.
+  noted as that battle's.
 
-The compiler also keeps the battle screen (src/screen), the officers and the enemy general
-(src/command) from importing the real battle (src/field).
+A save keeps the rules of the version that began its battle. The next three are proved under today's rules,
+and an older save may not have them.
+
+- No officer goes for a shattered brigade, and it loses no more men to fire.
+- Troops who are told to move fight only in the first minute that they're held up.
+- An officer who wants orders thinks it worth a rider once his last letter is 15 minutes old, unless that
+  letter said so already, or said that he was shattered.
+
+The compiler also keeps the battle screen, the officers and the enemy general from importing the real battle.
 
 ## What's only tested
-- That the battle gives each person only what he should have. In generated battles, every officer,
-  rider and general has an understudy, who's told just what an umpire says he could know, and the two
-  have to agree in every minute. So does the app's desk and clock, under generated keys. The umpire
-  also checks that no news or order comes sooner than a horse could bring it.
-- That twin battles, which differ by an unseen disaster or by your orders, leave a general's knowledge
-  and orders the same until he could tell them apart.
-- That the News line agrees with your newest sighting of a brigade on whether it's on the run, for as
-  long as the line is up.
-- That the roster's stars agree with the dispatch book, and each is announced in the minute that it appears.
-- That the first report of a halt under each order is news, and no other, in whatever order letters come.
-- That no mark has the color of its background, with 16 colors, 256 or more, and that with 16 the ground in
-  sight differs from the rest, and old counters from fresh ones.
-- That an officer comes to a stop, without pacing to and fro, if nobody else moves.
-- That he does with an order in steps just what he'd do with each as a single order, and that a brigade
-  with the field to itself takes as long as the estimate says, once the order has reached it.
-- That battles from earlier versions go as they did before, by saves that those versions wrote.
-- That the replay matches the battle minute for minute, and its screen the minute that it shows. At 80
-  by 24, that has the whole of the "Believed" line, the reason and the minute's last event.
-- That a loaded battle equals the saved one and carries on with the same news, and that a save from
-  each edition of the rules still loads.
-- Terrain, marching, combat, morale, searches, captures, who wins, the enemy's plans, the screens and
-  the keys.
+`stet test --scripts` checks the rest, on chosen and generated battles.
 
-## What's checked as it runs
-Each load checks a hash, and refuses a file that's damaged, or whose orders would now leave the troops,
-the riders or the letters' times other than they were.
+- The proofs say that each person goes only by what he's given. That the battle gives him just what he
+  could see or be told, no sooner than a horse could bring it, and that troops do what their officer
+  decides, are only tested. An umpire watches every minute of whole battles for that.
+- Which action an officer chooses is only tested. That includes his road, his figures, where he falls back
+  to, that he does begin each step when it's due, that he stands to fight when he's held up, that he doesn't
+  pace to and fro, and when his letters set out.
+- Tests cover the keys, the boxes over the map, the wording, the colors, the estimates, the News line and
+  what reaches the terminal. They also cover which letters make an order read "received", which order was
+  your last and how long its answer is due, and how a star is drawn and announced.
+- Tests show that a loaded battle equals the saved one, that a battle isn't saved over another, that saves
+  from earlier versions still load, and that each battle gets the rules of its version.
+- Tests show that the replay matches the battle minute for minute, and that the example above goes as it says.
+- Terrain, which ground blocks a view, marching, combat, morale, riders' pace, searches, captures, who wins
+  and the enemy's plans are only tested too.
+
+One rule is checked on every load. A save is refused if it's damaged, or if its orders would now leave the
+troops, the riders or the letters' times other than they were.
