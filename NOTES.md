@@ -5,69 +5,58 @@ None.
 
 ## Rules that must always hold
 1. During a battle, the screen shows me nothing of the troops that I didn't see from my hill or hear
-   from a rider. Everyone has a true map of the ground.
-2. An old report that arrives late never replaces a newer one.
-3. An officer acts only on the orders that reached him and on what he can see. An old order that
-   arrives late never replaces a newer one.
+   from a rider, not even how far a brigade has got with its steps. Everyone has a true map of the ground.
+2. An old report or an old order that arrives late never replaces a newer one.
+3. An officer acts only on the orders that reached him and on what he can see.
 4. The enemy general is as blind as I am, and his orders ride as slowly as mine.
 5. The replay shows what I really believed, what really happened, and the reason that each officer
    really acted on.
-6. A saved battle carries on exactly where I left it, and saving never costs me another battle.
+6. A saved battle carries on exactly where I left it, and saving never costs me another battle. Every save
+   that has ever loaded still loads, and its troops, riders and letters go just as they did.
 7. The News line never contradicts my own later news on whether a brigade is on the run (routed or
-   shattered), and tells me nothing that I haven't seen or been told.
+   shattered).
 8. An order that has read "received" never reads anything else.
 9. No officer begins a step before its hour, before finishing the one before it, or after he has fallen
    back, broken or given that order up.
-10. Nothing on my screen shows how far a brigade has got with its steps, beyond what I've seen or been
-    told.
-11. Every save that has ever loaded still loads, and its troops, riders and letters go just as they did.
-12. No brigade has a star while an answer to my last order to it is due.
-13. No mark on the screen is drawn in the color of its background, whatever colors the terminal has.
-14. No officer stands and fights for more than a minute while he says that he's on his way somewhere,
-    except in a save from the first three editions, where rule 11 comes first.
+10. A brigade has a star just when the last letter that its officer wrote, of those that have come, wants
+    orders, and no answer to my last order to it is due. So neither an overtaken letter nor a sighting, even
+    of a rout, brings a star or takes one off.
+11. No officer stands and fights for more than a minute while he says that he's on his way somewhere. When
+    an enemy bars his next square, his men fire for the minute in which they're stopped. He then says that
+    he's standing to fight, keeps his order or his retreat, and goes on when his way is clear. So a retreat
+    that's barred from the start isn't reported until then. In a save from the first three editions, rule 6
+    comes first.
+12. No mark on the screen is drawn in the color of its background, whatever colors the terminal has.
 
 ## Other rules
-News
+Sight and the map
 - You see 10 squares from your hill, foot 4, horse 5 and a rider 3. A brigade on a hill sees 2 more.
 - Hills, woods and villages block a view, though from a hill only hills more than 2 squares off do.
   Troops in a wood are seen only from 2 squares.
 - Onlookers count their own side to the nearest 100 men, and the enemy to the nearest 500.
 - With only 16 colors, the ground that you can see is green, and the rest is black, as all is in the replay.
-- A counter stays where it was last reported, even if you can see that the square is now empty.
-- A village's name can hide a goal's mark, and the cursor's bracket a counter's number.
-- Of two counters on one square, the older is drawn on the nearest free one. Its text gives the real
-  square.
+- A counter stays where it was last reported, even if you can see that the square is now empty. Of two on
+  one square, the older is drawn on the nearest free one, and its text gives the real square.
 - The villages in the heading are judged from your chart, and so may be wrong.
+
+Letters and news
 - An officer reports each hour, and at once if his men break. From 15 minutes after a report, he also
   writes if he then sees an enemy that it didn't name, has changed his plan, or wants orders and it
   didn't say so. An enemy who's gone again by then waits for the next letter. A shattered brigade sends
   one last report. Riders also tell what they passed.
-- The clock stops for a first sighting, an undelivered order, a new star, or a report of a fight, a halt,
-  a retreat or a rout, unless `p` turns that off. It waits while you write, read the book or answer a box.
-- The first report of a halt under each order is news, whatever he wrote under the order before. More
-  letters of the same halt raise nothing, nor does old news, nor a fight that goes on under a new order.
-  Two halts of one brigade that come in the same minute are told once.
-- Of two letters that come from one brigade in the same minute, the older can still raise news.
-- A News line stays until the next key or the next news, and keeps the time at which it came.
-- For as long as it's up, news of your brigade is set beside your newest sighting of it.
-  If that's later than the letter, and they disagree on whether it's on the run, the line says "was
-  engaged", "had stopped", "was falling back" or "wanted orders", and then "but has since broken", or
-  else "broke, but has since rallied". The letter itself reads as it was written.
-- Page Up and Page Down move the dispatch book by ten entries, however many are shown.
+- Urgent news is a first sighting, an undelivered order, a new star, or the first report of a fight, a halt,
+  a retreat or a rout. An overtaken letter raises none, but of two that come from one brigade in the same
+  minute, each can. A fight that goes on under a new order isn't news again.
+- A halt, which includes a missed hour, is news once under each order. The line says "has stopped" of a
+  brigade at most once, and not at all if a missed hour brings its star in the same minute.
+- A star is news each time that it appears, whether a letter brought it or an answer stopped being due.
+  Stars are judged once all of a minute's letters are in, and loading announces none. They're told by
+  brigade number, after other news of your brigades and before sightings.
+- A News line stays until the next key or the next news, and keeps the time at which it came. Under rule 7,
+  it then says "was engaged", "had stopped", "was falling back" or "wanted orders", followed by "but has
+  since broken", or else "broke, but has since rallied". The letter in the book doesn't change.
+- The clock waits while you write, read the book or answer a box.
 - Where the rows under the map run short, the News line gets them first. A line that's cut ends in "…".
-- The replay always has the whole of the "Believed" line, the officer's reason and the minute's last
-  event. The maps give up just the rows that those need, and then scroll to where the brigade really is.
-
-Stars
-- A brigade is marked if the last letter that its officer wrote, of those that have come, says "wants
-  orders": he has fallen back, rallied or missed an hour. So by rule 2, a letter that's "old news" neither
-  marks it nor takes the mark off. Nor does a sighting, even of a rout.
-- A marked brigade has a star in the roster, unless your last order to it reads "answer due".
-- A star is news each time that it appears, whether a letter brought it or the order stopped reading
-  "answer due". Stars are judged once all of a minute's letters are in, and loading announces none.
-- On the News line, stars go by brigade number, after other news of your brigades and before sightings.
-- When a missed hour brings a star, the line doesn't also say that he "has stopped". One that brings none,
-  because an answer is due or he has the star already, is a halt like any other.
 
 Riders
 - Each general has 8 riders for orders, and can't write while all are out. One who's an hour overdue
@@ -83,35 +72,28 @@ Orders
 - To hold is to stay where the order finds the brigade. After a march or an attack, it holds its goal,
   or stands beside a friend who's there.
 - An order to attack a square covers enemies within 3 squares of it, and any that the brigade runs into.
+  An officer who stands and fires on a routed brigade says that he's chasing it.
 - An order to march away breaks off a fight.
-- An officer whose men are at a stand, with an enemy on the next square of his way, stands to fight, and
-  that's news like any other fight. He keeps his order or his retreat, and goes on when his way is clear.
-  If a retreat is barred from the start, he doesn't say that he's falling back until then. Chasing a routed
-  brigade is still "chasing", even while he stands and fires on it.
-- An officer remembers his own steps since he last stood or had an order, but not where he saw others.
-  He avoids a square that he has already come back to, or stays on it if it's beside a goal that a friend
-  has. Once he has come back to one three times, he won't set out from it after an enemy.
+- An officer remembers the squares that he has come to since he last stood, had an order or began a step,
+  but not where he saw others. He avoids a square that he has already come back to, or stays on it if it's
+  beside a goal that a friend has. Once he has come back to one three times, he won't set out from it
+  after an enemy.
 - An order reads "received" once its rider has brought an answer, even that it was set aside, or any
   letter has come that the officer wrote while he had it. Any other letter that shows only a later order
   says nothing of it.
-- Losses for a fallback count from when the order arrived. A brigade that has fallen back or rallied
-  waits for new orders, and an order that reaches it in a rout has no effect.
+- Losses for a fallback count from when the order arrived. An order that reaches a brigade in a rout has
+  no effect.
 
 Steps and hours
-- A march or an attack has up to three steps, each a march or an attack, and each may have an hour. Hold
-  takes neither. An hour is a multiple of five minutes, later than now, up to 17:55, and needn't be later
-  than the step before's.
+- Hold takes neither steps nor an hour. An hour is a multiple of five minutes, later than now, up to 17:55,
+  and needn't be later than the step before's.
 - An officer comes to the first step when the order reaches him, and to each later one in the minute that
-  he would otherwise start to hold the goal before it. He carries it out as he would a single order, so
-  he forgets the squares that he has trodden as it begins.
-- If he's early, he waits as under Hold, and begins on the hour. If he's later than his temper allows, he
-  drops the remaining steps, stays as under Hold and wants orders. His post is the goal before, or for a
-  first step, where the order found him.
-- For letters and the News line, a wait is a rest and a missed hour is a halt. Going straight on from
-  one step to the next isn't a change of plan.
-- The one fallback covers every step and wait, and still stands after a missed hour. Falling back, bidden
-  or not, or a rout ends all remaining steps for good.
-- A later order replaces the whole of the old one as it arrives, even if its own hour is still to come.
+  he would otherwise start to hold the goal before it. He carries it out as he would a single order.
+- While he waits for an hour, or once he has missed one, he acts as under Hold. His post is the goal before,
+  or for a first step, where the order found him.
+- For letters, a wait is a rest, and going straight on from one step to the next isn't a change of plan.
+- The one fallback covers every step and wait, and still stands after a missed hour.
+- A later order replaces the old one as it arrives, even if its own hour is still to come.
 - "Expected there about" counts the ride, the marches and the waits up to the last step's goal, from your
   chart and the ground alone. It supposes that nobody gets in his way and that he gives nothing up. It
   stays up while you aim a fallback, and gives no time past midnight.
@@ -119,24 +101,26 @@ Steps and hours
   the arrows stop at the first and last hours. From 17:55 it does nothing. On a step that has an hour it
   starts afresh, so Esc then leaves the step with none.
 - A new step and a fallback are each aimed from the last goal. The map traces every step from where the
-  brigade was last reported, however far it has got.
-- The replay has an event when a wait or a step begins or an hour is missed, even if the officer's
-  reason doesn't show it, as in a fight.
+  brigade was last reported.
 
 Fighting and winning
 - Brigades fight when they're next to each other, diagonals included, and one that's marching away
-  doesn't fire back. One that finds its way barred fires for the minute in which it's stopped, and after
-  that only once its officer stands to fight. Friends may share a square, but divide their fire.
+  doesn't fire back. Friends may share a square, but divide their fire.
 - Cover and 20 minutes in one place reduce losses, and bridges, marsh and rivers raise them. Horse fight
   at double strength against troops without cover.
 - A brigade routs at about a quarter lost, or sooner if it's fought by several. It rallies when it's left
-  alone, unless it has lost over a third, and then it's shattered.
-- Nobody on either side chases or fires on a shattered brigade. An officer who sees that his quarry is
-  shattered goes on with his order. A bold one still chases a brigade that's only routed.
+  alone, unless it has lost over a third, and then it's shattered. An officer who sees that his quarry is
+  shattered goes on with his order.
 - A village is held by the nearest brigade within 2 squares that isn't on the run, and by nobody in a
   tie. Equal villages at nightfall, or both armies breaking at once, is a draw.
 - A battle ends the moment that an army breaks, though you may not have heard yet.
 - Generals can't move, and can't be attacked.
+
+The replay
+- It always has the whole of the "Believed" line, the officer's reason and the minute's last event. The
+  maps give up just the rows that those need, and then scroll to where the brigade really is.
+- It has an event when a wait or a step begins or an hour is missed, even if the officer's reason doesn't
+  show it, as in a fight.
 
 Saving
 - A new battle is saved in the current folder as battle-SEED.save or, if that's taken, as
@@ -150,6 +134,6 @@ Saving
 - A save holds the seed and your orders, so a battle keeps the edition of the rules that it began
   under. In the first edition, a rider who turns aside keeps the time that he has spent on the square
   ahead, and so can outrun a horse for a few squares. In the first two, an officer doesn't remember his
-  steps, and so can pace between two squares for hours. In the first three, a shattered brigade is
+  way, and so can pace between two squares for hours. In the first three, a shattered brigade is
   chased and fired on, an officer can want orders for an hour before he writes so, and one who's held up
-  fights on while he says that he's moving. Every edition takes orders with steps and hours.
+  fights on while he says that he's moving.

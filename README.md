@@ -112,8 +112,8 @@ NOTES.md has the smaller rules, and AGENTS.md is a guide to the code.
   beyond his range.
 - **Old news.** No general, rider or brigade ever swaps a sighting for an older one, and a general never
   misses newer news that a rider hands him. An order that has read "received" always does.
-- **The enemy general.** On the same ground, with the same leanings and the same news, he writes the same
-  orders, whatever you've ordered and wherever anyone really is.
+- **The enemy general.** On the same ground, if he favors the same villages and has the same news, he writes
+  the same orders, whatever you've ordered and wherever anyone really is.
 - **Riders.** A rider with an order sets out with just his general's chart, and adds only what he sees on
   the road. He finds a brigade only when he's next to it.
 - **Officers.** What one decides and writes is the same whatever the brigades out of his sight do. He takes
