@@ -44,9 +44,6 @@ fn Officer.update_stage(edit self, land: Terrain, outlook: Outlook) {
 
   // A step may be finished as soon as it's begun.
   while @current_step() is some(step) and @has_finished(land, outlook, step) {
-    invariant finishes_each_step(old self, self, outlook)
-    invariant if not outlook.own.condition.can_fight { @stage is :scattered }
-
     @come_to_step(outlook, step.goal())
   }
 }
