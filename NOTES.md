@@ -47,14 +47,16 @@ Letters and news
 - Urgent news is a first sighting, an undelivered order, a new star, or the first report of a fight, a halt,
   a retreat or a rout. An overtaken letter raises none, but of two that come from one brigade in the same
   minute, each can. A fight that goes on under a new order isn't news again.
-- A halt, which includes a missed hour, is news once under each order. The line says "has stopped" of a
-  brigade at most once, and not at all if a missed hour brings its star in the same minute.
+- The first report of a halt under each order is news, and more letters of the same halt aren't. A missed
+  hour is a halt too. One line says "has stopped" of a brigade at most once, and not at all if a missed hour
+  has just brought its star.
 - A star is news each time that it appears, whether a letter brought it or an answer stopped being due.
   Stars are judged once all of a minute's letters are in, and loading announces none. They're told by
   brigade number, after other news of your brigades and before sightings.
-- A News line stays until the next key or the next news, and keeps the time at which it came. Under rule 7,
-  it then says "was engaged", "had stopped", "was falling back" or "wanted orders", followed by "but has
-  since broken", or else "broke, but has since rallied". The letter in the book doesn't change.
+- A News line stays until the next key or the next news, and keeps the time at which it came. If a later
+  sighting disagrees with the letter on whether the brigade is on the run, the line says "was engaged",
+  "had stopped", "was falling back" or "wanted orders", and then "but has since broken", or else "broke,
+  but has since rallied". The letter in the book doesn't change.
 - The clock waits while you write, read the book or answer a box.
 - Where the rows under the map run short, the News line gets them first. A line that's cut ends in "…".
 

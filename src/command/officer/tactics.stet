@@ -1,6 +1,5 @@
 // What an officer does this minute about a march, an attack or a post, given what he sees.
-// Nothing here changes more of him than his tracks. The claims are those that `decide` is proved
-// from.
+// Only his tracks change here. The claims are the facts that `decide` is proved from.
 part of officer
 
 // A bold officer leaves his road or his post for an enemy this close to it, and an order to attack
